@@ -1,0 +1,55 @@
+// Points, polylines and polygons. Lengths are roughly millimeters.
+//
+// On the table, x runs to the right, y toward the viewer and z up. On the sheet, y runs down.
+import vectors { Vec2, Vec3 }
+
+pub type Point = Vec2<F64>
+pub type Point3 = Vec3<F64>
+
+pub fn xy(x: F64, y: F64) -> Point { Point { x, y } }
+
+pub fn direction(angle: F64) -> Point { xy(angle.cos(), angle.sin()) }
+
+pub fn fraction(part: Int, whole: Int) -> F64 { F64(part) / F64(whole) }
+
+pub fn nearest_on_segment(point: Point, start: Point, end: Point) -> Point {
+  along = end - start
+  if along.length_squared() == 0.0 { return start }
+  start + along * ((point - start).dot(along) / along.length_squared()).clamp(0.0, 1.0)
+}
+
+pub fn distance_to_segment(point: Point, start: Point, end: Point) -> F64 {
+  (point - nearest_on_segment(point, start, end)).length()
+}
+
+// Cuts each corner of a polyline, and leaves its ends where they are.
+pub fn rounded(line: [Point]) -> List<Point> {
+  var result: List<Point> = [line[0]]
+  for i in 1..line.size - 1 {
+    result.push(line[i].mix(line[i - 1], 0.25))
+    result.push(line[i].mix(line[i + 1], 0.25))
+  }
+
+  result.push(line[line.size - 1])
+  result
+}
+
+// Drops the points that move a polyline by less than the tolerance (Douglas and Peucker's method).
+pub fn simplified(line: [Point], tolerance: F64) -> List<Point> {
+  last = line.size - 1
+  var farthest = 0, distance = tolerance
+  for i in 1..last {
+    offset = distance_to_segment(line[i], line[0], line[last])
+    if offset > distance { (farthest, distance) = (i, offset) }
+  }
+
+  if farthest == 0 { return [line[0], line[last]] }
+  var result = simplified(line[..farthest + 1], tolerance)
+  result.extend(simplified(line[farthest..], tolerance)[1..])
+  result
+}
+
+expect simplified([xy(0, 0), xy(1, 0.01), xy(2, 0), xy(2, 2)], 0.1)
+  == [xy(0, 0), xy(2, 0), xy(2, 2)]
+
+expect rounded([xy(0, 0), xy(4, 0), xy(4, 4)]) == [xy(0, 0), xy(3, 0), xy(4, 1), xy(4, 4)]

@@ -1,0 +1,87 @@
+// Single-stroke capitals, since a plotter can't draw a font.
+import ./geometry { Point, xy }
+import ./plot { Pen, Sheet }
+
+// A glyph is a list of strokes, and a stroke is a list of digit pairs: x from 0 to 4, and then y
+// from 0 at the top to 6 on the baseline. A stroke that begins with ~ has its corners rounded.
+table glyph(character: u8) -> Str? {
+  'A'  => "062046 1434"
+  'B'  => "0006 ~0030413303 ~033344453606"
+  'C'  => "~4130100204163645"
+  'D'  => "0006 ~003042443606"
+  'E'  => "40000646 0333"
+  'F'  => "400006 0333"
+  'G'  => "~41301002041646 464323"
+  'H'  => "0006 4046 0343"
+  'I'  => "2026 1030 1636"
+  'J'  => "~3034361605"
+  'K'  => "0006 4004 1346"
+  'L'  => "000646"
+  'M'  => "0600244046"
+  'N'  => "06004640"
+  'O'  => "~20100204163644423020"
+  'P'  => "0006 ~003041423303"
+  'Q'  => "~20100204163644423020 2447"
+  'R'  => "0006 ~003041423303 2346"
+  'S'  => "~4130100102234445361605"
+  'T'  => "0040 2026"
+  'U'  => "~000416364440"
+  'V'  => "002640"
+  'W'  => "0016223640"
+  'X'  => "0046 4006"
+  'Y'  => "002340 2326"
+  'Z'  => "00400646"
+  '0'  => "~20100204163644423020"
+  '1'  => "112026"
+  '2'  => "~01103041422406 0646"
+  '3'  => "~011030413323 ~23334445361605"
+  '4'  => "36300444"
+  '5'  => "400003 ~03324345361605"
+  '6'  => "~3010020516364543321204"
+  '7'  => "004016"
+  '8'  => "~2312011030413223 ~23130405163645443323"
+  '9'  => "~1636444130100103143442"
+  ':'  => "2223 2526"
+  ','  => "2517"
+  '-'  => "1333"
+  ' '  => ""
+  else => none
+}
+
+const cap_height = 6.0
+const advance = 5.8
+
+pub fn width(text: Str, height: F64) -> F64 {
+  (F64(text.size - 1) * advance + 4.0) * height / cap_height
+}
+
+// Writes the text in capitals, with its baseline starting at `start`.
+pub fn write(edit sheet: Sheet, pen: Pen, text: Str, start: Point, height: F64) {
+  for i, character in text.upper_ascii().bytes {
+    strokes = glyph(character) else panic("the drawing's words use only these glyphs")
+    corner = xy(F64(i) * advance, -cap_height)
+    for stroke in strokes.words() {
+      sheet.draw(pen, points_of(stroke).map(at => start + (corner + at) * (height / cap_height)))
+    }
+  }
+}
+
+pub fn write_centered(edit sheet: Sheet, pen: Pen, text: Str, middle: Point, height: F64) {
+  write(edit sheet, pen, text, middle + xy(-width(text, height), height) / 2.0, height)
+}
+
+fn points_of(stroke: Str) -> List<Point> {
+  pairs = stroke.trim_prefix("~").bytes.chunks(2)
+  points = pairs.map(pair => xy(F64(pair[0] - '0'), F64(pair[1] - '0')))
+  if stroke.starts_with("~") { geometry.rounded(geometry.rounded(points)) } else { points }
+}
+
+test "every glyph stays in its own box" {
+  character = each("ABCDEFGHIJKLMNOPQRSTUVWXYZabz0123456789:,-".char_list())
+  var sheet = Sheet(100.0)
+  write(edit sheet, :black, "{character}", xy(10, 16), 6.0)
+  expect not sheet.strokes.is_empty()
+  for stroke in sheet.strokes {
+    expect stroke.points.all(point => 10.0 <= point.x <= 14.0 and 10.0 <= point.y <= 17.0)
+  }
+}

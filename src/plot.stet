@@ -1,0 +1,81 @@
+// Pen strokes on a sheet, and the SVG file that a plotter draws them from.
+import markup
+import ./geometry { Point }
+
+// The pens are listed in the order to plot them, from light to dark. Widths are in millimeters.
+pub table Pen | color: Str | width: F64 {
+  ochre       | "#cf962f"  | 0.3
+  slate       | "#64798c"  | 0.2
+  sanguine    | "#b5432a"  | 0.3
+  black       | "#221a17"  | 0.25
+}
+
+// The paper is A2, in millimeters.
+const paper_width = 594.0
+const paper_height = 420.0
+
+pub data Stroke { pen: Pen, points: List<Point> } where points.size >= 2
+
+// A sheet has the paper's proportions and units of its own, and is scaled to fill the paper.
+pub type Sheet { pub readonly width: F64, pub readonly strokes: List<Stroke> = [] }
+
+pub fn Sheet.new(width: F64) -> Sheet { Sheet { width } }
+
+pub fn Sheet.height(self) -> F64 { @width * paper_height / paper_width }
+
+pub fn Sheet.draw(edit self, pen: Pen, points: [Point]) {
+  require points.size >= 2
+  require points.all(point => 0.0 <= point.x <= @width and 0.0 <= point.y <= @height())
+
+  @strokes.push(Stroke { pen, points: geometry.simplified(points, 0.02) })
+}
+
+// Each pen gets a layer, numbered as plotting software expects. The paper's color is a style and
+// not a shape, so that a plotter won't trace it.
+pub fn Sheet.svg(self, title: Str, description: Str) -> Text {
+  layers: List<Html> = Pen.all.map(pen => @layer(pen))
+  document: Html = """
+    <svg xmlns="http://www.w3.org/2000/svg" xmlns:inkscape="http://www.inkscape.org/namespaces/inkscape"
+      width="{paper_width}mm" height="{paper_height}mm" viewBox="0 0 {paper_width} {paper_height}"
+      style="background:#faf5ea" fill="none" stroke-linecap="round" stroke-linejoin="round">
+    <title>{title}</title>
+    <desc>{description}</desc>
+    {layers}</svg>
+
+    """
+
+  document.text()
+}
+
+fn Sheet.layer(self, pen: Pen) -> Html {
+  strokes = @strokes.filter(stroke => stroke.pen == pen).sorted_by(plotting_order)
+  label = markup.attribute_text("{Int(pen) + 1} {pen.name}")
+  paths: List<Html> = strokes.map(stroke => path(stroke.points, paper_width / @width))
+  """
+    <g id="{pen.name}" inkscape:groupmode="layer" inkscape:label="{label}" stroke="{pen.color}" stroke-width="{pen.width}">
+    {paths}</g>
+
+    """
+}
+
+// Sweeps the sheet back and forth in bands, so that the pen doesn't travel far between strokes.
+fn plotting_order(stroke: Stroke) -> (F64, F64) {
+  start = stroke.points[0]
+  band = (start.y / 8.0).floor()
+  (band, if band.floor_mod(2.0) == 0.0 { start.x } else { -start.x })
+}
+
+fn path(points: [Point], scale: F64) -> Html {
+  pairs = points.map(point => "{(point.x * scale).to_fixed(2)},{(point.y * scale).to_fixed(2)}")
+  "<path d=\"M{pairs.join(" ")}\"/>\n"
+}
+
+test "a stroke is scaled to the paper, in its pen's layer" {
+  var sheet = Sheet(297.0)
+  sheet.draw(:sanguine, [geometry.xy(1, 2), geometry.xy(2, 3), geometry.xy(3, 4)])
+  lines = sheet.svg("Cats & dogs", "").lines()
+  at = lines.find_where(line => line.contains("3 sanguine")) else panic("no layer")
+  expect lines[at + 1] == `<path d="M2.00,4.00 6.00,8.00"/>`
+  expect lines.count(line => line.starts_with("<path")) == 1
+  expect lines.has("<title>Cats &amp; dogs</title>")
+}
