@@ -1,6 +1,7 @@
 // Points, polylines and polygons. Lengths are roughly millimeters.
 //
 // On the table, x runs to the right, y toward the viewer and z up. On the sheet, y runs down.
+import math { tau }
 import vectors { Vec2, Vec3 }
 
 pub type Point = Vec2<F64>
@@ -8,9 +9,26 @@ pub type Point3 = Vec3<F64>
 
 pub fn xy(x: F64, y: F64) -> Point { Point { x, y } }
 
+pub fn raised(point: Point, z: F64) -> Point3 { Point3 { x: point.x, y: point.y, z } }
+
 pub fn direction(angle: F64) -> Point { xy(angle.cos(), angle.sin()) }
 
 pub fn fraction(part: Int, whole: Int) -> F64 { F64(part) / F64(whole) }
+
+pub fn angle_of(point: Point) -> F64 { point.y.atan2(point.x) }
+
+// Returns points that cover the unit disc, in circles from the center outward.
+pub fn disc(circles: Int, spokes: Int) -> List<Point> {
+  List.filled_by(circles * spokes, i => {
+    direction(tau * fraction(i % spokes, spokes)) * fraction(i / spokes, circles - 1)
+  })
+}
+
+// The smaller of two values, with the corner between them rounded over the given width.
+pub fn smooth_min(a: F64, b: F64, width: F64) -> F64 {
+  overlap = max(width - (a - b).abs(), 0.0)
+  min(a, b) - overlap * overlap / (4.0 * width)
+}
 
 pub fn nearest_on_segment(point: Point, start: Point, end: Point) -> Point {
   along = end - start

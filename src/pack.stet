@@ -1,18 +1,6 @@
 // The dogs of one pack.
 import random
-
-// The kinds of thumbprint. They differ in their cores and their turning, which squashing can't
-// change.
-pub type Whorl =
-  | bullseye
-  | left_spiral
-  | right_spiral
-  | pinwheel
-  | twin_eyes
-  | double_loop
-  | three_eyes
-  | loop_ridge
-  | star
+import ./whorls { Whorl }
 
 pub type Rank = leader | follower
 

@@ -1,12 +1,16 @@
 // Arranges a day on the sheet.
 import ./geometry { xy }
 import ./lettering
+import ./pack { Dog }
 import ./plot { Sheet }
 import ./votes { Day }
+import ./whorls
 
 pub const title = "Carried by a Sneeze"
 
 const margin = 24.0
+const key_radius = 11.0
+const key_spacing = 29.0
 const study_width = 180.0
 
 pub fn draw(day: Day, seed: Int) -> Sheet {
@@ -20,5 +24,23 @@ pub fn draw(day: Day, seed: Int) -> Sheet {
   baseline = xy(margin, sheet.height() - margin)
   lettering.write(edit sheet, :black, title, baseline - xy(0, 9), 7.0)
   lettering.write(edit sheet, :sanguine, "The votes of a wild dog pack, day {seed}", baseline, 2.6)
+  draw_key(edit sheet, day.pack.dogs)
   sheet
+}
+
+// Shows each dog's whorl unsquashed, above its name.
+fn draw_key(edit sheet: Sheet, dogs: [Dog]) {
+  for i, dog in dogs {
+    x = sheet.width - margin - key_radius - key_spacing * F64(dogs.size - 1 - i)
+    name_at = xy(x, sheet.height() - margin - 1.2)
+    center = name_at - xy(0, key_radius + 5.0)
+    for ridge in whorls.flat_print(dog.whorl) {
+      sheet.draw(:sanguine, ridge.map(point => center + point * key_radius))
+    }
+
+    lettering.write_centered(edit sheet, :black, dog.name, name_at, 2.4)
+    if dog.rank == :leader {
+      lettering.write_centered(edit sheet, :sanguine, "leader", name_at + xy(0, 4.5), 1.8)
+    }
+  }
 }

@@ -1,0 +1,122 @@
+// Surfaces made of triangles, and the lines that run across them.
+import arrays
+import ./geometry { Point3 }
+
+// A place on a surface. The normal points out of the clay.
+pub data Spot { at: Point3, normal: Point3 }
+
+// Every triangle winds the same way around its outward normal.
+pub data Mesh { spots: List<Spot>, triangles: List<[Int; 3]> }
+
+// Builds a surface that wraps around in its columns, such as a tube or a disc. The surface faces
+// along the cross product of the way that its rows advance and the way that its columns do.
+pub fn Mesh.wrapped(points: [Point3], columns: Int) -> Mesh {
+  var triangles = List<[Int; 3]>()
+  for row in 0..points.size / columns - 1 {
+    for column in 0..columns {
+      here = row * columns + column
+      beside = row * columns + (column + 1) % columns
+      triangles.push([here, here + columns, beside + columns])
+      triangles.push([here, beside + columns, beside])
+    }
+  }
+
+  Mesh.shaded(points, triangles)
+}
+
+// Gives each point the average normal of the triangles around it.
+pub fn Mesh.shaded(points: [Point3], take triangles: List<[Int; 3]>) -> Mesh {
+  var spots = points.map(at => Spot { at, normal: Point3.zero() })
+  for corners in triangles {
+    origin = points[corners[0]]
+    normal = (points[corners[1]] - origin).cross(points[corners[2]] - origin)
+    for corner in corners { spots[corner].normal += normal }
+  }
+
+  for edit spot in spots { spot.normal = spot.normal.normalize_or_zero() }
+  Mesh { spots, triangles }
+}
+
+// Where one contour crosses one edge: the edge's ends, lower first, and the contour's level.
+type Crossing = (Int, Int, Int)
+
+data Link { start: Spot, end: Spot, next: Crossing }
+
+// Returns the lines along which a value, given for each spot, is a whole number. With `is_phase`
+// only the values' fractions count, as for an angle in turns, so lines may spiral, fork and end.
+pub fn Mesh.contours(self, values: [F64], is_phase: Bool = false) -> List<List<Spot>> {
+  require values.size == @spots.size
+
+  var links = Map<Crossing, Link>()
+  for corners in @triangles {
+    var shifts = [0; 3]
+    if is_phase {
+      shifts = arrays.map(corners, corner => whole((values[corners[0]] - values[corner]).round()))
+    }
+
+    levels = [
+      values[corners[0]] + F64(shifts[0]),
+      values[corners[1]] + F64(shifts[1]),
+      values[corners[2]] + F64(shifts[2]),
+    ]
+
+    // The phase makes a full turn around this triangle, so a line ends here.
+    if is_phase and (levels[1] - levels[2]).abs() > 0.5 { continue }
+
+    lowest = min(levels[0], min(levels[1], levels[2]))
+    highest = max(levels[0], max(levels[1], levels[2]))
+    for level in whole(lowest.floor()) + 1..=whole(highest.floor()) {
+      // Each line enters by the edge that rises through its level, and leaves by the one that
+      // falls, so that neighboring triangles agree on its direction.
+      var rising = 0, falling = 0
+      for i in 0..3 {
+        (from, to) = (levels[i], levels[(i + 1) % 3])
+        if from < F64(level) <= to { rising = i }
+        if to < F64(level) <= from { falling = i }
+      }
+
+      (key, start) = @cross(corners, levels, shifts, rising, level)
+      (next, end) = @cross(corners, levels, shifts, falling, level)
+      links[key] = Link { start, end, next }
+    }
+  }
+
+  chain(links)
+}
+
+fn whole(value: F64) -> Int { value.to_int() else panic("a contour's values are finite") }
+
+fn Mesh.cross(
+  self,
+  corners: [Int; 3],
+  levels: [F64; 3],
+  shifts: [Int; 3],
+  edge: Int,
+  level: Int,
+) -> (Crossing, Spot) {
+  other = (edge + 1) % 3
+  (low, high) = if corners[edge] < corners[other] { (edge, other) } else { (other, edge) }
+  share = (F64(level) - levels[low]) / (levels[high] - levels[low])
+  (from, to) = (@spots[corners[low]], @spots[corners[high]])
+  spot = Spot { at: from.at.mix(to.at, share), normal: from.normal.mix(to.normal, share) }
+  ((corners[low], corners[high], level - shifts[low]), spot)
+}
+
+// Joins links end to end. Open lines go first, from their heads, and what's left are loops.
+fn chain(take links: Map<Crossing, Link>) -> List<List<Spot>> {
+  followers = Set.of(links.map((_, link) => link.next))
+  keys = links.keys()
+  var lines = List<List<Spot>>()
+  for head in keys.filter(key => not followers.has(key)) + keys {
+    first = links.swap_remove(head) else continue
+    var line: List<Spot> = [first.start, first.end], next = first.next
+    while links.swap_remove(next) is some(link) {
+      line.push(link.end)
+      next = link.next
+    }
+
+    lines.push(line)
+  }
+
+  lines
+}
