@@ -1,5 +1,7 @@
 // Arranges a day on the sheet.
-import ./geometry { xy }
+import math { tau }
+import ./clay
+import ./geometry { fraction, xy }
 import ./lettering
 import ./pack { Dog }
 import ./plot { Sheet }
@@ -19,6 +21,14 @@ pub fn draw(day: Day, seed: Int) -> Sheet {
     middle = xy(margin + study_width * (F64(i) + 0.5), margin + 8.0)
     lettering.write_centered(edit sheet, :black, day.heading(rally), middle, 3.2)
     lettering.write_centered(edit sheet, :sanguine, rally.outcome(), middle + xy(0, 6.5), 2.4)
+
+    center = middle + xy(0, 90)
+    seats = List.filled_by(day.pack.dogs.size, dog => tau * fraction(dog, day.pack.dogs.size))
+    pressing = clay.press_rally(rally, seats)
+    sheet.draw(:black, pressing.ring.spine.map(point => center + point))
+    for lump in pressing.lumps {
+      sheet.draw(:sanguine, List.filled_by(65, at => center + lump.outline.point(at)))
+    }
   }
 
   baseline = xy(margin, sheet.height() - margin)

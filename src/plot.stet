@@ -25,8 +25,9 @@ pub fn Sheet.height(self) -> F64 { @width * paper_height / paper_width }
 
 pub fn Sheet.draw(edit self, pen: Pen, points: [Point]) {
   require points.size >= 2
-  require points.all(point => 0.0 <= point.x <= @width and 0.0 <= point.y <= @height())
 
+  is_on_paper = points.all(point => 0.0 <= point.x <= @width and 0.0 <= point.y <= @height())
+  if not is_on_paper { panic("the layout keeps every stroke on the paper") }
   @strokes.push(Stroke { pen, points: geometry.simplified(points, 0.02) })
 }
 

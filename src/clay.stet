@@ -1,0 +1,111 @@
+// Presses a rally's lumps into its ring, as seen from above. The ring's center is the origin.
+import math { pi }
+import ./geometry { Point, direction }
+import ./outline { Outline }
+import ./ring { Ring }
+import ./votes { Rally }
+
+pub const lump_radius = 12.0
+pub const lump_area = pi * lump_radius * lump_radius
+
+// How much of a ring's floor the needed lumps cover. The rest is the creases between them.
+const packing = 0.85
+
+// The gap that's left between two pieces of clay, so that each keeps an outline of its own.
+const clearance = 0.3
+
+// A lump resists being squashed thinner than the first of these, and the pressing all but stops at
+// the second. That keeps it in one piece, and its whorl wide enough to read.
+const easy_thickness = 11.2
+const least_thickness = 8.3
+
+const press_steps = 220.0
+const settle_steps = 40
+
+pub data Lump { sneezer: Size, outline: Outline }
+
+// A ring has just enough room for the lumps that would carry its rally.
+fn ring_radius(needed: Size) -> F64 { lump_radius * (F64(needed) / packing).sqrt() }
+
+// What a rally leaves on the table.
+pub data Pressing { ring: Ring, lumps: List<Lump> }
+
+// `seats` has the angle of each dog's nose.
+pub fn press_rally(rally: Rally, seats: [F64]) -> Pressing {
+  // There's one lump for each sneeze, in order, and it belongs to the dog that sneezed.
+  claim result.lumps.size == rally.sneezers.size
+  claim every i in 0..rally.sneezers.size { result.lumps[i].sneezer == rally.sneezers[i] }
+
+  ring = Ring.whole(ring_radius(rally.needed()))
+  var outlines = List<Outline>()
+  for sneezer in rally.sneezers { press(edit outlines, direction(seats[sneezer]), ring) }
+
+  if not outlines.all(outline => outline.area().is_near(lump_area, 0.001)) {
+    panic("each lump keeps its area")
+  }
+
+  lumps = List.filled_by(rally.sneezers.size, i => {
+    Lump { sneezer: rally.sneezers[i], outline: outlines[i] }
+  })
+
+  Pressing { ring, lumps }
+}
+
+// Drives a round lump in from the rim, far enough to dent the ones that are there. It's firm while
+// it moves, and then it softens and settles with the rest.
+fn press(edit outlines: List<Outline>, toward_nose: Point, ring: Ring) {
+  start = toward_nose * (ring.radius + lump_radius)
+  depth = min(0.64 * lump_radius * F64(outlines.size).sqrt(), ring.radius - lump_radius - 0.5)
+
+  // A slight sideways slip lets it slide off a lump that it meets head on, and not cut it in two.
+  end = toward_nose * depth + toward_nose.perpendicular() * 1.5
+  var progress = 0.0
+  while progress < 1.0 {
+    thinnest = squeeze(edit outlines, ring, Outline.circle(start.mix(end, progress), lump_radius))
+
+    // It slows down while it's pinching a lump, to give that one time to flow aside.
+    progress += (0.5 * (thinnest - least_thickness)).clamp(0.15, 1.0) / press_steps
+  }
+
+  outlines.push(Outline.circle(end, lump_radius))
+  for _ in 0..settle_steps { _ = squeeze(edit outlines, ring, none) }
+}
+
+// Moves every soft lump one step out of the way of the others, the ring and any firm lump. Returns
+// the thickness of the thinnest neck.
+fn squeeze(edit outlines: [Outline], ring: Ring, firm: Outline?) -> F64 {
+  var thinnest = F64.infinity()
+  for i in 0..outlines.size {
+    var moved = outlines[i]
+    moved.relax(0.035)
+    thinnest = min(thinnest, moved.widen_necks(easy_thickness))
+    for j, other in outlines {
+      if j != i { give_way(edit moved, other, 0.6) }
+    }
+
+    if firm is some(intruder) { give_way(edit moved, intruder, 1.0) }
+    for edit point in moved.points { point = ring.keep_off(point, clearance) }
+    moved.restore_area(lump_area)
+    outlines[i] = moved
+  }
+
+  thinnest
+}
+
+// Moves the points that are in another lump a share of the way out of it.
+fn give_way(edit soft: Outline, other: Outline, share: F64) {
+  (low, high) = other.bounds()
+  var total = Point.zero()
+  for edit point in soft.points {
+    if (point - point.max(low).min(high)).length_squared() > clearance * clearance { continue }
+    edge = other.nearest_edge(point)
+    if edge.distance < clearance {
+      push = edge.outward * ((clearance - edge.distance) * share)
+      point += push
+      total += push
+    }
+  }
+
+  // Clay drags on the table, so it mostly dents, and only slides a little.
+  soft.shift(total * 0.015)
+}
