@@ -2,6 +2,7 @@
 //
 // On the table, x runs to the right, y toward the viewer and z up. On the sheet, y runs down.
 import math { tau }
+import shading
 import vectors { Vec2, Vec3 }
 
 pub type Point = Vec2<F64>
@@ -10,6 +11,8 @@ pub type Point3 = Vec3<F64>
 pub fn xy(x: F64, y: F64) -> Point { Point { x, y } }
 
 pub fn raised(point: Point, z: F64) -> Point3 { Point3 { x: point.x, y: point.y, z } }
+
+pub fn xyz(x: F64, y: F64, z: F64) -> Point3 { Point3 { x, y, z } }
 
 pub fn direction(angle: F64) -> Point { xy(angle.cos(), angle.sin()) }
 
@@ -23,6 +26,15 @@ pub fn disc(circles: Int, spokes: Int) -> List<Point> {
     direction(tau * fraction(i % spokes, spokes)) * fraction(i / spokes, circles - 1)
   })
 }
+
+// Eases from 0 at `start` to 1 at `end`.
+pub fn ramp(value: F64, start: F64, end: F64) -> F64 {
+  share = ((value - start) / (end - start)).clamp(0.0, 1.0)
+  share * share * (3.0 - 2.0 * share)
+}
+
+// Smooth noise from -1 to 1, whose bumps are about `size` apart.
+pub fn noise(at: Point, size: F64) -> F64 { 2.0 * F64(shading.noise((at / size).to_f32())) - 1.0 }
 
 // The smaller of two values, with the corner between them rounded over the given width.
 pub fn smooth_min(a: F64, b: F64, width: F64) -> F64 {
@@ -38,6 +50,12 @@ pub fn nearest_on_segment(point: Point, start: Point, end: Point) -> Point {
 
 pub fn distance_to_segment(point: Point, start: Point, end: Point) -> F64 {
   (point - nearest_on_segment(point, start, end)).length()
+}
+
+pub fn length_of(line: [Point]) -> F64 {
+  var length = 0.0
+  for i in 1..line.size { length += (line[i] - line[i - 1]).length() }
+  length
 }
 
 // Cuts each corner of a polyline, and leaves its ends where they are.

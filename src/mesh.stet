@@ -1,9 +1,18 @@
 // Surfaces made of triangles, and the lines that run across them.
 import arrays
-import ./geometry { Point3 }
+import ./geometry { Point, Point3 }
 
-// A place on a surface. The normal points out of the clay.
-pub data Spot { at: Point3, normal: Point3 }
+// A place on a surface. The normal points out of the clay. Pigment adds to the darkness that the
+// light gives, and is negative for a pale patch.
+pub data Spot { at: Point3, normal: Point3, pigment: F64 = 0.0 }
+
+pub fn Spot.mix(self, other: Spot, share: F64) -> Spot {
+  Spot {
+    at: @at.mix(other.at, share),
+    normal: @normal.mix(other.normal, share),
+    pigment: @pigment + (other.pigment - @pigment) * share,
+  }
+}
 
 // Every triangle winds the same way around its outward normal.
 pub data Mesh { spots: List<Spot>, triangles: List<[Int; 3]> }
@@ -35,6 +44,10 @@ pub fn Mesh.shaded(points: [Point3], take triangles: List<[Int; 3]>) -> Mesh {
 
   for edit spot in spots { spot.normal = spot.normal.normalize_or_zero() }
   Mesh { spots, triangles }
+}
+
+pub fn Mesh.shift(edit self, by: Point) {
+  for edit spot in @spots { spot.at += geometry.raised(by, 0) }
 }
 
 // Where one contour crosses one edge: the edge's ends, lower first, and the contour's level.
@@ -97,8 +110,7 @@ fn Mesh.cross(
   other = (edge + 1) % 3
   (low, high) = if corners[edge] < corners[other] { (edge, other) } else { (other, edge) }
   share = (F64(level) - levels[low]) / (levels[high] - levels[low])
-  (from, to) = (@spots[corners[low]], @spots[corners[high]])
-  spot = Spot { at: from.at.mix(to.at, share), normal: from.normal.mix(to.normal, share) }
+  spot = @spots[corners[low]].mix(@spots[corners[high]], share)
   ((corners[low], corners[high], level - shifts[low]), spot)
 }
 

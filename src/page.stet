@@ -1,6 +1,7 @@
 // Arranges a day on the sheet.
 import math { tau }
 import ./clay
+import ./engraving { Solid }
 import ./geometry { fraction, xy }
 import ./lettering
 import ./pack { Dog }
@@ -17,20 +18,21 @@ const study_width = 180.0
 
 pub fn draw(day: Day, seed: Int) -> Sheet {
   var sheet = Sheet(2.0 * margin + study_width * F64(day.rallies.size))
+  var solids = List<Solid>()
   for i, rally in day.rallies {
     middle = xy(margin + study_width * (F64(i) + 0.5), margin + 8.0)
     lettering.write_centered(edit sheet, :black, day.heading(rally), middle, 3.2)
     lettering.write_centered(edit sheet, :sanguine, rally.outcome(), middle + xy(0, 6.5), 2.4)
 
-    center = middle + xy(0, 90)
+    center = engraving.on_table(middle + xy(0, 90))
     seats = List.filled_by(day.pack.dogs.size, dog => tau * fraction(dog, day.pack.dogs.size))
     pressing = clay.press_rally(rally, seats)
-    sheet.draw(:black, pressing.ring.spine.map(point => center + point))
-    for lump in pressing.lumps {
-      sheet.draw(:sanguine, List.filled_by(65, at => center + lump.outline.point(at)))
-    }
+    var coil = pressing.ring.solid()
+    coil.mesh.shift(center)
+    solids.push(coil)
   }
 
+  engraving.draw(edit sheet, solids)
   baseline = xy(margin, sheet.height() - margin)
   lettering.write(edit sheet, :black, title, baseline - xy(0, 9), 7.0)
   lettering.write(edit sheet, :sanguine, "The votes of a wild dog pack, day {seed}", baseline, 2.6)

@@ -1,0 +1,152 @@
+// Turns clay into pen strokes: outlines, hatching that thickens in the shade, and cast shadows.
+import math { pi, tau }
+import ./depth { DepthMap, View }
+import ./geometry { Point, Point3, fraction, noise, raised, xy, xyz }
+import ./mesh { Mesh, Spot }
+import ./plot { Pen, Sheet }
+
+// A family of lines along the contours of `values`, inked where the darkness is at least `from`.
+pub data Hatching { pen: Pen, values: List<F64>, is_phase: Bool = false, from: F64 }
+
+pub data Solid { mesh: Mesh, hatchings: List<Hatching> }
+
+const elevation = 0.31 * pi
+pub const eye = View.from(pi / 2.0, elevation)
+
+// Returns the place on the table that's seen at a point of the sheet.
+pub fn on_table(point: Point) -> Point { xy(point.x, point.y / elevation.sin()) }
+
+const sun_bearing = 0.97 * pi
+const sun_elevation = 0.27 * pi
+const sun_count = 6
+const sky_count = 8
+
+// How far a shadow can reach from the clay that casts it.
+const shadow_reach = 24.0
+
+const shortest_stroke = 0.4
+
+// The clay as the eye and the lights see it. Several suns close together soften the shadows, and
+// lights all around the sky darken the creases.
+type Stage { low: Point3, high: Point3, seen: DepthMap, suns: List<DepthMap>, sky: List<DepthMap> }
+
+fn Stage.new(solids: [Solid]) -> Stage {
+  var low = solids[0].mesh.spots[0].at, high = low
+  for solid in solids {
+    for spot in solid.mesh.spots { (low, high) = (low.min(spot.at), high.max(spot.at)) }
+  }
+
+  suns = List.filled_by(sun_count, i => {
+    wander = geometry.direction(tau * fraction(i, sun_count))
+    view = View.from(sun_bearing + 0.24 * wander.x, sun_elevation + 0.15 * wander.y)
+    DepthMap(view, low, high, 0.5)
+  })
+
+  sky = List.filled_by(sky_count, i => {
+    view = View.from(tau * fraction(i, sky_count), if i % 2 == 0 { 0.6 } else { 0.95 })
+    DepthMap(view, low, high, 0.6)
+  })
+
+  var stage = Stage { low, high, seen: DepthMap(eye, low, high, 0.14), suns, sky }
+  for solid in solids {
+    stage.seen.add(solid.mesh)
+    for edit light in stage.suns { light.add(solid.mesh) }
+    for edit light in stage.sky { light.add(solid.mesh) }
+  }
+
+  stage
+}
+
+// Lifting the spot off its own surface keeps that from hiding it, where the surface turns away.
+fn Stage.is_visible(self, spot: Spot) -> Bool {
+  spot.at.z >= 0.0 and @seen.exposure(spot.at + spot.normal * 0.1, 0.3) > 0.4
+}
+
+// Runs from 0 on the open table to 1 in a crease that no light reaches.
+fn Stage.darkness(self, spot: Spot) -> F64 {
+  sunlight = light_on(spot, @suns) / sun_elevation.sin()
+  1.0 - 0.55 * sunlight - 0.45 * light_on(spot, @sky) / 0.69 + spot.pigment
+}
+
+fn light_on(spot: Spot, lights: [DepthMap]) -> F64 {
+  var total = 0.0
+  for light in lights {
+    facing = spot.normal.dot(light.view.toward)
+    if facing > 0.0 {
+      total += facing * light.exposure(spot.at + spot.normal * 0.55, 0.35)
+    }
+  }
+
+  total / F64(lights.size)
+}
+
+pub fn draw(edit sheet: Sheet, solids: [Solid]) {
+  stage = Stage(solids)
+  for solid in solids {
+    for line in solid.mesh.contours(
+      solid.mesh.spots.map(spot => 0.4 * spot.normal.dot(eye.toward))
+    ) {
+      trace_line(edit sheet, :black, line, spot => stage.is_visible(spot))
+    }
+
+    for hatching in solid.hatchings {
+      for line in solid.mesh.contours(hatching.values, hatching.is_phase) {
+        stage.shade(edit sheet, hatching.pen, line, hatching.from)
+      }
+    }
+  }
+
+  stage.draw_shadows(edit sheet)
+}
+
+// Each line starts at a slightly different darkness, so that a tone has a feathered edge.
+fn Stage.shade(self, edit sheet: Sheet, pen: Pen, line: [Spot], from: F64) {
+  threshold = from + 0.07 * noise(line[0].at.xy(), 0.037)
+  trace_line(edit sheet, pen, line, spot => @is_visible(spot) and @darkness(spot) >= threshold)
+}
+
+// Rules level lines across the table, which are inked only in shadow.
+fn Stage.draw_shadows(self, edit sheet: Sheet) {
+  thresholds = [0.16, 0.42, 0.27, 0.55]
+  start = @low.xy() - xy(shadow_reach, shadow_reach)
+  size = (@high - @low).xy() + xy(shadow_reach, shadow_reach) * 2.0
+  for row in 0..(size.y / 0.52).to_int_clamped() {
+    line = List.filled_by((size.x / 0.7).to_int_clamped(), column => {
+      at = start + xy(0.7 * F64(column), 0.52 * F64(row))
+      Spot { at: raised(at + xy(0, 0.3 * noise(at, 9.0)), 0), normal: xyz(0, 0, 1) }
+    })
+
+    @shade(edit sheet, :slate, line, thresholds[row % 4])
+  }
+}
+
+// Draws the stretches of a line that pass a test.
+fn trace_line(edit sheet: Sheet, pen: Pen, line: [Spot], is_inked: fn(Spot) -> Bool) {
+  var stroke = List<Point>()
+  for i, spot in line {
+    if is_inked(spot) {
+      if stroke.is_empty() and i > 0 { stroke.push(last_inked(spot, line[i - 1], is_inked)) }
+      stroke.push(eye.flatten(spot.at))
+    } else if not stroke.is_empty() {
+      stroke.push(last_inked(line[i - 1], spot, is_inked))
+      lift_pen(edit sheet, pen, edit stroke)
+    }
+  }
+
+  lift_pen(edit sheet, pen, edit stroke)
+}
+
+// Finds where the ink stops between two spots, by halving.
+fn last_inked(inked: Spot, bare: Spot, is_inked: fn(Spot) -> Bool) -> Point {
+  var share = 0.0
+  for step in [0.5, 0.25, 0.125] {
+    if is_inked(inked.mix(bare, share + step)) { share += step }
+  }
+
+  eye.flatten(inked.at.mix(bare.at, share))
+}
+
+fn lift_pen(edit sheet: Sheet, pen: Pen, edit stroke: List<Point>) {
+  if geometry.length_of(stroke) >= shortest_stroke { sheet.draw(pen, stroke) }
+  stroke.clear()
+}

@@ -1,0 +1,65 @@
+const ball_radius = 10.0
+
+// A ball that's hatched all over in one pen.
+fn ball(center: Point3, pen: Pen, from: F64 = -9.0) -> Solid {
+  points = List.filled_by(41 * 80, i => {
+    (down, around) = (pi * fraction(i / 80, 40), tau * fraction(i % 80, 80))
+    center + raised(geometry.direction(around) * down.sin(), down.cos()) * ball_radius
+  })
+
+  hatching = Hatching { pen, values: points.map(at => at.x / 0.5 + 0.1), from }
+  Solid { mesh: Mesh.wrapped(points, 80), hatchings: [hatching] }
+}
+
+fn drawn(solids: [Solid]) -> Sheet {
+  var sheet = Sheet(200.0)
+  draw(edit sheet, solids)
+  sheet
+}
+
+// The length that a pen draws in part of the sheet.
+fn ink(sheet: Sheet, pen: Pen, is_counted: fn(Point) -> Bool) -> F64 {
+  var length = 0.0
+  for stroke in sheet.strokes.filter(stroke => stroke.pen == pen) {
+    for i in 1..stroke.points.size {
+      (start, end) = (stroke.points[i - 1], stroke.points[i])
+      if is_counted(start.mix(end, 0.5)) { length += (end - start).length() }
+    }
+  }
+
+  length
+}
+
+test "a ball's outline is one whole circle" {
+  center = xyz(80, 80, 10)
+  outlines = drawn([ball(center, :ochre)]).strokes.filter(stroke => stroke.pen == :black)
+  expect outlines.size == 1
+  expect geometry.length_of(outlines[0].points).is_near(tau * ball_radius, 0.3)
+}
+
+test "no stroke of a far ball, or of the table, shows through a near one" {
+  (near, far) = (xyz(80, 80, 30), xyz(88, 64, 10))
+  sheet = drawn([ball(near, :ochre), ball(far, :sanguine)])
+  middle = eye.flatten(near)
+  expect (eye.flatten(far) - middle).length() < ball_radius
+  expect ink(sheet, :sanguine, _ => true) > 100.0
+  for stroke in sheet.strokes.filter(stroke => stroke.pen != :ochre) {
+    for i in 1..stroke.points.size {
+      expect geometry.distance_to_segment(middle, stroke.points[i - 1], stroke.points[i]) > 9.8
+    }
+  }
+}
+
+test "a ball's own far side is hidden" {
+  sheet = drawn([ball(xyz(80, 80, 10), :ochre)])
+
+  // Lines half a unit apart fill its disc once, and not twice.
+  expect 0.95 < ink(sheet, :ochre, _ => true) / (pi * ball_radius * ball_radius / 0.5) < 1.1
+}
+
+test "shade and shadow fall away from the sun, which is on the left" {
+  sheet = drawn([ball(xyz(80, 80, 10), :ochre, from: 0.5)])
+  for pen in [Pen.ochre, Pen.slate] {
+    expect ink(sheet, pen, at => at.x > 80.0) > 3.0 * ink(sheet, pen, at => at.x < 80.0)
+  }
+}
