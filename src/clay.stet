@@ -1,6 +1,6 @@
 // Presses a rally's lumps into its ring, as seen from above. The ring's center is the origin.
 import math { pi }
-import ./geometry { Point, direction }
+import ./geometry { Point, direction, fraction }
 import ./outline { Outline }
 import ./ring { Ring }
 import ./votes { Rally }
@@ -9,7 +9,7 @@ pub const lump_radius = 12.0
 pub const lump_area = pi * lump_radius * lump_radius
 
 // How much of a ring's floor the needed lumps cover. The rest is the creases between them.
-const packing = 0.85
+const packing = 0.87
 
 // The gap that's left between two pieces of clay, so that each keeps an outline of its own.
 const clearance = 0.3
@@ -38,7 +38,10 @@ pub fn press_rally(rally: Rally, seats: [F64]) -> Pressing {
 
   ring = Ring.whole(ring_radius(rally.needed()))
   var outlines = List<Outline>()
-  for sneezer in rally.sneezers { press(edit outlines, direction(seats[sneezer]), ring) }
+  for sneezer in rally.sneezers {
+    fill = fraction(outlines.size, rally.needed() - 1)
+    press(edit outlines, direction(seats[sneezer]), fill, ring)
+  }
 
   if not outlines.all(outline => outline.area().is_near(lump_area, 0.001)) {
     panic("each lump keeps its area")
@@ -52,10 +55,11 @@ pub fn press_rally(rally: Rally, seats: [F64]) -> Pressing {
 }
 
 // Drives a round lump in from the rim, far enough to dent the ones that are there. It's firm while
-// it moves, and then it softens and settles with the rest.
-fn press(edit outlines: List<Outline>, toward_nose: Point, ring: Ring) {
+// it moves, and then it softens and settles with the rest. `fill` runs from 0 for the first lump,
+// which goes to the center, to 1 for the last that's needed, which barely gets in.
+fn press(edit outlines: List<Outline>, toward_nose: Point, fill: F64, ring: Ring) {
   start = toward_nose * (ring.radius + lump_radius)
-  depth = min(0.64 * lump_radius * F64(outlines.size).sqrt(), ring.radius - lump_radius - 0.5)
+  depth = (ring.radius - lump_radius - 0.5) * fill.pow(0.62)
 
   // A slight sideways slip lets it slide off a lump that it meets head on, and not cut it in two.
   end = toward_nose * depth + toward_nose.perpendicular() * 1.5

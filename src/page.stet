@@ -1,11 +1,10 @@
 // Arranges a day on the sheet.
-import math { tau }
-import ./clay
 import ./engraving { Solid }
-import ./geometry { fraction, xy }
+import ./geometry { xy }
 import ./lettering
 import ./pack { Dog }
 import ./plot { Sheet }
+import ./study
 import ./votes { Day }
 import ./whorls
 
@@ -25,11 +24,9 @@ pub fn draw(day: Day, seed: Int) -> Sheet {
     lettering.write_centered(edit sheet, :sanguine, rally.outcome(), middle + xy(0, 6.5), 2.4)
 
     center = engraving.on_table(middle + xy(0, 90))
-    seats = List.filled_by(day.pack.dogs.size, dog => tau * fraction(dog, day.pack.dogs.size))
-    pressing = clay.press_rally(rally, seats)
-    var coil = pressing.ring.solid()
-    coil.mesh.shift(center)
-    solids.push(coil)
+    var model = study.model(rally, day.pack.dogs)
+    for edit solid in model.solids { solid.mesh.shift(center) }
+    solids.append(model.solids)
   }
 
   engraving.draw(edit sheet, solids)

@@ -6,7 +6,7 @@ import ./geometry { Point }
 pub table Pen | color: Str | width: F64 {
   ochre       | "#cf962f"  | 0.3
   slate       | "#64798c"  | 0.2
-  sanguine    | "#b5432a"  | 0.3
+  sanguine    | "#b5432a"  | 0.35
   black       | "#221a17"  | 0.25
 }
 
