@@ -13,7 +13,7 @@ pub const title = "Carried by a Sneeze"
 const margin = 24.0
 const key_radius = 11.0
 const key_spacing = 29.0
-const study_width = 180.0
+const study_width = 195.0
 
 pub fn draw(day: Day, seed: Int) -> Sheet {
   var sheet = Sheet(2.0 * margin + study_width * F64(day.rallies.size))
@@ -23,7 +23,7 @@ pub fn draw(day: Day, seed: Int) -> Sheet {
     lettering.write_centered(edit sheet, :black, day.heading(rally), middle, 3.2)
     lettering.write_centered(edit sheet, :sanguine, rally.outcome(), middle + xy(0, 6.5), 2.4)
 
-    center = engraving.on_table(middle + xy(0, 90))
+    center = engraving.on_table(middle + xy(0, 100))
     var model = study.model(rally, day.pack.dogs)
     for edit solid in model.solids { solid.mesh.shift(center) }
     solids.append(model.solids)

@@ -5,7 +5,7 @@ import ./geometry { Point }
 // The pens are listed in the order to plot them, from light to dark. Widths are in millimeters.
 pub table Pen | color: Str | width: F64 {
   ochre       | "#cf962f"  | 0.3
-  slate       | "#64798c"  | 0.2
+  slate       | "#717d84"  | 0.25
   sanguine    | "#b5432a"  | 0.35
   black       | "#221a17"  | 0.25
 }

@@ -61,7 +61,7 @@ pub fn Ring.solid(self) -> Solid {
   Solid {
     mesh: Mesh.wrapped(points, girth_points),
     hatchings: [
-      Hatching { pen: :ochre, values: wraps, from: -0.06 },
+      Hatching { pen: :slate, values: wraps, from: -0.04 },
       Hatching { pen: :black, values: wraps.map(value => value + 0.5), from: 0.46 },
       Hatching { pen: :black, values: lengthwise, from: 0.74 },
     ],

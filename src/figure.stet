@@ -1,0 +1,165 @@
+// The dogs: pinched little figures with blotched coats and enormous ears.
+import ./engraving { Hatching, Solid, eye }
+import ./geometry { Point, Point3, direction, noise, raised, ramp, xy, xyz }
+import ./pack { Dog }
+import ./sculpture { Piece }
+
+const dark = 0.42
+const pale = -0.6
+
+// A figure's clay, and where its head is, so that the eyes and the nose can be stuck on.
+pub data Figure { pieces: List<Piece>, head: Point3, snout: Point3, is_awake: Bool }
+
+fn Figure.add(
+  edit self,
+  start: Point3,
+  end: Point3,
+  radii: (F64, F64),
+  blend: F64 = 1.6,
+  pigment: F64? = none,
+) {
+  @pieces.push(Piece { shape: :sausage(start, end, radii.0, radii.1), blend, pigment })
+}
+
+// How far it is from the middle of the head to the tip of the nose.
+const snout_length = 10.0
+
+// A dog that lies with its nose at `nose`, pointing along `facing`, and its body stretched out
+// along `back` and bent by `curl`. One that's awake holds its head up, and a sleeper rests it.
+pub fn lying(nose: Point, facing: Point, back: Point, curl: F64, is_awake: Bool) -> Figure {
+  head = nose - facing * snout_length
+  chest = head + (back - facing).normalize_or_zero() * (if is_awake { 5.5 } else { 8.0 })
+
+  // The dog rolls onto one hip, so that its hind legs and its tail come toward the viewer.
+  rear = back.rotate(direction(curl * back.x.sign()))
+  near = rear.perpendicular() * back.x.sign()
+  waist = chest + back * 8.0
+  hips = waist + rear * 7.5
+
+  var dog = Figure.new(
+    raised(head, if is_awake { 14.0 } else { 5.6 }),
+    raised(facing, if is_awake { -0.22 } else { -0.25 }),
+    is_awake,
+  )
+
+  dog.add(dog.head, raised(chest, 5.2), (3.0, 4.4))
+  dog.add(raised(chest, 4.6), raised(waist, 3.8), (5.0, 3.7))
+  dog.add(raised(waist, 3.8), raised(hips, 4.0), (3.7, 4.5))
+  for side in [-1.0, 1.0] {
+    across = facing.perpendicular() * side
+    elbow = raised(chest + across * 3.8, 2.0)
+    paw = raised(head + facing * (if is_awake { 6.0 } else { 4.5 }) + across * 4.2, 1.4)
+    dog.add(elbow, paw, (2.1, 1.3), blend: 0.9)
+    dog.add_paw(paw, raised(facing, 0))
+  }
+
+  knee = raised(hips - rear * 4.0 + near * 4.6, 2.6)
+  hock = raised(hips + rear * 1.5 + near * 7.6, 1.4)
+  paw = raised(hips - rear * 5.5 + near * 9.6, 1.3)
+  dog.add(raised(hips + near * 1.2, 4.6), knee, (4.2, 2.5), blend: 0.6)
+  dog.add(knee, hock, (2.0, 1.3), blend: 0.6)
+  dog.add(hock, paw, (1.3, 1.2), blend: 0.6)
+  dog.add_paw(paw, raised(-rear, 0))
+
+  root = hips + rear * 3.5
+  if is_awake {
+    dog.add_tail([
+      raised(root, 5.0),
+      raised(root + rear * 4.0, 6.5),
+      raised(root + rear * 6.0 - near * 1.5, 10.5),
+      raised(root + rear * 5.0 - near * 3.5, 14.5),
+    ])
+  } else {
+    dog.add_tail([
+      raised(root, 3.5),
+      raised(root + rear * 3.8 + near * 2.5, 1.8),
+      raised(root + rear * 4.6 + near * 7.0, 1.9),
+      raised(root + rear * 2.0 + near * 11.5, 1.2),
+    ])
+  }
+
+  dog
+}
+
+// Starts a figure with its head and ears.
+fn Figure.new(head: Point3, aim: Point3, is_awake: Bool) -> Figure {
+  snout = aim.normalize_or_zero()
+  var dog = Figure { pieces: [], head, snout, is_awake }
+  dog.add(head - snout * 0.6, head + snout * 0.8, (4.3, 3.9), pigment: -0.14)
+  dog.add(head + snout * 3.5 - xyz(0, 0, 0.6), head + snout * 8.0, (2.5, 1.6), pigment: 0.25)
+
+  // The ears are turned to the viewer and spread, as a sculptor would, so that both always show.
+  facing = (eye.toward + snout * 0.4 + xyz(0, 0.35, 0)).normalize_or_zero()
+  lean = if is_awake { 0.48 } else { 0.66 }
+
+  // They sweep back from the snout, and further if the dog looks away, so as not to hide its face.
+  sweep = snout.x * (0.4 + 1.1 * max(-snout.y, 0.0))
+  for side in [-1.0, 1.0] {
+    tilt = direction(side * lean - sweep)
+    rise = eye.right * tilt.y - eye.down * tilt.x
+    up = (rise - facing * rise.dot(facing)).normalize_or_zero()
+    root = head + eye.right * (1.3 * side) - snout * 0.8 + xyz(0, 0, 1.6 + 0.6 * side * snout.x)
+    ear = sculpture.Shape.dish(root + up * 8.4 + facing * 1.2, up, facing, 4.4, 6.4)
+    dog.pieces.push(Piece { shape: ear, blend: 1.0, pigment: 0.2 })
+    dog.add(root, root + up * 3.0, (1.8, 1.3), blend: 0.8, pigment: 0.2)
+  }
+
+  dog
+}
+
+fn Figure.add_paw(edit self, ankle: Point3, toward: Point3) {
+  @add(ankle, ankle + toward * 1.3, (1.5, 1.6), blend: 0.6, pigment: pale)
+}
+
+// A wild dog's tail always ends in white.
+fn Figure.add_tail(edit self, joints: [Point3; 4]) {
+  @add(joints[0], joints[1], (1.4, 1.3), blend: 1.0)
+  @add(joints[1], joints[2], (1.3, 2.0), blend: 0.5, pigment: dark)
+  @add(joints[2].mix(joints[3], 0.25), joints[3], (2.0, 0.9), blend: 0.5, pigment: pale)
+}
+
+pub fn Figure.solids(self, dog: Dog) -> List<Solid> {
+  var skin = sculpture.surface(@pieces)
+  for edit spot in skin.spots {
+    spot.pigment = sculpture.pigment(@pieces, spot.at) else coat(spot.at - @head, dog)
+  }
+
+  slices = skin.spots.map(spot => spot.at.dot(xyz(0.78, 0.58, -0.2)) / 0.56)
+  across = skin.spots.map(spot => spot.at.dot(xyz(-0.55, 0.3, -0.78)) / 0.56)
+  body = Solid {
+    mesh: skin,
+    hatchings: [
+      Hatching { pen: :ochre, values: slices, from: -0.2 },
+      Hatching { pen: :black, values: slices.map(value => value + 0.5), from: 0.4 },
+      Hatching { pen: :black, values: across, from: 0.68 },
+    ],
+  }
+
+  [body, @face()]
+}
+
+// Blotches of black, tan and white, which are different for each dog.
+fn coat(from_head: Point3, dog: Dog) -> F64 {
+  at = eye.flatten(from_head) + xy(37.0, 61.0) * F64(Int(dog.whorl) + 1)
+  blotch = noise(at, 4.6) + 0.25 * noise(at, 1.7)
+  (dark + 0.14) * ramp(blotch, 0.16, 0.26) + pale * ramp(-blotch, 0.38, 0.48)
+}
+
+// A bead of black clay for the nose and for each open eye, or a thin roll for each shut one.
+fn Figure.face(self) -> Solid {
+  tip = @head + @snout * (snout_length - 1.1) + xyz(0, 0, 0.4)
+  across = raised(@snout.xy().perpendicular().normalize_or_zero(), 0)
+  var beads = Figure { ..self, pieces: [] }
+  beads.add(tip - across * 0.2, tip + across * 0.2, (1.15, 1.15), blend: 0.1)
+  for side in [-1.0, 1.0] {
+    near = @head + @snout * 2.9 + across * (2.3 * side) + xyz(0, 0, 2.7)
+    at = sculpture.nearest_spot(@pieces, near).at
+    (half, radius) = if @is_awake { (0.05, 0.8) } else { (0.8, 0.45) }
+    lid = (across * side - @snout * 0.7).normalize_or_zero() * half
+    beads.add(at - lid, at + lid, (radius, radius), blend: 0.1)
+  }
+
+  skin = sculpture.surface(beads.pieces)
+  values = skin.spots.map(spot => spot.at.x / 0.2)
+  Solid { mesh: skin, hatchings: [Hatching { pen: :black, values, from: -9.0 }] }
+}
