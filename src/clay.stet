@@ -1,8 +1,8 @@
 // Presses a rally's lumps into its ring, as seen from above. The ring's center is the origin.
 import math { pi }
-import ./geometry { Point, direction, fraction }
+import ./geometry { Point, direction, fraction, ramp }
 import ./outline { Outline }
-import ./ring { Ring }
+import ./ring { Ring, joint_angle }
 import ./votes { Rally }
 
 pub const lump_radius = 12.0
@@ -20,6 +20,7 @@ const easy_thickness = 11.2
 const least_thickness = 8.3
 
 const press_steps = 220.0
+const spill_steps = 130
 const settle_steps = 40
 
 pub data Lump { sneezer: Size, outline: Outline }
@@ -36,11 +37,19 @@ pub fn press_rally(rally: Rally, seats: [F64]) -> Pressing {
   claim result.lumps.size == rally.sneezers.size
   claim every i in 0..rally.sneezers.size { result.lumps[i].sneezer == rally.sneezers[i] }
 
-  ring = Ring.whole(ring_radius(rally.needed()))
+  // The ring splits exactly when the needed count is reached.
+  claim result.ring.is_split == (result.lumps.size == rally.needed())
+
+  var ring = Ring.whole(ring_radius(rally.needed()))
   var outlines = List<Outline>()
   for sneezer in rally.sneezers {
     fill = fraction(outlines.size, rally.needed() - 1)
     press(edit outlines, direction(seats[sneezer]), fill, ring)
+  }
+
+  if rally.is_carried {
+    ring = ring.split()
+    spill(edit outlines, ring)
   }
 
   if not outlines.all(outline => outline.area().is_near(lump_area, 0.001)) {
@@ -72,6 +81,21 @@ fn press(edit outlines: List<Outline>, toward_nose: Point, fill: F64, ring: Ring
   }
 
   outlines.push(Outline.circle(end, lump_radius))
+  for _ in 0..settle_steps { _ = squeeze(edit outlines, ring, none) }
+}
+
+// Slumps the lumps toward a split ring's gap, and the nearest ones into it.
+fn spill(edit outlines: [Outline], ring: Ring) {
+  toward_gap = direction(joint_angle)
+  for _ in 0..spill_steps {
+    for edit outline in outlines {
+      nearness = ramp(outline.center().dot(toward_gap) / ring.radius, -0.5, 0.9)
+      outline.shift(toward_gap * (0.07 * nearness))
+    }
+
+    _ = squeeze(edit outlines, ring, none)
+  }
+
   for _ in 0..settle_steps { _ = squeeze(edit outlines, ring, none) }
 }
 

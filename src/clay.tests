@@ -76,3 +76,10 @@ test "lumps keep their area and stay apart, even when every push comes from one 
   expect_sound(pressed(:follower, sneezers[..6]))
   expect_sound(pressed(:leader, sneezers[..5]))
 }
+
+test "the ring holds until the last needed sneeze" {
+  sneezers: List<Size> = [1, 6, 3, 0, 5]
+  count = each(1..=5)
+  expect pressed(:leader, sneezers[..count]).ring.is_split == (count == 5)
+  expect not pressed(:follower, sneezers[..count]).ring.is_split
+}

@@ -15,7 +15,8 @@ pub fn model(rally: Rally, dogs: [Dog]) -> Study {
   angles = seats(dogs.size, rally)
   pressing = clay.press_rally(rally, angles)
   outlines = pressing.lumps.map(lump => lump.outline)
-  var solids: List<Solid> = [pressing.ring.solid()]
+  var solids = pressing.ring.crumbs()
+  solids.push(pressing.ring.solid())
   for i, lump in pressing.lumps {
     solids.push(pillow.solid(lump.outline, dogs[lump.sneezer].whorl, outlines[i + 1..]))
   }
