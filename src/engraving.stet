@@ -10,11 +10,20 @@ pub data Hatching { pen: Pen, values: List<F64>, is_phase: Bool = false, from: F
 
 pub data Solid { mesh: Mesh, hatchings: List<Hatching> }
 
+// Loose lines in the sanguine pen. The backing isn't drawn and casts no shadow, but it hides what
+// the threads pass over.
+pub data Ribbon { threads: List<List<Point3>>, backing: Mesh? = none }
+
 const elevation = 0.31 * pi
 pub const eye = View.from(pi / 2.0, elevation)
 
 // Returns the place on the table that's seen at a point of the sheet.
 pub fn on_table(point: Point) -> Point { xy(point.x, point.y / elevation.sin()) }
+
+// Returns the place at this height that's seen at a point of the sheet.
+pub fn at_height(point: Point, z: F64) -> Point3 {
+  raised(on_table(point + xy(0, z * elevation.cos())), z)
+}
 
 const sun_bearing = 0.97 * pi
 const sun_elevation = 0.27 * pi
@@ -30,12 +39,21 @@ const shortest_stroke = 0.4
 // lights all around the sky darken the creases.
 type Stage { low: Point3, high: Point3, seen: DepthMap, suns: List<DepthMap>, sky: List<DepthMap> }
 
-fn Stage.new(solids: [Solid]) -> Stage {
+// The eye's map leaves room for the backings, which are added later.
+fn Stage.new(solids: [Solid], backings: [Mesh]) -> Stage {
   var low = solids[0].mesh.spots[0].at, high = low
   for solid in solids {
     for spot in solid.mesh.spots { (low, high) = (low.min(spot.at), high.max(spot.at)) }
   }
 
+  var seen_low = low, seen_high = high
+  for backing in backings {
+    for spot in backing.spots {
+      (seen_low, seen_high) = (seen_low.min(spot.at), seen_high.max(spot.at))
+    }
+  }
+
+  seen = DepthMap(eye, seen_low, seen_high, 0.14)
   suns = List.filled_by(sun_count, i => {
     wander = geometry.direction(tau * fraction(i, sun_count))
     view = View.from(sun_bearing + 0.24 * wander.x, sun_elevation + 0.15 * wander.y)
@@ -47,7 +65,7 @@ fn Stage.new(solids: [Solid]) -> Stage {
     DepthMap(view, low, high, 0.6)
   })
 
-  var stage = Stage { low, high, seen: DepthMap(eye, low, high, 0.14), suns, sky }
+  var stage = Stage { low, high, seen, suns, sky }
   for solid in solids {
     stage.seen.add(solid.mesh)
     for edit light in stage.suns { light.add(solid.mesh) }
@@ -80,8 +98,19 @@ fn light_on(spot: Spot, lights: [DepthMap]) -> F64 {
   total / F64(lights.size)
 }
 
-pub fn draw(edit sheet: Sheet, solids: [Solid]) {
-  stage = Stage(solids)
+pub fn draw(edit sheet: Sheet, solids: [Solid], ribbons: [Ribbon] = []) {
+  backings = ribbons.filter_map(ribbon => ribbon.backing)
+  var stage = Stage(solids, backings)
+
+  // Ribbons have already been woven over and under each other, so only clay may hide their threads.
+  for ribbon in ribbons {
+    for thread in ribbon.threads {
+      line = thread.map(at => Spot { at, normal: xyz(0, 0, 1) })
+      trace_line(edit sheet, :sanguine, line, spot => stage.is_visible(spot))
+    }
+  }
+
+  for backing in backings { stage.seen.add(backing) }
   for solid in solids {
     for line in solid.mesh.contours(
       solid.mesh.spots.map(spot => 0.4 * spot.normal.dot(eye.toward))

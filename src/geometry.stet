@@ -58,6 +58,27 @@ pub fn length_of(line: [Point]) -> F64 {
   length
 }
 
+// The direction of a polyline at one of its points.
+pub fn tangent(line: [Point], i: Int) -> Point {
+  (line[min(i + 1, line.size - 1)] - line[max(i - 1, 0)]).normalize_or_zero()
+}
+
+// Returns points that are `step` apart along a polyline, from its start.
+pub fn resampled(line: [Point], step: F64) -> List<Point> {
+  var points: List<Point> = [line[0]], ahead = step
+  for i in 1..line.size {
+    length = (line[i] - line[i - 1]).length()
+    while ahead <= length {
+      points.push(line[i - 1].mix(line[i], ahead / length))
+      ahead += step
+    }
+
+    ahead -= length
+  }
+
+  points
+}
+
 // Cuts each corner of a polyline, and leaves its ends where they are.
 pub fn rounded(line: [Point]) -> List<Point> {
   var result: List<Point> = [line[0]]
@@ -68,6 +89,18 @@ pub fn rounded(line: [Point]) -> List<Point> {
 
   result.push(line[line.size - 1])
   result
+}
+
+// Irons the kinks out of a polyline, more with each round, and leaves its ends where they are.
+pub fn smoothed(line: [Point], rounds: Int) -> List<Point> {
+  var points = copy line
+  for _ in 0..rounds {
+    for i in 1..points.size - 1 {
+      points[i] = points[i].mix(points[i - 1].mix(points[i + 1], 0.5), 0.5)
+    }
+  }
+
+  points
 }
 
 // Drops the points that move a polyline by less than the tolerance (Douglas and Peucker's method).
@@ -89,3 +122,5 @@ expect simplified([xy(0, 0), xy(1, 0.01), xy(2, 0), xy(2, 2)], 0.1)
   == [xy(0, 0), xy(2, 0), xy(2, 2)]
 
 expect rounded([xy(0, 0), xy(4, 0), xy(4, 4)]) == [xy(0, 0), xy(3, 0), xy(4, 1), xy(4, 4)]
+
+expect resampled([xy(0, 0), xy(3, 0), xy(3, 4)], 2.0) == [xy(0, 0), xy(2, 0), xy(3, 1), xy(3, 3)]

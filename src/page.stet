@@ -1,11 +1,14 @@
 // Arranges a day on the sheet.
-import ./engraving { Solid }
-import ./geometry { xy }
+import random
+import ./engraving { Ribbon, Solid }
+import ./geometry { Point, xy }
 import ./lettering
 import ./pack { Dog }
 import ./plot { Sheet }
+import ./ribbons
 import ./study
-import ./votes { Day }
+import ./trails { Field }
+import ./votes { Day, Rally }
 import ./whorls
 
 pub const title = "Carried by a Sneeze"
@@ -13,28 +16,57 @@ pub const title = "Carried by a Sneeze"
 const margin = 24.0
 const key_radius = 11.0
 const key_spacing = 29.0
-const study_width = 195.0
+
+// How far the dogs reach beyond their ring's floor, to either side.
+const dog_reach = 55.0
+
+// How far down the sheet the rings' centers are, and where the row ends.
+const row_middle = 124.0
+const row_bottom = 200.0
 
 pub fn draw(day: Day, seed: Int) -> Sheet {
-  var sheet = Sheet(2.0 * margin + study_width * F64(day.rallies.size))
-  var solids = List<Solid>()
-  for i, rally in day.rallies {
-    middle = xy(margin + study_width * (F64(i) + 0.5), margin + 8.0)
-    lettering.write_centered(edit sheet, :black, day.heading(rally), middle, 3.2)
-    lettering.write_centered(edit sheet, :sanguine, rally.outcome(), middle + xy(0, 6.5), 2.4)
-
-    center = engraving.on_table(middle + xy(0, 100))
-    var model = study.model(rally, day.pack.dogs)
-    for edit solid in model.solids { solid.mesh.shift(center) }
-    solids.append(model.solids)
+  studies = day.rallies.map(rally => study.model(rally, day.pack.dogs))
+  var centers = List<Point>(), right = margin
+  for model in studies {
+    reach = model.pressing.ring.radius + dog_reach
+    centers.push(xy(right + reach, row_middle))
+    right += 2.0 * reach
   }
 
-  engraving.draw(edit sheet, solids)
+  var sheet = Sheet(right + margin), solids = List<Solid>(), woven = List<Ribbon>()
+  var rng = random.stream(seed, 1)
+  for i, model in studies {
+    write_caption(edit sheet, day, day.rallies[i], centers[i].x)
+    var moved = copy model.solids
+    for edit solid in moved { solid.mesh.shift(engraving.on_table(centers[i])) }
+    solids.append(moved)
+    if model.pressing.ring.is_split {
+      field = Field {
+        left: margin,
+        top: row_bottom + 22.0,
+        bottom: sheet.height() - margin - 2.0 * key_radius - 26.0,
+      }
+
+      hunt = trails.unwind(model.pressing, centers[i], field, edit rng)
+      woven.append(ribbons.weave(hunt, xy(sheet.width, sheet.height())))
+    }
+  }
+
+  engraving.draw(edit sheet, solids, woven)
+  write_title(edit sheet, seed)
+  draw_key(edit sheet, day.pack.dogs)
+  sheet
+}
+
+fn write_caption(edit sheet: Sheet, day: Day, rally: Rally, x: F64) {
+  lettering.write_centered(edit sheet, :black, day.heading(rally), xy(x, margin + 2.0), 3.4)
+  lettering.write_centered(edit sheet, :sanguine, rally.outcome(), xy(x, margin + 9.0), 2.6)
+}
+
+fn write_title(edit sheet: Sheet, seed: Int) {
   baseline = xy(margin, sheet.height() - margin)
   lettering.write(edit sheet, :black, title, baseline - xy(0, 9), 7.0)
   lettering.write(edit sheet, :sanguine, "The votes of a wild dog pack, day {seed}", baseline, 2.6)
-  draw_key(edit sheet, day.pack.dogs)
-  sheet
 }
 
 // Shows each dog's whorl unsquashed, above its name.

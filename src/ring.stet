@@ -70,7 +70,7 @@ pub fn Ring.solid(self) -> Solid {
   total = geometry.length_of(path)
   var points = List<Point3>(), wraps = List<F64>(), length = 0.0
   for i, center in path {
-    along = (path[min(i + 1, path.size - 1)] - path[max(i - 1, 0)]).normalize_or_zero()
+    along = geometry.tangent(path, i)
     length += (center - path[max(i - 1, 0)]).length()
     to_end = min(length, total - length)
     for step in 0..girth_points {

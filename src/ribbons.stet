@@ -1,0 +1,81 @@
+// Draws trails as bands of ridges, which are narrow between the lumps, spread outside the ring and
+// then fray away.
+import math { pi }
+import ./depth { DepthMap, View }
+import ./engraving { Ribbon, at_height }
+import ./geometry { Point, Point3, noise, raised, ramp, tangent, xy, xyz }
+import ./mesh { Mesh }
+import ./trails { Trail, crease_height, step }
+
+const thread_count = 7
+
+// The last stretch of a trail has no ridges left.
+pub const bare_length = 42.0
+
+// A cut across a band. Threads that are absent there are none.
+data Section { threads: List<Point?>, edges: [Point; 2], height: F64 }
+
+// Where trails cross, a later one passes over an earlier one, and each passes over its own past.
+pub fn weave(all: [Trail], sheet_size: Point) -> List<Ribbon> {
+  bands = List.filled_by(all.size, i => sections(all[i], F64(i)))
+  var stack = DepthMap(View.from(pi / 2.0, pi / 2.0), xyz(0, 0, 0), raised(sheet_size, 0), 0.2)
+  for layer, band in bands {
+    edges =
+      List.filled_by(2 * band.size, i => raised(band[i / 2].edges[i % 2], level(layer, i / 2)))
+    stack.add(Mesh.wrapped(edges, 2))
+  }
+
+  List.filled_by(bands.size, layer => {
+    edges = bands[layer].flat_map(cut => cut.edges.map(at => at_height(at, cut.height)))
+    Ribbon { threads: threads_of(bands[layer], layer, stack), backing: Mesh.wrapped(edges, 2) }
+  })
+}
+
+// A section's place in the stack of bands.
+fn level(layer: Int, section: Int) -> F64 { F64(10_000 * layer + section) }
+
+fn threads_of(band: [Section], layer: Int, stack: DepthMap) -> List<List<Point3>> {
+  var threads = List<List<Point3>>()
+  for k in 0..thread_count {
+    var thread = List<Point3>()
+    for i, cut in band {
+      if cut.threads[k] is some(at) and stack.exposure(raised(at, level(layer, i)), 16.0) > 0.5 {
+        thread.push(at_height(at, cut.height))
+      } else if not thread.is_empty() {
+        threads.push(replace(edit thread, []))
+      }
+    }
+  }
+
+  threads
+}
+
+fn sections(trail: Trail, variety: F64) -> List<Section> {
+  end = step * F64(trail.path.size) - bare_length
+  spread_at = trail.inside_length + 8.0 * noise(xy(variety, 0.5), 0.7)
+  List.filled_by(trail.path.size, i => {
+    run = step * F64(i)
+    freed = ramp(run, spread_at - 14.0, spread_at + 70.0)
+    worn = ramp(run, end - 130.0, end)
+    swell = 1.0 + 0.5 * noise(xy(run, 99.0 * variety), 45.0)
+    spacing = 0.6 + 0.4 * (1.0 - ramp(run, 8.0, 20.0)) + 0.45 * freed * swell
+    across = tangent(trail.path, i).perpendicular() * spacing
+
+    var reach = 0.0
+    threads: List<Point?> = List.filled_by(thread_count, k => {
+      offset = F64(k - thread_count / 2)
+      has_begun = run > 2.0 * F64(k % 3) and (offset + 0.2 * freed).abs() <= 1.0 + 2.4 * freed
+      strength = 0.5 + 0.5 * noise(xy(run, 31.0 * F64(k) + 217.0 * variety), 9.0)
+      if not has_begun or run > end or strength < worn * (0.7 + 0.15 * offset.abs()) { return none }
+      reach = max(reach, offset.abs() + 0.5 + 0.4 * freed)
+      trail.path[i] + across * offset
+    })
+
+    // It starts above its own lump, sinks into the creases and then comes down to the table.
+    sunk = ramp(run, 9.0, 21.0)
+    landed = ramp(run, trail.inside_length - 5.0, trail.inside_length + 15.0)
+    height = 0.1 + (crease_height + 5.5 * (1.0 - sunk)) * (1.0 - landed)
+    edge = across * (reach * ramp(run, 0.0, 4.0))
+    Section { threads, edges: [trail.path[i] - edge, trail.path[i] + edge], height }
+  })
+}

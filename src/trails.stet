@@ -1,0 +1,129 @@
+// Unwinds the whorls of a split ring into paths across the sheet, in the sheet's coordinates.
+import math { tau }
+import random
+import ./clay { Pressing }
+import ./creases { Terrain }
+import ./engraving { eye }
+import ./geometry { Point, fraction, raised, ramp, resampled, tangent, xy }
+import ./outline { Outline }
+
+// The open ground below the row of studies, which the trails run across from right to left.
+pub data Field { left: F64, top: F64, bottom: F64 }
+
+// `path` runs from the top of a lump to the place that its sneezer has run to. It leaves the ring
+// after `inside_length`.
+pub data Trail { sneezer: Size, path: List<Point>, inside_length: F64 }
+
+// The distance between the points of a path.
+pub const step = 0.5
+
+// How high above the table a trail runs, between the lumps.
+pub const crease_height = 4.6
+
+// Returns a trail for each lump. A dog that sneezed more than once has trails that run together.
+pub fn unwind(
+  pressing: Pressing,
+  center: Point,
+  field: Field,
+  edit rng: random.Rng,
+) -> List<Trail> {
+  tops = pressing.lumps.map(lump => top_of(lump.outline, center))
+  wall = pressing.ring.spine.map(at => center + eye.flatten(raised(at, crease_height)))
+  reach = xy(1, 1) * (pressing.ring.radius + 30.0)
+  terrain = Terrain(tops, wall, center - reach, center + reach)
+
+  // The trails leave side by side, and the leftmost turns into the top lane.
+  order = List.filled_by(tops.size, i => i).sorted_by(i => tops[i].center().x)
+  var runners = List<Size>()
+  for i in order { runners.push_unique(pressing.lumps[i].sneezer) }
+  lanes = plan_lanes(runners.size, center.x, field, edit rng)
+
+  var trails = List<Trail>()
+  for slot, i in order {
+    sneezer = pressing.lumps[i].sneezer
+    lane = lanes[runners.find(sneezer) else panic("every sneezer has a lane")]
+    across = (F64(slot) + 0.5) / F64(order.size)
+    exit = wall[0].mix(wall[wall.size - 1], 0.18 + 0.64 * across)
+    inside = way_out(tops[i], terrain, exit)
+    outside = curled(course(exit, across, lane, edit rng), edit rng)
+    path = geometry.smoothed(resampled(inside + outside, step), 50)
+    trails.push(Trail { sneezer, path, inside_length: geometry.length_of(inside) })
+  }
+
+  trails
+}
+
+// The outline of a lump's shoulders, as it's seen on the sheet.
+fn top_of(outline: Outline, center: Point) -> Outline {
+  var top = outline
+  for edit point in top.points { point = center + eye.flatten(raised(point, crease_height)) }
+  top
+}
+
+// Peels off the edge of a lump's whorl, and threads between the other lumps to the gap.
+fn way_out(top: Outline, terrain: Terrain, exit: Point) -> List<Point> {
+  turning = if top.center().x < exit.x { 1 } else { -1 }
+  toward = (exit - top.center()).normalize_or_zero()
+  side = toward * 0.45 - toward.perpendicular() * F64(turning)
+  last = top.points.find_max_by(point => point.dot(side)) else panic("an outline has points")
+  peel = List.filled_by(13, k => {
+    i = last + turning * (k - 12)
+    inward = (top.point(i + 2) - top.point(i - 2)).normalize_or_zero().perpendicular()
+    top.point(i) + inward * (4.0 - 3.6 * fraction(k, 12))
+  })
+
+  peel + geometry.smoothed(terrain.route(peel[12], exit), 10)
+}
+
+// Where one dog's trails end, and how they sway on the way there.
+data Lane { end: Point, sway: F64 }
+
+// Neighboring lanes end far apart, so that there's room for a dog at the head of each.
+fn plan_lanes(count: Size, start_x: F64, field: Field, edit rng: random.Rng) -> List<Lane> {
+  sway = tau * rng.float()
+  room = start_x - field.left
+  List.filled_by(count, i => {
+    lag = [0.15, 0.0, 0.3][i % 3] + 0.04 * rng.float()
+    y = field.top + (field.bottom - field.top) * (F64(i) + 0.5) / F64(count)
+    Lane { end: xy(field.left + 48.0 + room * lag, y), sway: sway + 0.3 * F64(i) }
+  })
+}
+
+// Drops from the gap, swings to the left and runs along a lane.
+fn course(exit: Point, across: F64, lane: Lane, edit rng: random.Rng) -> List<Point> {
+  stray = 24.0 * (rng.float() - 0.5)
+  drop = lane.end.y - exit.y
+  corner = xy(exit.x - 26.0 + 95.0 * across, lane.end.y + stray)
+  var way: List<Point> = [exit + xy(0, 2), exit + xy(0, 2.0 + 0.2 * drop)]
+  way.push(xy(corner.x, exit.y + 0.6 * drop))
+  stages = 9
+  for stage in 1..=stages {
+    share = fraction(stage, stages)
+    at = corner.mix(lane.end, share)
+    swing = 17.0 * (at.x / 44.0 + lane.sway).sin() * (1.0 - ramp(share, 0.5, 0.9))
+    way.push(at + xy(0, swing))
+  }
+
+  for _ in 0..5 { way = geometry.rounded(way) }
+  resampled(way, fine_step)
+}
+
+const fine_step = 0.2
+
+// Throws in what's left of the whorl: loops that shrink as it straightens out.
+fn curled(way: [Point], edit rng: random.Rng) -> List<Point> {
+  length = geometry.length_of(way)
+  var curls = copy way, start = length * (0.14 + 0.2 * rng.float())
+  var radius = 9.5 + 3.5 * rng.float()
+  while radius > 5.5 and start < length - 190.0 {
+    for i in 0..way.size {
+      turn = tau * ramp(fine_step * F64(i), start, start + 2.6 * radius)
+      curls[i] += (xy(turn.sin(), 1.0 - turn.cos()) * radius).rotate(tangent(way, i))
+    }
+
+    start += 3.0 * radius + 30.0 + 60.0 * rng.float()
+    radius *= 0.66
+  }
+
+  curls
+}
