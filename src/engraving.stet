@@ -14,6 +14,23 @@ pub data Solid { mesh: Mesh, hatchings: List<Hatching> }
 // the threads pass over.
 pub data Ribbon { threads: List<List<Point3>>, backing: Mesh? = none }
 
+pub data Scene { solids: List<Solid> = [], ribbons: List<Ribbon> = [] }
+
+pub fn Scene.add(edit self, take other: Scene) {
+  @solids.append(take other.solids)
+  @ribbons.append(take other.ribbons)
+}
+
+pub fn Scene.shift(edit self, by: Point) {
+  for edit solid in @solids { solid.mesh.shift(by) }
+  for edit ribbon in @ribbons {
+    if edit ribbon.backing is some(backing) { backing.shift(by) }
+    for edit thread in ribbon.threads {
+      for edit at in thread { at += raised(by, 0) }
+    }
+  }
+}
+
 const elevation = 0.31 * pi
 pub const eye = View.from(pi / 2.0, elevation)
 
@@ -98,12 +115,12 @@ fn light_on(spot: Spot, lights: [DepthMap]) -> F64 {
   total / F64(lights.size)
 }
 
-pub fn draw(edit sheet: Sheet, solids: [Solid], ribbons: [Ribbon] = []) {
-  backings = ribbons.filter_map(ribbon => ribbon.backing)
-  var stage = Stage(solids, backings)
+pub fn draw(edit sheet: Sheet, scene: Scene) {
+  backings = scene.ribbons.filter_map(ribbon => ribbon.backing)
+  var stage = Stage(scene.solids, backings)
 
   // Ribbons have already been woven over and under each other, so only clay may hide their threads.
-  for ribbon in ribbons {
+  for ribbon in scene.ribbons {
     for thread in ribbon.threads {
       line = thread.map(at => Spot { at, normal: xyz(0, 0, 1) })
       trace_line(edit sheet, :sanguine, line, spot => stage.is_visible(spot))
@@ -111,7 +128,7 @@ pub fn draw(edit sheet: Sheet, solids: [Solid], ribbons: [Ribbon] = []) {
   }
 
   for backing in backings { stage.seen.add(backing) }
-  for solid in solids {
+  for solid in scene.solids {
     for line in solid.mesh.contours(
       solid.mesh.spots.map(spot => 0.4 * spot.normal.dot(eye.toward))
     ) {

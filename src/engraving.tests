@@ -13,7 +13,7 @@ fn ball(center: Point3, pen: Pen, from: F64 = -9.0) -> Solid {
 
 fn drawn(solids: [Solid]) -> Sheet {
   var sheet = Sheet(200.0)
-  draw(edit sheet, solids)
+  draw(edit sheet, Scene { solids })
   sheet
 }
 

@@ -81,6 +81,50 @@ pub fn lying(nose: Point, facing: Point, back: Point, curl: F64, is_awake: Bool)
   dog
 }
 
+// A dog at full gallop, with its hips over `at`. `stride` runs from 0, with its legs gathered under
+// it, to 1, with them flung out.
+pub fn running(at: Point, heading: Point, stride: F64) -> Figure {
+  ahead = raised(heading, 0)
+  near = raised(heading.perpendicular() * heading.x.sign(), 0)
+
+  // It leans away from the viewer, who would otherwise see little but its back.
+  up = (xyz(0, 0, 1) - near * 0.75).normalize_or_zero()
+  hips = raised(at, 0) + up * 13.5
+  chest = hips + ahead * (12.0 + 3.0 * stride) + up * (0.8 * stride)
+  waist = hips.mix(chest, 0.4) + up * (2.0 - 1.8 * stride)
+
+  var dog = Figure.new(chest + ahead * 8.5 + up * 4.2, ahead - up * 0.15 + near * 0.1, true)
+  dog.add(dog.head, chest + ahead, (2.9, 3.9))
+  dog.add(chest - up * 0.6, waist, (4.7, 2.9))
+  dog.add(waist, hips, (2.9, 3.6))
+  for side in [-1.0, 1.0] {
+    // Angles are measured forward from straight down. The far legs lag behind the near ones.
+    reach = stride + 0.14 * (side - 1.0)
+    shoulder = chest + near * (2.0 * side) - up * 1.5
+    dog.add_leg(shoulder, ahead, up, 2.3, [1.9 * reach - 0.6, 2.5 * reach - 1.0])
+    dog.add_leg(hips + near * (1.9 * side), ahead, up, 3.1, [0.9 - 1.6 * reach, 0.2 - 1.6 * reach])
+  }
+
+  root = hips - ahead * 3.0 + up * 1.2
+  dog.add_tail([
+    root,
+    root - ahead * 4.0 + up * 1.2,
+    root - ahead * 8.0 + up * (4.0 - 2.0 * stride),
+    root - ahead * 12.0 + up * (7.5 - 3.0 * stride),
+  ])
+
+  dog
+}
+
+fn Figure.add_leg(edit self, top: Point3, ahead: Point3, up: Point3, girth: F64, angles: [F64; 2]) {
+  bones = angles.map(angle => ahead * angle.sin() - up * angle.cos())
+  knee = top + bones[0] * 6.2
+  ankle = knee + bones[1] * 5.4
+  @add(top, knee, (girth, 1.35), blend: 0.8)
+  @add(knee, ankle, (1.35, 1.05), blend: 0.4)
+  @add_paw(ankle, bones[1] * 0.7)
+}
+
 // Starts a figure with its head and ears.
 fn Figure.new(head: Point3, aim: Point3, is_awake: Bool) -> Figure {
   snout = aim.normalize_or_zero()

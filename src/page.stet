@@ -1,11 +1,11 @@
 // Arranges a day on the sheet.
 import random
-import ./engraving { Ribbon, Solid }
+import ./engraving { Scene }
 import ./geometry { Point, xy }
+import ./hunt
 import ./lettering
 import ./pack { Dog }
 import ./plot { Sheet }
-import ./ribbons
 import ./study
 import ./trails { Field }
 import ./votes { Day, Rally }
@@ -15,6 +15,7 @@ pub const title = "Carried by a Sneeze"
 
 const margin = 24.0
 const key_radius = 11.0
+const key_height = 42.0
 const key_spacing = 29.0
 
 // How far the dogs reach beyond their ring's floor, to either side.
@@ -33,26 +34,21 @@ pub fn draw(day: Day, seed: Int) -> Sheet {
     right += 2.0 * reach
   }
 
-  var sheet = Sheet(right + margin), solids = List<Solid>(), woven = List<Ribbon>()
-  var rng = random.stream(seed, 1)
+  var sheet = Sheet(right + margin), scene = Scene {}, rng = random.stream(seed, 1)
+  size = xy(sheet.width, sheet.height())
+  field = Field { left: margin, top: row_bottom + 28.0, bottom: size.y - margin - key_height }
   for i, model in studies {
     write_caption(edit sheet, day, day.rallies[i], centers[i].x)
-    var moved = copy model.solids
-    for edit solid in moved { solid.mesh.shift(engraving.on_table(centers[i])) }
-    solids.append(moved)
+    var placed = copy model.scene
+    placed.shift(engraving.on_table(centers[i]))
+    scene.add(placed)
     if model.pressing.ring.is_split {
-      field = Field {
-        left: margin,
-        top: row_bottom + 22.0,
-        bottom: sheet.height() - margin - 2.0 * key_radius - 26.0,
-      }
-
-      hunt = trails.unwind(model.pressing, centers[i], field, edit rng)
-      woven.append(ribbons.weave(hunt, xy(sheet.width, sheet.height())))
+      paths = trails.unwind(model.pressing, centers[i], field, edit rng)
+      scene.add(hunt.model(paths, day.pack.dogs, size))
     }
   }
 
-  engraving.draw(edit sheet, solids, woven)
+  engraving.draw(edit sheet, scene)
   write_title(edit sheet, seed)
   draw_key(edit sheet, day.pack.dogs)
   sheet

@@ -10,7 +10,7 @@ import ./trails { Trail, crease_height, step }
 const thread_count = 7
 
 // The last stretch of a trail has no ridges left.
-pub const bare_length = 42.0
+const bare_length = 52.0
 
 // A cut across a band. Threads that are absent there are none.
 data Section { threads: List<Point?>, edges: [Point; 2], height: F64 }

@@ -1,7 +1,7 @@
 // One rally, modeled in clay around the origin.
 import math { pi }
 import ./clay { Pressing }
-import ./engraving { Solid }
+import ./engraving { Scene }
 import ./figure { Figure }
 import ./geometry { direction, noise, xy }
 import ./pack { Dog }
@@ -9,7 +9,7 @@ import ./pillow
 import ./ring { Ring, coil_radius, joint_angle }
 import ./votes { Rally }
 
-pub data Study { pressing: Pressing, solids: List<Solid> }
+pub data Study { pressing: Pressing, scene: Scene }
 
 pub fn model(rally: Rally, dogs: [Dog]) -> Study {
   angles = seats(dogs.size, rally)
@@ -25,7 +25,7 @@ pub fn model(rally: Rally, dogs: [Dog]) -> Study {
     solids.append(seated(pressing.ring, angles[i], rally.sneezers.has(i)).solids(dog))
   }
 
-  Study { pressing, solids }
+  Study { pressing, scene: Scene { solids } }
 }
 
 // Returns the angle of each dog's nose. The dogs keep their order all day, and leave the near side

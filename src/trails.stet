@@ -45,7 +45,7 @@ pub fn unwind(
     across = (F64(slot) + 0.5) / F64(order.size)
     exit = wall[0].mix(wall[wall.size - 1], 0.18 + 0.64 * across)
     inside = way_out(tops[i], terrain, exit)
-    outside = curled(course(exit, across, lane, edit rng), edit rng)
+    outside = curled(course(exit, across, lane, field, edit rng), edit rng)
     path = geometry.smoothed(resampled(inside + outside, step), 50)
     trails.push(Trail { sneezer, path, inside_length: geometry.length_of(inside) })
   }
@@ -90,7 +90,7 @@ fn plan_lanes(count: Size, start_x: F64, field: Field, edit rng: random.Rng) -> 
 }
 
 // Drops from the gap, swings to the left and runs along a lane.
-fn course(exit: Point, across: F64, lane: Lane, edit rng: random.Rng) -> List<Point> {
+fn course(exit: Point, across: F64, lane: Lane, field: Field, edit rng: random.Rng) -> List<Point> {
   stray = 24.0 * (rng.float() - 0.5)
   drop = lane.end.y - exit.y
   corner = xy(exit.x - 26.0 + 95.0 * across, lane.end.y + stray)
@@ -101,7 +101,7 @@ fn course(exit: Point, across: F64, lane: Lane, edit rng: random.Rng) -> List<Po
     share = fraction(stage, stages)
     at = corner.mix(lane.end, share)
     swing = 17.0 * (at.x / 44.0 + lane.sway).sin() * (1.0 - ramp(share, 0.5, 0.9))
-    way.push(at + xy(0, swing))
+    way.push(xy(at.x, (at.y + swing).clamp(field.top, field.bottom)))
   }
 
   for _ in 0..5 { way = geometry.rounded(way) }
