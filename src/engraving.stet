@@ -16,6 +16,9 @@ pub data Ribbon { threads: List<List<Point3>>, backing: Mesh? = none }
 
 pub data Scene { solids: List<Solid> = [], ribbons: List<Ribbon> = [] }
 
+// A box on the sheet that no shadow is drawn in. `extent` is half of its size.
+pub data Clearing { middle: Point, extent: Point }
+
 pub fn Scene.add(edit self, take other: Scene) {
   @solids.append(take other.solids)
   @ribbons.append(take other.ribbons)
@@ -115,7 +118,7 @@ fn light_on(spot: Spot, lights: [DepthMap]) -> F64 {
   total / F64(lights.size)
 }
 
-pub fn draw(edit sheet: Sheet, scene: Scene) {
+pub fn draw(edit sheet: Sheet, scene: Scene, clearings: [Clearing] = []) {
   backings = scene.ribbons.filter_map(ribbon => ribbon.backing)
   var stage = Stage(scene.solids, backings)
 
@@ -142,7 +145,7 @@ pub fn draw(edit sheet: Sheet, scene: Scene) {
     }
   }
 
-  stage.draw_shadows(edit sheet)
+  stage.draw_shadows(edit sheet, clearings)
 }
 
 // Each line starts at a slightly different darkness, so that a tone has a feathered edge.
@@ -152,14 +155,22 @@ fn Stage.shade(self, edit sheet: Sheet, pen: Pen, line: [Spot], from: F64) {
 }
 
 // Rules level lines across the table, which are inked only in shadow.
-fn Stage.draw_shadows(self, edit sheet: Sheet) {
+fn Stage.draw_shadows(self, edit sheet: Sheet, clearings: [Clearing]) {
   thresholds = [0.16, 0.42, 0.27, 0.55]
   start = @low.xy() - xy(shadow_reach, shadow_reach)
   size = (@high - @low).xy() + xy(shadow_reach, shadow_reach) * 2.0
   for row in 0..(size.y / 0.52).to_int_clamped() {
+    y = start.y + 0.52 * F64(row)
+    crossed = clearings.filter(box => (y * elevation.sin() - box.middle.y).abs() < box.extent.y)
     line = List.filled_by((size.x / 0.7).to_int_clamped(), column => {
-      at = start + xy(0.7 * F64(column), 0.52 * F64(row))
-      Spot { at: raised(at + xy(0, 0.3 * noise(at, 9.0)), 0), normal: xyz(0, 0, 1) }
+      at = xy(start.x + 0.7 * F64(column), y)
+      pigment = if crossed.any(box => (at.x - box.middle.x).abs() < box.extent.x) {
+        -1.0
+      } else {
+        0.0
+      }
+
+      Spot { at: raised(at + xy(0, 0.3 * noise(at, 9.0)), 0), normal: xyz(0, 0, 1), pigment }
     })
 
     @shade(edit sheet, :slate, line, thresholds[row % 4])

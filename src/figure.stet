@@ -7,8 +7,8 @@ import ./sculpture { Piece }
 const dark = 0.42
 const pale = -0.6
 
-// A figure's clay, and where its head is, so that the eyes and the nose can be stuck on.
-pub data Figure { pieces: List<Piece>, head: Point3, snout: Point3, is_awake: Bool }
+// A figure's clay, where its body and its head are, and which way its snout points.
+pub data Figure { pieces: List<Piece>, middle: Point3, head: Point3, snout: Point3, is_awake: Bool }
 
 fn Figure.add(
   edit self,
@@ -37,6 +37,7 @@ pub fn lying(nose: Point, facing: Point, back: Point, curl: F64, is_awake: Bool)
   hips = waist + rear * 7.5
 
   var dog = Figure.new(
+    raised(chest.mix(waist, 0.5), 7.0),
     raised(head, if is_awake { 14.0 } else { 5.6 }),
     raised(facing, if is_awake { -0.22 } else { -0.25 }),
     is_awake,
@@ -93,7 +94,7 @@ pub fn running(at: Point, heading: Point, stride: F64) -> Figure {
   chest = hips + ahead * (12.0 + 3.0 * stride) + up * (0.8 * stride)
   waist = hips.mix(chest, 0.4) + up * (2.0 - 1.8 * stride)
 
-  var dog = Figure.new(chest + ahead * 8.5 + up * 4.2, ahead - up * 0.15 + near * 0.1, true)
+  var dog = Figure.new(waist, chest + ahead * 8.5 + up * 4.2, ahead - up * 0.15 + near * 0.1, true)
   dog.add(dog.head, chest + ahead, (2.9, 3.9))
   dog.add(chest - up * 0.6, waist, (4.7, 2.9))
   dog.add(waist, hips, (2.9, 3.6))
@@ -126,9 +127,9 @@ fn Figure.add_leg(edit self, top: Point3, ahead: Point3, up: Point3, girth: F64,
 }
 
 // Starts a figure with its head and ears.
-fn Figure.new(head: Point3, aim: Point3, is_awake: Bool) -> Figure {
+fn Figure.new(middle: Point3, head: Point3, aim: Point3, is_awake: Bool) -> Figure {
   snout = aim.normalize_or_zero()
-  var dog = Figure { pieces: [], head, snout, is_awake }
+  var dog = Figure { pieces: [], middle, head, snout, is_awake }
   dog.add(head - snout * 0.6, head + snout * 0.8, (4.3, 3.9), pigment: -0.14)
   dog.add(head + snout * 3.5 - xyz(0, 0, 0.6), head + snout * 8.0, (2.5, 1.6), pigment: 0.25)
 
@@ -189,9 +190,11 @@ fn coat(from_head: Point3, dog: Dog) -> F64 {
   (dark + 0.14) * ramp(blotch, 0.16, 0.26) + pale * ramp(-blotch, 0.38, 0.48)
 }
 
+pub fn Figure.nose(self) -> Point3 { @head + @snout * (snout_length - 1.1) + xyz(0, 0, 0.4) }
+
 // A bead of black clay for the nose and for each open eye, or a thin roll for each shut one.
 fn Figure.face(self) -> Solid {
-  tip = @head + @snout * (snout_length - 1.1) + xyz(0, 0, 0.4)
+  tip = @nose()
   across = raised(@snout.xy().perpendicular().normalize_or_zero(), 0)
   var beads = Figure { ..self, pieces: [] }
   beads.add(tip - across * 0.2, tip + across * 0.2, (1.15, 1.15), blend: 0.1)

@@ -1,8 +1,9 @@
 // Arranges a day on the sheet.
 import random
-import ./engraving { Scene }
+import ./engraving { Clearing, Scene }
 import ./geometry { Point, xy }
 import ./hunt
+import ./labels { Label }
 import ./lettering
 import ./pack { Dog }
 import ./plot { Sheet }
@@ -19,7 +20,7 @@ const key_height = 42.0
 const key_spacing = 29.0
 
 // How far the dogs reach beyond their ring's floor, to either side.
-const dog_reach = 55.0
+const dog_reach = 61.0
 
 // How far down the sheet the rings' centers are, and where the row ends.
 const row_middle = 124.0
@@ -35,6 +36,7 @@ pub fn draw(day: Day, seed: Int) -> Sheet {
   }
 
   var sheet = Sheet(right + margin), scene = Scene {}, rng = random.stream(seed, 1)
+  var wanted = List<Label>()
   size = xy(sheet.width, sheet.height())
   field = Field { left: margin, top: row_bottom + 28.0, bottom: size.y - margin - key_height }
   for i, model in studies {
@@ -42,13 +44,17 @@ pub fn draw(day: Day, seed: Int) -> Sheet {
     var placed = copy model.scene
     placed.shift(engraving.on_table(centers[i]))
     scene.add(placed)
+    wanted.append(model.labels.map(label => Label { ..label, at: label.at + centers[i] }))
     if model.pressing.ring.is_split {
       paths = trails.unwind(model.pressing, centers[i], field, edit rng)
       scene.add(hunt.model(paths, day.pack.dogs, size))
     }
   }
 
-  engraving.draw(edit sheet, scene)
+  names = labels.place(wanted, scene)
+  clearings = names.map(label => Clearing { middle: label.at, extent: label.extent() })
+  engraving.draw(edit sheet, scene, clearings)
+  for label in names { label.write(edit sheet) }
   write_title(edit sheet, seed)
   draw_key(edit sheet, day.pack.dogs)
   sheet

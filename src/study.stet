@@ -1,31 +1,68 @@
 // One rally, modeled in clay around the origin.
 import math { pi }
 import ./clay { Pressing }
-import ./engraving { Scene }
+import ./engraving { Ribbon, Scene, Solid, eye }
 import ./figure { Figure }
-import ./geometry { direction, noise, xy }
+import ./geometry { Point3, direction, noise, raised, xy }
+import ./labels { Label }
 import ./pack { Dog }
 import ./pillow
 import ./ring { Ring, coil_radius, joint_angle }
 import ./votes { Rally }
 
-pub data Study { pressing: Pressing, scene: Scene }
+// A label's place is measured on the sheet, from the ring's center.
+pub data Study { pressing: Pressing, scene: Scene, labels: List<Label> }
 
 pub fn model(rally: Rally, dogs: [Dog]) -> Study {
   angles = seats(dogs.size, rally)
   pressing = clay.press_rally(rally, angles)
-  outlines = pressing.lumps.map(lump => lump.outline)
-  var solids = pressing.ring.crumbs()
-  solids.push(pressing.ring.solid())
-  for i, lump in pressing.lumps {
-    solids.push(pillow.solid(lump.outline, dogs[lump.sneezer].whorl, outlines[i + 1..]))
-  }
-
+  var scene = Scene { solids: lumps_in_the_round(pressing, dogs) }, labels = List<Label>()
+  scene.solids.push(pressing.ring.solid())
+  scene.solids.append(pressing.ring.crumbs())
   for i, dog in dogs {
-    solids.append(seated(pressing.ring, angles[i], rally.sneezers.has(i)).solids(dog))
+    turns = List.filled_by(rally.sneezers.size, n => n).filter(n => rally.sneezers[n] == i)
+    posed = seated(pressing.ring, angles[i], not turns.is_empty())
+    scene.solids.append(posed.solids(dog))
+    if not turns.is_empty() { scene.ribbons.push(sneeze(posed, pressing, angles[i])) }
+    sneezes = turns.map(n => "{n + 1}").join(",")
+    labels.push(Label { name: dog.name, sneezes, at: eye.flatten(posed.middle) })
   }
 
-  Study { pressing, scene: Scene { solids } }
+  Study { pressing, scene, labels }
+}
+
+fn lumps_in_the_round(pressing: Pressing, dogs: [Dog]) -> List<Solid> {
+  outlines = pressing.lumps.map(lump => lump.outline)
+  List.filled_by(outlines.size, i => {
+    pillow.solid(outlines[i], dogs[pressing.lumps[i].sneezer].whorl, outlines[i + 1..])
+  })
+}
+
+// A spray from the dog's nose, and the skid marks of its lump across any floor that's still bare.
+fn sneeze(dog: Figure, pressing: Pressing, angle: F64) -> Ribbon {
+  var threads = List<List<Point3>>()
+  outward = direction(angle)
+  for ray in -2..=2 {
+    spread = F64(ray)
+    aim = eye.flatten(dog.snout).normalize_or_zero().rotate(direction(0.36 * spread))
+    along = eye.right * aim.x + eye.down * aim.y
+    nose = dog.nose() + eye.toward * 9.0
+    length = if ray % 2 == 0 { 9 } else { 6 }
+    threads.push(List.filled_by(length, i => nose + along * (2.2 + 0.6 * F64(i))))
+
+    var skid = List<Point3>()
+    var at = outward * (pressing.ring.radius - 1.0 - spread.abs())
+      + outward.perpendicular() * (1.7 * spread)
+    while at.dot(outward) > 0.0
+        and pressing.lumps.all(lump => lump.outline.nearest_edge(at).distance > 0.0) {
+      skid.push(raised(at, 0.1))
+      at -= (outward - outward.perpendicular() * (0.09 * spread)) * 0.5
+    }
+
+    if not pressing.ring.is_split { threads.push(skid) }
+  }
+
+  Ribbon { threads }
 }
 
 // Returns the angle of each dog's nose. The dogs keep their order all day, and leave the near side

@@ -1,4 +1,5 @@
 import ./sculpture
+import ./whorls { Whorl }
 
 test "every dog lies outside the ring with its nose toward it, and clear of its neighbors" {
   (count, radius, is_awake) = (each(6..=8), each(28.0, 43.0), each(false, true))
@@ -10,5 +11,28 @@ test "every dog lies outside the ring with its nose toward it, and clear of its 
     if i > 0 {
       expect sculpture.distance(dogs[i - 1].pieces, dog.head) > 6.0
     }
+  }
+}
+
+test "each lump is hatched with its sneezer's whorl, and each dog's label numbers its sneezes" {
+  set_time_limit(120s)
+  dogs = [
+    Dog { name: "Ash", rank: :leader, whorl: :cross },
+    Dog { name: "Fig", rank: :leader, whorl: :spiral },
+    Dog { name: "Reed", rank: :follower, whorl: :hairpin },
+  ]
+
+  var rally = Rally(600, 2, :follower)
+  for dog in [2, 0, 2] { rally.sneeze(dog) }
+  study = model(rally, dogs)
+  expect study.labels.map(label => "{label.name} {label.sneezes}") == ["Ash 2", "Fig ", "Reed 1,3"]
+
+  // Only lumps are hatched in sanguine.
+  lumps = study.scene.solids.filter(solid => solid.hatchings[0].pen == :sanguine)
+  expect lumps.size == 3
+  for i, whorl in [Whorl.hairpin, Whorl.cross, Whorl.hairpin] {
+    outline = study.pressing.lumps[i].outline
+    expect lumps[i].hatchings[0].values == pillow.solid(outline, whorl, []).hatchings[0].values
+    expect outline.nearest_edge(lumps[i].mesh.spots[0].at.xy()).distance < 0.0
   }
 }
