@@ -6,7 +6,7 @@ import ./hunt
 import ./labels { Label }
 import ./lettering
 import ./pack { Dog }
-import ./plot { Sheet }
+import ./plot { Sheet, sheet_height }
 import ./study
 import ./trails { Field }
 import ./votes { Day, Rally }
@@ -22,9 +22,9 @@ const key_spacing = 29.0
 // How far the dogs reach beyond their ring's floor, to either side.
 const dog_reach = 61.0
 
-// How far down the sheet the rings' centers are, and where the row ends.
-const row_middle = 124.0
-const row_bottom = 200.0
+// How far down the sheet the rings' centers are, and where the hunt's ground begins.
+const row_middle = 122.0
+const field_top = 222.0
 
 pub fn draw(day: Day, seed: Int) -> Sheet {
   studies = day.rallies.map(rally => study.model(rally, day.pack.dogs))
@@ -37,8 +37,8 @@ pub fn draw(day: Day, seed: Int) -> Sheet {
 
   var sheet = Sheet(right + margin), scene = Scene {}, rng = random.stream(seed, 1)
   var wanted = List<Label>()
-  size = xy(sheet.width, sheet.height())
-  field = Field { left: margin, top: row_bottom + 28.0, bottom: size.y - margin - key_height }
+  size = xy(sheet.width, sheet_height)
+  field = Field { left: margin, top: field_top, bottom: size.y - margin - key_height }
   for i, model in studies {
     write_caption(edit sheet, day, day.rallies[i], centers[i].x)
     var placed = copy model.scene
@@ -66,16 +66,24 @@ fn write_caption(edit sheet: Sheet, day: Day, rally: Rally, x: F64) {
 }
 
 fn write_title(edit sheet: Sheet, seed: Int) {
-  baseline = xy(margin, sheet.height() - margin)
-  lettering.write(edit sheet, :black, title, baseline - xy(0, 9), 7.0)
-  lettering.write(edit sheet, :sanguine, "The votes of a wild dog pack, day {seed}", baseline, 2.6)
+  baseline = xy(margin, sheet_height - margin)
+
+  // Going over the title a few times makes it bold.
+  for offset in [xy(0, 0), xy(0.22, 0), xy(0, 0.22), xy(0.22, 0.22)] {
+    lettering.write(edit sheet, :black, title, baseline - xy(0, 15) + offset, 8.0)
+  }
+
+  subtitle = "The votes of a wild dog pack, day {seed}"
+  lettering.write(edit sheet, :sanguine, subtitle, baseline - xy(0, 6.5), 3.0)
+  legend = "One lump for each sneeze, marked with its whorl - red numbers give the order"
+  lettering.write(edit sheet, :black, legend, baseline, 2.2)
 }
 
 // Shows each dog's whorl unsquashed, above its name.
 fn draw_key(edit sheet: Sheet, dogs: [Dog]) {
   for i, dog in dogs {
     x = sheet.width - margin - key_radius - key_spacing * F64(dogs.size - 1 - i)
-    name_at = xy(x, sheet.height() - margin - 1.2)
+    name_at = xy(x, sheet_height - margin - 1.2)
     center = name_at - xy(0, key_radius + 5.0)
     for ridge in whorls.flat_print(dog.whorl) {
       sheet.draw(:sanguine, ridge.map(point => center + point * key_radius))

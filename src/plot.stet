@@ -10,23 +10,22 @@ pub table Pen | color: Str | width: F64 {
   black       | "#221a17"  | 0.25
 }
 
-// The paper is A2, in millimeters.
-const paper_width = 594.0
+// Every sheet is as high as A2 paper, and as wide as its day needs. The scale never changes, so
+// that hatching keeps its tone under the same pens.
+pub const sheet_height = 454.0
 const paper_height = 420.0
+const millimeters_per_unit = paper_height / sheet_height
 
 pub data Stroke { pen: Pen, points: List<Point> } where points.size >= 2
 
-// A sheet has the paper's proportions and units of its own, and is scaled to fill the paper.
 pub type Sheet { pub readonly width: F64, pub readonly strokes: List<Stroke> = [] }
 
 pub fn Sheet.new(width: F64) -> Sheet { Sheet { width } }
 
-pub fn Sheet.height(self) -> F64 { @width * paper_height / paper_width }
-
 pub fn Sheet.draw(edit self, pen: Pen, points: [Point]) {
   require points.size >= 2
 
-  is_on_paper = points.all(point => 0.0 <= point.x <= @width and 0.0 <= point.y <= @height())
+  is_on_paper = points.all(point => 0.0 <= point.x <= @width and 0.0 <= point.y <= sheet_height)
   if not is_on_paper { panic("the layout keeps every stroke on the paper") }
   @strokes.push(Stroke { pen, points: geometry.simplified(points, 0.02) })
 }
@@ -34,6 +33,7 @@ pub fn Sheet.draw(edit self, pen: Pen, points: [Point]) {
 // Each pen gets a layer, numbered as plotting software expects. The paper's color is a style and
 // not a shape, so that a plotter won't trace it.
 pub fn Sheet.svg(self, title: Str, description: Str) -> Text {
+  paper_width = (@width * millimeters_per_unit).round()
   layers: List<Html> = Pen.all.map(pen => @layer(pen))
   document: Html = """
     <svg xmlns="http://www.w3.org/2000/svg" xmlns:inkscape="http://www.inkscape.org/namespaces/inkscape"
@@ -51,7 +51,7 @@ pub fn Sheet.svg(self, title: Str, description: Str) -> Text {
 fn Sheet.layer(self, pen: Pen) -> Html {
   strokes = @strokes.filter(stroke => stroke.pen == pen).sorted_by(plotting_order)
   label = markup.attribute_text("{Int(pen) + 1} {pen.name}")
-  paths: List<Html> = strokes.map(stroke => path(stroke.points, paper_width / @width))
+  paths: List<Html> = strokes.map(stroke => path(stroke.points))
   """
     <g id="{pen.name}" inkscape:groupmode="layer" inkscape:label="{label}" stroke="{pen.color}" stroke-width="{pen.width}">
     {paths}</g>
@@ -66,17 +66,18 @@ fn plotting_order(stroke: Stroke) -> (F64, F64) {
   (band, if band.floor_mod(2.0) == 0.0 { start.x } else { -start.x })
 }
 
-fn path(points: [Point], scale: F64) -> Html {
-  pairs = points.map(point => "{(point.x * scale).to_fixed(2)},{(point.y * scale).to_fixed(2)}")
+fn path(points: [Point]) -> Html {
+  on_paper = points.map(point => point * millimeters_per_unit)
+  pairs = on_paper.map(point => "{point.x.to_fixed(2)},{point.y.to_fixed(2)}")
   "<path d=\"M{pairs.join(" ")}\"/>\n"
 }
 
 test "a stroke is scaled to the paper, in its pen's layer" {
   var sheet = Sheet(297.0)
-  sheet.draw(:sanguine, [geometry.xy(1, 2), geometry.xy(2, 3), geometry.xy(3, 4)])
+  sheet.draw(:sanguine, [geometry.xy(0, 227), geometry.xy(1, 228), geometry.xy(227, 454)])
   lines = sheet.svg("Cats & dogs", "").lines()
   at = lines.find_where(line => line.contains("3 sanguine")) else panic("no layer")
-  expect lines[at + 1] == `<path d="M2.00,4.00 6.00,8.00"/>`
+  expect lines[at + 1] == `<path d="M0.00,210.00 210.00,420.00"/>`
   expect lines.count(line => line.starts_with("<path")) == 1
   expect lines.has("<title>Cats &amp; dogs</title>")
 }

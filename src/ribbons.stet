@@ -7,8 +7,6 @@ import ./geometry { Point, Point3, noise, raised, ramp, tangent, xy, xyz }
 import ./mesh { Mesh }
 import ./trails { Trail, crease_height, step }
 
-const thread_count = 7
-
 // The last stretch of a trail has no ridges left.
 const bare_length = 52.0
 
@@ -17,7 +15,9 @@ data Section { threads: List<Point?>, edges: [Point; 2], height: F64 }
 
 // Where trails cross, a later one passes over an earlier one, and each passes over its own past.
 pub fn weave(all: [Trail], sheet_size: Point) -> List<Ribbon> {
-  bands = List.filled_by(all.size, i => sections(all[i], F64(i)))
+  // The fewer the trails, the broader each can be.
+  thread_count = if all.size > 6 { 7 } else { 11 }
+  bands = List.filled_by(all.size, i => sections(all[i], thread_count, F64(i)))
   var stack = DepthMap(View.from(pi / 2.0, pi / 2.0), xyz(0, 0, 0), raised(sheet_size, 0), 0.2)
   for layer, band in bands {
     edges =
@@ -36,7 +36,7 @@ fn level(layer: Int, section: Int) -> F64 { F64(10_000 * layer + section) }
 
 fn threads_of(band: [Section], layer: Int, stack: DepthMap) -> List<List<Point3>> {
   var threads = List<List<Point3>>()
-  for k in 0..thread_count {
+  for k in 0..band[0].threads.size {
     var thread = List<Point3>()
     for i, cut in band {
       if cut.threads[k] is some(at) and stack.exposure(raised(at, level(layer, i)), 16.0) > 0.5 {
@@ -50,9 +50,10 @@ fn threads_of(band: [Section], layer: Int, stack: DepthMap) -> List<List<Point3>
   threads
 }
 
-fn sections(trail: Trail, variety: F64) -> List<Section> {
+fn sections(trail: Trail, thread_count: Size, variety: F64) -> List<Section> {
   end = step * F64(trail.path.size) - bare_length
   spread_at = trail.inside_length + 8.0 * noise(xy(variety, 0.5), 0.7)
+  outermost = F64(thread_count / 2)
   List.filled_by(trail.path.size, i => {
     run = step * F64(i)
     freed = ramp(run, spread_at - 14.0, spread_at + 70.0)
@@ -63,10 +64,14 @@ fn sections(trail: Trail, variety: F64) -> List<Section> {
 
     var reach = 0.0
     threads: List<Point?> = List.filled_by(thread_count, k => {
-      offset = F64(k - thread_count / 2)
-      has_begun = run > 2.0 * F64(k % 3) and (offset + 0.2 * freed).abs() <= 1.0 + 2.4 * freed
+      offset = F64(k) - outermost
+      has_begun =
+        run > 2.0 * F64(k % 3) and (offset + 0.2 * freed).abs() <= 1.0 + (outermost - 0.6) * freed
       strength = 0.5 + 0.5 * noise(xy(run, 31.0 * F64(k) + 217.0 * variety), 9.0)
-      if not has_begun or run > end or strength < worn * (0.7 + 0.15 * offset.abs()) { return none }
+      if not has_begun or run > end or strength < worn * (0.7 + 0.45 * offset.abs() / outermost) {
+        return none
+      }
+
       reach = max(reach, offset.abs() + 0.5 + 0.4 * freed)
       trail.path[i] + across * offset
     })

@@ -38,6 +38,8 @@ pub fn unwind(
   for i in order { runners.push_unique(pressing.lumps[i].sneezer) }
   lanes = plan_lanes(runners.size, center.x, field, edit rng)
 
+  // A few trails have room for bigger loops than many do.
+  loop_radius = 19.0 - 0.85 * F64(tops.size)
   var trails = List<Trail>()
   for slot, i in order {
     sneezer = pressing.lumps[i].sneezer
@@ -45,7 +47,7 @@ pub fn unwind(
     across = (F64(slot) + 0.5) / F64(order.size)
     exit = wall[0].mix(wall[wall.size - 1], 0.18 + 0.64 * across)
     inside = way_out(tops[i], terrain, exit)
-    outside = curled(course(exit, across, lane, field, edit rng), edit rng)
+    outside = curled(course(exit, across, lane, field, edit rng), loop_radius, edit rng)
     path = geometry.smoothed(resampled(inside + outside, step), 50)
     trails.push(Trail { sneezer, path, inside_length: geometry.length_of(inside) })
   }
@@ -111,18 +113,18 @@ fn course(exit: Point, across: F64, lane: Lane, field: Field, edit rng: random.R
 const fine_step = 0.2
 
 // Throws in what's left of the whorl: loops that shrink as it straightens out.
-fn curled(way: [Point], edit rng: random.Rng) -> List<Point> {
+fn curled(way: [Point], loop_radius: F64, edit rng: random.Rng) -> List<Point> {
   length = geometry.length_of(way)
   var curls = copy way, start = length * (0.14 + 0.2 * rng.float())
-  var radius = 9.5 + 3.5 * rng.float()
-  while radius > 5.5 and start < length - 190.0 {
+  var radius = loop_radius * (1.0 + 0.3 * rng.float())
+  while radius > 0.6 * loop_radius and start < length - 190.0 {
     for i in 0..way.size {
       turn = tau * ramp(fine_step * F64(i), start, start + 2.6 * radius)
       curls[i] += (xy(turn.sin(), 1.0 - turn.cos()) * radius).rotate(tangent(way, i))
     }
 
     start += 3.0 * radius + 30.0 + 60.0 * rng.float()
-    radius *= 0.66
+    radius *= 0.72
   }
 
   curls
