@@ -9,7 +9,7 @@ pub const lump_radius = 12.0
 pub const lump_area = pi * lump_radius * lump_radius
 
 // How much of a ring's floor the needed lumps cover. The rest is the creases between them.
-const packing = 0.87
+const packing = 0.91
 
 // The gap that's left between two pieces of clay, so that each keeps an outline of its own.
 const clearance = 0.3
@@ -20,7 +20,7 @@ const easy_thickness = 11.2
 const least_thickness = 8.3
 
 const press_steps = 220.0
-const spill_steps = 130
+const spill_steps = 60
 const settle_steps = 40
 
 pub data Lump { sneezer: Size, outline: Outline }
@@ -89,8 +89,8 @@ fn spill(edit outlines: [Outline], ring: Ring) {
   toward_gap = direction(joint_angle)
   for _ in 0..spill_steps {
     for edit outline in outlines {
-      nearness = ramp(outline.center().dot(toward_gap) / ring.radius, -0.5, 0.9)
-      outline.shift(toward_gap * (0.07 * nearness))
+      nearness = ramp(outline.center().dot(toward_gap) / ring.radius, -1.2, 0.9)
+      outline.shift(toward_gap * (0.1 * nearness))
     }
 
     _ = squeeze(edit outlines, ring, none)

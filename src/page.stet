@@ -20,7 +20,7 @@ const key_height = 42.0
 const key_spacing = 29.0
 
 // How far the dogs reach beyond their ring's floor, to either side.
-const dog_reach = 61.0
+const dog_reach = 61.8
 
 // How far down the sheet the rings' centers are, and where the hunt's ground begins.
 const row_middle = 122.0

@@ -8,7 +8,7 @@ import ./outline { Outline, point_count }
 import ./whorls { Whorl }
 
 const spokes = 2 * point_count
-const top_circles = 40
+const top_circles = 60
 const underside_circles = 6
 
 // A lump is widest at its waist, where it has exactly the outline that it was given.
@@ -33,7 +33,7 @@ pub fn solid(outline: Outline, whorl: Whorl, dents: [Outline]) -> Solid {
   // The thumb lands a little on the near side, which the eye sees more of.
   var phases = unsquashed.map(at => whorl.phase(at - xy(0, 0.12)))
   for circle in 1..=underside_circles {
-    above = (top_circles - 1 - 2 * circle) * spokes
+    above = (top_circles - 1 - 3 * circle) * spokes
     z = waist_height * (1.0 - fraction(circle, underside_circles - 1))
     for i in above..above + spokes {
       points.push(raised(places[i], z))

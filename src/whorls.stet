@@ -32,7 +32,8 @@ pub fn Whorl.phase(self, at: Point) -> F64 {
 
 fn Whorl.core_phase(self, at: Point) -> F64 {
   match self {
-    :bullseye => ridges * at.length()
+    // A dark pupil in a bare moat keeps this one from passing for a spiral.
+    :bullseye => 14.6 * min(at.length(), 0.25) + ridges * max(at.length() - 0.4, 0.0)
     :spiral => ridges * at.length() + 2.0 * turns(at)
     :pinwheel => ridges * at.length().pow(0.75) - 11.0 * turns(at)
     :twin_eyes => ridges * distance_to_eyes(at, 2, 0.36)
