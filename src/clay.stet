@@ -16,8 +16,8 @@ const clearance = 0.3
 
 // A lump resists being squashed thinner than the first of these, and the pressing all but stops at
 // the second. That keeps it in one piece, and its whorl wide enough to read.
-const easy_thickness = 11.2
-const least_thickness = 8.3
+const easy_thickness = 11.8
+const least_thickness = 8.8
 
 const press_steps = 220.0
 const spill_steps = 60
@@ -72,16 +72,27 @@ fn press(edit outlines: List<Outline>, toward_nose: Point, fill: F64, ring: Ring
 
   // A slight sideways slip lets it slide off a lump that it meets head on, and not cut it in two.
   end = toward_nose * depth + toward_nose.perpendicular() * 1.5
-  var progress = 0.0
+  var progress = 0.0, center = start
   while progress < 1.0 {
-    thinnest = squeeze(edit outlines, ring, Outline.circle(start.mix(end, progress), lump_radius))
+    center = start.mix(end, progress)
+    thinnest = squeeze(edit outlines, ring, Outline.circle(center, lump_radius))
 
-    // It slows down while it's pinching a lump, to give that one time to flow aside.
-    progress += (0.5 * (thinnest - least_thickness)).clamp(0.15, 1.0) / press_steps
+    // While it's pinching a lump it slows down, to let that one flow aside. If it's already clear
+    // of the coil, it stops there.
+    if thinnest < least_thickness and center.length() < ring.radius - lump_radius - 0.5 { break }
+    progress += (0.5 * (thinnest - least_thickness)).clamp(0.1, 1.0) / press_steps
   }
 
-  outlines.push(Outline.circle(end, lump_radius))
-  for _ in 0..settle_steps { _ = squeeze(edit outlines, ring, none) }
+  outlines.push(Outline.circle(center, lump_radius))
+  settle(edit outlines, ring)
+}
+
+// Lets the lumps come to rest, which takes longer if one of them is pinched.
+fn settle(edit outlines: [Outline], ring: Ring) {
+  for step in 0..20 * settle_steps {
+    thinnest = squeeze(edit outlines, ring, none)
+    if step >= settle_steps and thinnest >= least_thickness { return }
+  }
 }
 
 // Slumps the lumps toward a split ring's gap, and the nearest ones into it.
@@ -96,7 +107,7 @@ fn spill(edit outlines: [Outline], ring: Ring) {
     _ = squeeze(edit outlines, ring, none)
   }
 
-  for _ in 0..settle_steps { _ = squeeze(edit outlines, ring, none) }
+  settle(edit outlines, ring)
 }
 
 // Moves every soft lump one step out of the way of the others, the ring and any firm lump. Returns

@@ -1,6 +1,7 @@
 import math { tau }
 import ./geometry { fraction }
 import ./pack { Rank }
+import ./study
 
 fn pressed(rank: Rank, sneezers: [Size]) -> Pressing {
   var rally = Rally(600, sneezers[0], rank)
@@ -82,4 +83,21 @@ test "the ring holds until the last needed sneeze" {
   count = each(1..=5)
   expect pressed(:leader, sneezers[..count]).ring.is_split == (count == 5)
   expect not pressed(:follower, sneezers[..count]).ring.is_split
+}
+
+// These are the rallies of days 691 and 335, where a lump was once squeezed almost in two.
+test "a lump that's caught between others stays wide enough to read" {
+  set_time_limit(120s)
+  day = votes.invent_day(each(691, 335))
+  for rally in day.rallies.filter(rally => rally.sneezers.size == 6) {
+    pressing = press_rally(rally, study.seats(day.pack.dogs.size, rally))
+    expect_sound(pressing)
+    for lump in pressing.lumps {
+      for i in 0..64 {
+        for step in 16..=48 {
+          expect (lump.outline.point(i) - lump.outline.point(i + step)).length() > 8.0
+        }
+      }
+    }
+  }
 }

@@ -26,8 +26,12 @@ pub fn solid(outline: Outline, whorl: Whorl, dents: [Outline]) -> Solid {
   })
 
   places = squashed(unsquashed[..unsquashed.size - spokes], outline) + waist(outline)
+
+  // A narrow lump is kept lower, or its whorl would be lost on its steep sides.
+  plumpness = 0.25 - 0.75 * outline.nearest_edge(places[0]).distance / lump_radius
   var points = List.filled_by(places.size, i => {
-    raised(places[i], height(unsquashed[i].length(), fold(distance_to_dent(places[i], dents))))
+    rise = dome(unsquashed[i].length(), fold(distance_to_dent(places[i], dents)))
+    raised(places[i], waist_height + plumpness * rise)
   })
 
   // The thumb lands a little on the near side, which the eye sees more of.
@@ -62,10 +66,10 @@ fn waist(outline: Outline) -> List<Point> {
 }
 
 // `reach` runs from 0 at the core of the whorl to 1 at the waist. The thumb leaves a shallow dish.
-fn height(reach: F64, ruck: F64) -> F64 {
-  dome = max(1.0 - reach.pow(2.3), 0.0).sqrt()
+fn dome(reach: F64, ruck: F64) -> F64 {
+  profile = max(1.0 - reach.pow(2.3), 0.0).sqrt()
   dish = 0.7 * (1.0 - ramp(reach, 0.0, 0.6))
-  waist_height + dome * (dome_height - dish + ruck)
+  profile * (dome_height - dish + ruck)
 }
 
 // A later lump rucks the clay up ahead of it into a lip, with a crease behind that.

@@ -67,7 +67,7 @@ fn sneeze(dog: Figure, pressing: Pressing, angle: F64) -> Ribbon {
 
 // Returns the angle of each dog's nose. The dogs keep their order all day, and leave the near side
 // open, so that they don't hide the lumps.
-fn seats(count: Size, rally: Rally) -> List<F64> {
+pub fn seats(count: Size, rally: Rally) -> List<F64> {
   opening = 0.27 * pi
   List.filled_by(count, dog => {
     fidget = 0.06 * noise(xy(F64(dog), F64(rally.minute)), 0.7)

@@ -39,7 +39,7 @@ fn Whorl.core_phase(self, at: Point) -> F64 {
     :twin_eyes => ridges * distance_to_eyes(at, 2, 0.36)
     :three_eyes => ridges * distance_to_eyes(at, 3, 0.42)
     :double_loop => ridges * (skeleton_gap + min(distance_to_hook(at), distance_to_hook(-at)))
-    :hairpin => ridges * distance_to_segment(at, xy(-0.1, -0.2), xy(0.9, 1.5))
+    :hairpin => ridges * distance_to_segment(at, xy(0, 0), xy(0.9, 1.5))
     :tripod => ridges * distance_to_arms(at, 3)
     :cross => ridges * distance_to_arms(at, 4)
   }
