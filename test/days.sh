@@ -1,0 +1,22 @@
+#!/bin/sh
+# Draws whole days with the built program, $PROGRAM. It stops by itself if a lump loses its area or
+# a stroke leaves the paper, so each day only has to come out complete.
+set -eu
+
+# Day 3 ends in a small ring, and day 6 is as large as any: four rallies, eight dogs, eleven trails.
+for seed in 3 6 0 -9223372036854775808 9223372036854775807; do
+  "$PROGRAM" --seed="$seed" --out day.svg
+  test "$(tail -n 1 day.svg)" = '</svg>'
+  test "$(grep -c 'the hunt begins' day.svg)" = 1
+
+  # Every pen has plenty to draw, and nothing but numbers in its strokes.
+  awk '/^<g /{ pens++ } /^<path/{ strokes[pens]++ }
+    END { for (pen = 1; pen <= 4; pen++) if (strokes[pen] < 500) exit 1 }' day.svg
+  test "$(grep '^<path' day.svg | grep -cvE '^<path d="M[0-9.,]+( [0-9.,]+)+"/>$')" = 0
+
+  case $(grep -c 'proposes' day.svg) in
+    3) grep -q 'width="594mm" height="420mm"' day.svg ;;
+    4) grep -q 'width="760mm" height="420mm"' day.svg ;;
+    *) echo "day $seed has the wrong number of rallies"; exit 1 ;;
+  esac
+done
