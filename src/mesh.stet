@@ -1,5 +1,4 @@
 // Surfaces made of triangles, and the lines that run across them.
-import arrays
 import ./geometry { Point, Point3 }
 
 // A place on a surface. The normal points out of the clay. Pigment adds to the darkness that the
@@ -64,7 +63,9 @@ pub fn Mesh.contours(self, values: [F64], is_phase: Bool = false) -> List<List<S
   for corners in @triangles {
     var shifts = [0; 3]
     if is_phase {
-      shifts = arrays.map(corners, corner => whole((values[corners[0]] - values[corner]).round()))
+      for i in 1..3 {
+        shifts[i] = whole((values[corners[0]] - values[corners[i]]).round())
+      }
     }
 
     levels = [

@@ -1,5 +1,4 @@
 // Pinches separate pieces of clay together into one smooth surface.
-import arrays
 import ./geometry { Point3, smooth_min, xyz }
 import ./mesh { Mesh, Spot }
 
@@ -80,7 +79,7 @@ fn Grid.new(pieces: [Piece]) -> Grid {
   }
 
   cells = (high - low) / cell
-  size = arrays.map([cells.x, cells.y, cells.z], n => (n.to_int_clamped() + 2).round_up(block))
+  size = [node_count(cells.x), node_count(cells.y), node_count(cells.z)]
   var grid = Grid { origin: low, size, distances: List.filled(size[0] * size[1] * size[2], 0.0) }
   for z in 0..size[2] by block {
     for y in 0..size[1] by block {
@@ -90,6 +89,8 @@ fn Grid.new(pieces: [Piece]) -> Grid {
 
   grid
 }
+
+fn node_count(cells: F64) -> Int { (cells.to_int_clamped() + 2).round_up(block) }
 
 fn Grid.sample_block(edit self, pieces: [Piece], left: Int, back: Int, bottom: Int) {
   rough = distance(pieces, @place(left, back, bottom) + 0.75)
@@ -125,7 +126,7 @@ pub fn surface(pieces: [Piece]) -> Mesh {
           if (grid.distances[here + strides[axis]] < 0.0) == is_inside { continue }
           (u, v) = (strides[(axis + 1) % 3], strides[(axis + 2) % 3])
           around = if is_inside { [0, u, u + v, v] } else { [0, v, u + v, u] }
-          quad = arrays.map(around, step => {
+          quad = around.map(step => {
             spot_in.get(here - step) else panic("the cells around a cut edge are cut too")
           })
 
