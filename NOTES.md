@@ -12,3 +12,10 @@
 5. No two dogs of a pack have the same whorl.
 6. A plotter can draw all of it: only strokes, in a few pens, on the paper, and none where clay is in front.
 7. The same seed gives the same drawing.
+
+## Other rules
+- A pack has 6 to 8 dogs, of which two lead. A day has 3 or 4 rallies, and always shows both sizes of ring.
+- The proposer sneezes first. A dog may sneeze more than once, and then its trails run together.
+- Only the dogs that sneezed in the last rally are drawn running.
+- The SVG's description tells the day in words.
+- A wrong option exits with 2, and output that can't be written exits with 1.
