@@ -14,6 +14,10 @@ pub type Pack { pub readonly dogs: List<Dog> }
   claim every i in 0..@dogs.size {
     every j in 0..i { @dogs[i].whorl != @dogs[j].whorl }
   }
+  // No two have the same name, which is all that the captions and the key know them by.
+  claim every i in 0..@dogs.size {
+    every j in 0..i { @dogs[i].name != @dogs[j].name }
+  }
 
 pub const leader_count = 2
 
@@ -26,7 +30,13 @@ pub fn invent(edit rng: random.Rng) -> Pack {
   size = rng.between(6, 8)
   chosen_names = rng.sample(names, size)
   var dogs = List<Dog>()
+  prove every i in 0..size {
+    every j in 0..i { chosen_names[i] != chosen_names[j] }
+  }
+
   for i in 0..size {
+    invariant dogs.size == i and every j in 0..i { dogs[j].name == chosen_names[j] }
+
     unused = Whorl.all.filter(whorl => dogs.all(dog => dog.whorl != whorl))
     whorl = unused[rng.below(unused.size)]
     rank: Rank = if i < leader_count { :leader } else { :follower }

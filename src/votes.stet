@@ -30,7 +30,7 @@ pub fn Rally.needed(self) -> Size { sneezes_needed(@rank) }
 pub fn Rally.sneeze(edit self, dog: Size) {
   require not @is_carried
   claim @sneezers == old @sneezers + [dog]
-  claim @rank == old @rank and @proposer == old @proposer
+  claim @rank == old @rank and @proposer == old @proposer and @minute == old @minute
 
   @sneezers.push(dog)
   @is_carried = @sneezers.size == sneezes_needed(@rank)
@@ -41,12 +41,19 @@ pub type Day { pub readonly pack: Pack, pub readonly rallies: List<Rally> }
   // The last rally starts the hunt, and no other does.
   claim every i in 0..@rallies.size { @rallies[i].is_carried == (i == @rallies.size - 1) }
   claim every rally in @rallies { is_sound(rally, @pack) }
+  // There's always a ring of each size.
+  claim any rally in @rallies { rally.rank == :leader }
+  claim any rally in @rallies { rally.rank == :follower }
+  // The rallies follow one another, within one day.
+  claim every rally in @rallies { 0 <= rally.minute < 24 * 60 }
+  claim every i in 1..@rallies.size { @rallies[i - 1].minute < @rallies[i].minute }
 
-// The rally's count is the one for its proposer, only the pack's dogs vote, and if it fails it's
-// as near to half filled as can be.
+// The rally's count is the one for its proposer, who sneezes first. Only the pack's dogs vote, and
+// if it fails it's as near to half filled as can be.
 spec fn is_sound(rally: Rally, dogs_of: Pack) -> Bool {
   rally.proposer < dogs_of.dogs.size
     and rally.rank == dogs_of.dogs[rally.proposer].rank
+    and rally.sneezers.first() == rally.proposer
     and (every dog in rally.sneezers { dog < dogs_of.dogs.size })
     and (rally.is_carried or -1 <= 2 * rally.sneezers.size - sneezes_needed(rally.rank) <= 1)
 }
@@ -78,6 +85,7 @@ fn hold_rally(
 ) -> Rally {
   claim is_sound(result, dogs_of)
   claim result.is_carried == is_last
+  claim result.rank == rank and result.minute == minute
 
   size = dogs_of.dogs.size
   proposer = match rank {
