@@ -1,6 +1,7 @@
 // Presses a rally's lumps into its ring, as seen from above. The ring's center is the origin.
 import math { pi }
 import ./geometry { Point, direction, fraction, ramp }
+import ./inspection
 import ./outline { Outline }
 import ./ring { Ring, joint_angle }
 import ./votes { Rally }
@@ -40,6 +41,9 @@ pub fn press_rally(rally: Rally, seats: [F64]) -> Pressing {
   // The ring splits exactly when the needed count is reached.
   claim result.ring.is_split == (result.lumps.size == rally.needed())
 
+  // This holds because it's checked below, and keeps a later change from skipping that.
+  claim inspection.find_flaw(result, rally.needed()) is none
+
   var ring = Ring.whole(ring_radius(rally.needed()))
   var outlines = List<Outline>()
   for sneezer in rally.sneezers {
@@ -52,15 +56,13 @@ pub fn press_rally(rally: Rally, seats: [F64]) -> Pressing {
     spill(edit outlines, ring)
   }
 
-  if not outlines.all(outline => outline.area().is_near(lump_area, 0.001)) {
-    panic("each lump keeps its area")
-  }
-
   lumps = List.filled_by(rally.sneezers.size, i => {
     Lump { sneezer: rally.sneezers[i], outline: outlines[i] }
   })
 
-  Pressing { ring, lumps }
+  pressing = Pressing { ring, lumps }
+  if inspection.find_flaw(pressing, rally.needed()) is some(flaw) { panic("{flaw.message}") }
+  pressing
 }
 
 // Drives a round lump in from the rim, far enough to dent the ones that are there. It's firm while

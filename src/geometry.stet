@@ -52,6 +52,13 @@ pub fn distance_to_segment(point: Point, start: Point, end: Point) -> F64 {
   (point - nearest_on_segment(point, start, end)).length()
 }
 
+// Whether a segment crosses the level line that runs to the right from a point. A point is inside a
+// polygon if an odd number of its edges do.
+pub fn passes_right_of(point: Point, start: Point, end: Point) -> Bool {
+  (start.y > point.y) != (end.y > point.y)
+    and ((end - start).cross(point - start) > 0.0) == (end.y > start.y)
+}
+
 pub fn length_of(line: [Point]) -> F64 {
   var length = 0.0
   for i in 1..line.size { length += (line[i] - line[i - 1]).length() }

@@ -58,10 +58,7 @@ pub fn Outline.nearest_edge(self, point: Point) -> Edge {
     candidate = nearest_on_segment(point, start, end)
     squared = (point - candidate).length_squared()
     if squared < least { (nearest, least) = (candidate, squared) }
-    if (start.y > point.y) != (end.y > point.y)
-        and ((end - start).cross(point - start) > 0.0) == (end.y > start.y) {
-      is_inside = not is_inside
-    }
+    if geometry.passes_right_of(point, start, end) { is_inside = not is_inside }
   }
 
   sign = if is_inside { -1.0 } else { 1.0 }
