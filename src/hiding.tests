@@ -1,0 +1,155 @@
+// Hidden lines, on the clay and the trails that real drawings have.
+import random
+import ./engraving { Hatching, Scene, eye }
+import ./geometry { Point, Point3, fraction, xy }
+import ./hunt
+import ./plot { Sheet }
+import ./ribbons
+import ./sight { Sight, holds_around, ink_of, overshoot }
+import ./study
+import ./trails { Field, Trail }
+import ./votes
+
+const sheet_size = xy(640, 454)
+
+// Where two surfaces meet, the lines of each may run this far beneath the other.
+const slack = 0.4
+
+// The solids come first, and then the trails' backings.
+fn sight_of(scene: Scene) -> Sight {
+  Sight(scene.solids.map(solid => solid.mesh) + scene.ribbons.filter_map(ribbon => ribbon.backing))
+}
+
+fn drawn(scene: Scene) -> Sheet {
+  var sheet = Sheet(sheet_size.x)
+  engraving.draw(edit sheet, scene)
+  sheet
+}
+
+fn is_covered(view: Sight, place: Point3) -> Bool {
+  holds_around(eye.flatten(place), at => {
+    view.hits(at).any(hit => hit.nearness > place.dot(eye.toward) + slack)
+  })
+}
+
+// Hatches every solid all over with upright lines, which take turns across the sheet. So a line's
+// place tells whose it is.
+fn rule_solids(edit scene: Scene) {
+  count = scene.solids.size
+  for i, edit solid in scene.solids {
+    values = solid.mesh.spots.map(spot => spot.at.x - fraction(i, count))
+    solid.hatchings = [Hatching { pen: :ochre, values, from: -9.0 }]
+  }
+}
+
+// Around the study, each ruled line is inked once where its solid is in front, and nowhere else.
+fn expect_ruled_in_front(sheet: Sheet, view: Sight, solid_count: Size) {
+  var lines = List.filled(sheet.width.to_int_clamped() * solid_count, List<(F64, F64)>())
+  for stroke in sheet.strokes.filter(stroke => stroke.pen == :ochre) {
+    for i in 1..stroke.points.size {
+      (start, end) = (stroke.points[i - 1], stroke.points[i])
+      line = (start.x * F64(solid_count)).round().to_int_clamped()
+      lines[line].push((min(start.y, end.y), max(start.y, end.y)))
+    }
+  }
+
+  var wrong = List<Point>(), in_front = 0, behind = 0
+  for line in 380 * solid_count..620 * solid_count {
+    owner = line % solid_count
+    for row in 80..400 {
+      at = xy(fraction(line, solid_count), 0.5 * F64(row))
+      passes = lines[line].count(((top, bottom)) => top <= at.y < bottom)
+      if passes > 0 and holds_around(at, near => not may_show(view, owner, near)) { wrong.push(at) }
+
+      place = view.hits(at).find_where(hit => hit.surface == owner) else continue
+      if place == 0 { in_front += 1 } else { behind += 1 }
+      if place == 0 and passes != 1 and is_clear_of_edges(view, at) { wrong.push(at) }
+    }
+  }
+
+  expect wrong == []
+  expect in_front > 10_000 and behind > 200
+}
+
+// An edge is where the eye passes to another surface, or to a nearer part of the same one.
+fn is_clear_of_edges(view: Sight, at: Point) -> Bool {
+  front = view.hits(at)[0]
+  holds_around(at, near => {
+    view.hits(near).first() is some(hit)
+      and hit.surface == front.surface
+      and (hit.nearness - front.nearness).abs() < slack
+  })
+}
+
+fn may_show(view: Sight, surface: Size, at: Point) -> Bool {
+  hits = view.hits(at)
+  hits.any(hit => hit.surface == surface and hit.nearness >= hits[0].nearness - slack)
+}
+
+// Whether the eye sees one surface here, nearly face on, with nothing just beneath it. An outline
+// belongs where a surface turns away, so one that's here is showing through.
+fn is_face_on(view: Sight, at: Point) -> Bool {
+  here = view.hits(at)
+  front = here.first() else return false
+  holds_around(at, near => {
+    hits = view.hits(near)
+    not hits.is_empty()
+      and (hits[0].nearness - front.nearness).abs() < overshoot
+      and hits.all(hit => hit.surface == front.surface or hit.nearness < hits[0].nearness - slack)
+  })
+}
+
+// Eight dogs crowd this day's first ring, and its last has eleven lumps under their trails.
+test "a real study's dogs, ring, lumps and trails hide each other and the table" {
+  set_time_limit(120s)
+  (day, center) = (votes.invent_day(6), xy(500, 122))
+  model = study.model(day.rallies[each(0, 3)], day.pack.dogs)
+  var scene = copy model.scene, rng = random.new(6)
+  scene.shift(engraving.on_table(center))
+  if model.pressing.ring.is_split {
+    field = Field { left: 24.0, top: 222.0, bottom: 388.0 }
+    paths = trails.unwind(model.pressing, center, field, edit rng)
+    scene.ribbons.append(ribbons.weave(paths, sheet_size))
+  }
+
+  rule_solids(edit scene)
+  (sheet, view) = (drawn(scene), sight_of(scene))
+  expect_ruled_in_front(sheet, view, scene.solids.size)
+
+  // With the solids ruled in ochre, only outlines are black and only the table is slate.
+  (outlines, shadows) = (ink_of(sheet, :black), ink_of(sheet, :slate))
+  expect outlines.size > 5000 and shadows.size > 5000
+  expect outlines.filter(at => is_face_on(view, at)) == []
+  expect shadows.filter(at => is_covered(view, engraving.at_height(at, 0))) == []
+}
+
+// One dog runs at (300, 100), and another's trail goes past it along a level line.
+fn overtaking(y: F64) -> Scene {
+  paths = [[xy(600, 100), xy(300, 100)], [xy(600, y), xy(60, y)]]
+  both = List.filled_by(2, sneezer => {
+    Trail { sneezer, path: geometry.resampled(paths[sneezer], trails.step), inside_length: 20.0 }
+  })
+
+  hunt.model(both, votes.invent_day(6).pack.dogs, sheet_size)
+}
+
+test "a running dog hides the trail behind it, and no more of it" {
+  scene = overtaking(88.0)
+  dogs = Sight(scene.solids.map(solid => solid.mesh))
+  ink = ink_of(drawn(scene), :sanguine)
+  expect ink.filter(at => is_covered(dogs, engraving.at_height(at, 0.1))) == []
+
+  near_dog = ink.filter(at => 250.0 < at.x < 330.0)
+  var covered = 0
+  for thread in scene.ribbons[1].threads {
+    for place in thread.filter(place => 255.0 < place.x < 325.0) {
+      at = eye.flatten(place)
+      if is_covered(dogs, place) { covered += 1 }
+      if holds_around(at, near => dogs.front(near) is none) {
+        expect near_dog.any(inked => (inked - at).length() < 0.2)
+      }
+    }
+  }
+
+  expect covered > 200
+}
