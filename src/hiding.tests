@@ -137,7 +137,7 @@ test "a running dog hides the trail behind it, and no more of it" {
   scene = overtaking(88.0)
   dogs = Sight(scene.solids.map(solid => solid.mesh))
   ink = ink_of(drawn(scene), :sanguine)
-  expect ink.filter(at => is_covered(dogs, engraving.at_height(at, 0.1))) == []
+  expect ink.filter(at => is_covered(dogs, engraving.at_height(at, 0))) == []
 
   near_dog = ink.filter(at => 250.0 < at.x < 330.0)
   var covered = 0
@@ -152,4 +152,15 @@ test "a running dog hides the trail behind it, and no more of it" {
   }
 
   expect covered > 200
+}
+
+test "a trail hides the shadow that it passes over" {
+  scene = overtaking(104.0)
+  bands = Sight(scene.ribbons.filter_map(ribbon => ribbon.backing))
+  counts = [Scene { solids: scene.solids }, scene].map(shown => {
+    ink_of(drawn(shown), :slate)
+      .count(at => holds_around(at, near => bands.front(near) is not none))
+  })
+
+  expect counts[0] > 500 and counts[1] == 0
 }

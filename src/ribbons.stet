@@ -10,6 +10,9 @@ import ./trails { Trail, crease_height, step }
 // The last stretch of a trail has no ridges left.
 const bare_length = 52.0
 
+// A band that lay closer to the table would count as part of it, and shadows would show through.
+const least_height = 0.4
+
 // A cut across a band. Threads that are absent there are none.
 data Section { threads: List<Point?>, edges: [Point; 2], height: F64 }
 
@@ -79,7 +82,7 @@ fn sections(trail: Trail, thread_count: Size, variety: F64) -> List<Section> {
     // It starts above its own lump, sinks into the creases and then comes down to the table.
     sunk = ramp(run, 9.0, 21.0)
     landed = ramp(run, trail.inside_length - 5.0, trail.inside_length + 15.0)
-    height = 0.1 + (crease_height + 5.5 * (1.0 - sunk)) * (1.0 - landed)
+    height = max(0.1 + (crease_height + 5.5 * (1.0 - sunk)) * (1.0 - landed), least_height)
     edge = across * (reach * ramp(run, 0.0, 4.0))
     Section { threads, edges: [trail.path[i] - edge, trail.path[i] + edge], height }
   })
