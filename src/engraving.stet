@@ -8,7 +8,8 @@ import ./plot { Pen, Sheet }
 // A family of lines along the contours of `values`, inked where the darkness is at least `from`.
 pub data Hatching { pen: Pen, values: List<F64>, is_phase: Bool = false, from: F64 }
 
-pub data Solid { mesh: Mesh, hatchings: List<Hatching> }
+// `mark` lists spots that are spread evenly over a part that has to stay in view, if it has one.
+pub data Solid { mesh: Mesh, hatchings: List<Hatching>, mark: List<Size> = [] }
 
 // Loose lines in the sanguine pen. The backing isn't drawn and casts no shadow, but it hides what
 // the threads pass over.
@@ -100,6 +101,10 @@ fn Stage.is_visible(self, spot: Spot) -> Bool {
   spot.at.z >= 0.0 and @seen.exposure(spot.at + spot.normal * 0.1, 0.3) > 0.4
 }
 
+fn Stage.shows_mark(self, solid: Solid) -> Bool {
+  2 * solid.mark.count(i => @is_visible(solid.mesh.spots[i])) >= solid.mark.size
+}
+
 // Runs from 0 on the open table to 1 in a crease that no light reaches.
 fn Stage.darkness(self, spot: Spot) -> F64 {
   sunlight = light_on(spot, @suns) / sun_elevation.sin()
@@ -132,6 +137,7 @@ pub fn draw(edit sheet: Sheet, scene: Scene, clearings: [Clearing] = []) {
 
   for backing in backings { stage.seen.add(backing) }
   for solid in scene.solids {
+    if not stage.shows_mark(solid) { panic("the middle of every whorl is at least half in view") }
     for line in solid.mesh.contours(
       solid.mesh.spots.map(spot => 0.4 * spot.normal.dot(eye.toward))
     ) {

@@ -1,8 +1,13 @@
 // Hidden lines, on the clay and the trails that real drawings have.
 import random
-import ./engraving { Hatching, Scene, eye }
+import runtime
+import sim
+import tasks
+import ./engraving { Hatching, Ribbon, Scene, Solid, eye }
 import ./geometry { Point, Point3, fraction, xy }
 import ./hunt
+import ./outline { Outline }
+import ./pillow
 import ./plot { Sheet }
 import ./ribbons
 import ./sight { Sight, holds_around, ink_of, overshoot }
@@ -163,4 +168,28 @@ test "a trail hides the shadow that it passes over" {
   })
 
   expect counts[0] > 500 and counts[1] == 0
+}
+
+// A lump with a trail, or another lump, in the air above it and `aside` from its middle.
+fn lump_under(is_trail: Bool, aside: F64) -> Scene {
+  lump = pillow.solid(Outline.circle(engraving.on_table(xy(200, 100)), 12.0), :spiral, [])
+  var cover = copy lump.mesh
+  for edit spot in cover.spots { spot.at += eye.toward * 20.0 + eye.right * aside }
+  if is_trail {
+    return Scene { solids: [lump], ribbons: [Ribbon { threads: [], backing: cover }] }
+  }
+
+  Scene { solids: [lump, Solid { mesh: cover, hatchings: [] }] }
+}
+
+test "a drawing stops if a lump's whorl is covered, but not if only its rim is" {
+  is_trail = each(false, true)
+  (aside, expected) = each((16.0, "drawn"), (10.0, "at least half in view"))
+  sim.allow_panics(1)
+  var ending: Text = "drawn"
+  _ = tasks.isolated(() => drawn(lump_under(is_trail, aside)).strokes.size) catch _ {
+    ending = runtime.last_stop()?.message else "stopped"
+  }
+
+  expect ending.contains(expected)
 }

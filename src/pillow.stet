@@ -17,6 +17,12 @@ const dome_height = 6.4
 
 const crease_distance = 3.6
 
+// The thumb lands a little on the near side, which the eye sees more of.
+const thumb = xy(0, 0.12)
+
+// The kinds of whorl are told apart by what's within this distance of the thumb, on the unit disc.
+const middle_radius = 0.55
+
 // `dents` are the lumps that were pressed in after this one.
 pub fn solid(outline: Outline, whorl: Whorl, dents: [Outline]) -> Solid {
   // The circles crowd toward the waist, where the dome is steep.
@@ -34,8 +40,7 @@ pub fn solid(outline: Outline, whorl: Whorl, dents: [Outline]) -> Solid {
     raised(places[i], waist_height + plumpness * rise)
   })
 
-  // The thumb lands a little on the near side, which the eye sees more of.
-  var phases = unsquashed.map(at => whorl.phase(at - xy(0, 0.12)))
+  var phases = unsquashed.map(at => whorl.phase(at - thumb))
   for circle in 1..=underside_circles {
     above = (top_circles - 1 - 3 * circle) * spokes
     z = waist_height * (1.0 - fraction(circle, underside_circles - 1))
@@ -58,7 +63,16 @@ pub fn solid(outline: Outline, whorl: Whorl, dents: [Outline]) -> Solid {
       Hatching { pen: :black, values: points.map(at => (at.x + 0.6 * at.y) / 0.66), from: 0.44 },
       Hatching { pen: :black, values: points.map(at => at.z / 0.6 + 0.1), from: 0.7 },
     ],
+    mark: middle_of_whorl(unsquashed),
   }
+}
+
+fn middle_of_whorl(unsquashed: [Point]) -> List<Size> {
+  grid = List.filled_by(11 * 11, i => xy(fraction(i % 11 - 5, 10), fraction(i / 11 - 5, 10)))
+  grid.filter(at => at.length() <= middle_radius).map(at => {
+    unsquashed.find_min_by(point => (point - thumb - at).length_squared())
+      else panic("a lump has points")
+  })
 }
 
 fn waist(outline: Outline) -> List<Point> {
