@@ -1,6 +1,9 @@
 import math { tau }
-import ./geometry { fraction }
+import ./engraving { Scene }
+import ./geometry { fraction, xy }
 import ./pack { Rank }
+import ./plot { Sheet }
+import ./sight
 import ./study
 
 fn pressed(rank: Rank, sneezers: [Size]) -> Pressing {
@@ -83,6 +86,30 @@ test "the ring holds until the last needed sneeze" {
   count = each(1..=5)
   expect pressed(:leader, sneezers[..count]).ring.is_split == (count == 5)
   expect not pressed(:follower, sneezers[..count]).ring.is_split
+}
+
+// Draws a coil by itself, and returns the bearings from its middle, in degrees, that have no
+// outline. 90 is toward the viewer.
+fn bare_bearings(coil: Ring) -> List<Int> {
+  var sheet = Sheet(200.0), scene = Scene { solids: [coil.solid()] }
+  scene.shift(engraving.on_table(xy(100, 100)))
+  engraving.draw(edit sheet, scene)
+  inked = Set.of(sight.ink_of(sheet, :black).map(at => {
+    geometry.angle_of(at - xy(100, 100)).to_degrees().round().to_int_clamped().floor_mod(360)
+  }))
+
+  List.filled_by(360, bearing => Int(bearing)).filter(bearing => not inked.has(bearing))
+}
+
+test "the coil is drawn unbroken one sneeze short, and with one wide gap at the needed count" {
+  set_time_limit(120s)
+  (rank, needed) = each((Rank.leader, 5), (Rank.follower, 11))
+  sneezers: List<Size> = [1, 6, 3, 0, 5, 7, 4, 4, 2, 6, 0]
+  expect bare_bearings(pressed(rank, sneezers[..needed - 1]).ring) == []
+
+  gap = bare_bearings(pressed(rank, sneezers[..needed]).ring)
+  expect 40 < gap.size < 90 and gap.has(90)
+  expect gap[gap.size - 1] - gap[0] == gap.size - 1
 }
 
 // These are the rallies of days 691 and 335, where a lump was once squeezed almost in two.
