@@ -85,3 +85,10 @@ test "every glyph stays in its own box" {
     expect stroke.points.all(point => 10.0 <= point.x <= 14.0 and 10.0 <= point.y <= 17.0)
   }
 }
+
+test "no two glyphs are alike, apart from O and zero" {
+  characters = "ABCDEFGHIJKLMNPQRSTUVWXYZ0123456789:,- ".bytes
+  for character in characters {
+    expect characters.count(other => glyph(other) == glyph(character)) == 1
+  }
+}

@@ -18,17 +18,25 @@ pub fn square_at(at: Point) -> (Int, Int) {
   (at.x.floor().to_int_clamped(), at.y.floor().to_int_clamped())
 }
 
+// The squares that a box touches.
+pub fn squares_in(low: Point, high: Point) -> List<(Int, Int)> {
+  (first, last) = (square_at(low), square_at(high))
+  var squares = List<(Int, Int)>()
+  for x in first.0..=last.0 {
+    for y in first.1..=last.1 { squares.push((x, y)) }
+  }
+
+  squares
+}
+
 pub fn Sight.new(surfaces: [Mesh]) -> Sight {
   var sight = Sight {}
   for surface, skin in surfaces {
     seen = skin.spots.map(spot => raised(eye.flatten(spot.at), spot.at.dot(eye.toward)))
     for triangle in skin.triangles {
       (a, b, c) = (seen[triangle[0]], seen[triangle[1]], seen[triangle[2]])
-      (low, high) = (square_at(a.min(b).min(c).xy()), square_at(a.max(b).max(c).xy()))
-      for x in low.0..=high.0 {
-        for y in low.1..=high.1 {
-          sight.squares.get_or_insert((x, y), []).push(sight.facets.size)
-        }
+      for square in squares_in(a.min(b).min(c).xy(), a.max(b).max(c).xy()) {
+        sight.squares.get_or_insert(square, []).push(sight.facets.size)
       }
 
       sight.facets.push(Facet { surface, corners: [a, b, c] })

@@ -1,0 +1,137 @@
+// Finds words and lines on a finished sheet, from its strokes alone.
+import ./geometry { Point, distance_to_segment, fraction, xy }
+import ./lettering
+import ./plot { Pen, Sheet, Stroke }
+import ./sight { square_at, squares_in }
+
+// Words on the sheet, the corners of the box that they were set in, and which strokes they are.
+pub data Writing { pen: Pen, low: Point, high: Point, first_stroke: Int, last_stroke: Int }
+
+pub fn Writing.middle(self) -> Point { @low.mix(@high, 0.5) }
+
+// Returns every place where these words are written, at any size, and not as part of longer ones.
+pub fn find_words(sheet: Sheet, words: Str) -> List<Writing> {
+  var sample = Sheet(1000.0), found = List<Writing>()
+  lettering.write(edit sample, :black, words, xy(0, 6), 6.0)
+  count = sample.strokes.size
+  for first in 0..=sheet.strokes.size - count {
+    strokes = sheet.strokes[first..first + count]
+    (low, scale) = fit(strokes, sample.strokes) else continue
+    high = low + xy(lettering.width(words, 6.0), 6) * scale
+    writing = Writing {
+      pen: strokes[0].pen,
+      low,
+      high,
+      first_stroke: first,
+      last_stroke: first + count - 1,
+    }
+
+    if not runs_on(writing, sheet) { found.push(writing) }
+  }
+
+  found
+}
+
+// If the strokes are a copy of the sample, returns where its origin went and how it was scaled.
+fn fit(strokes: [Stroke], sample: [Stroke]) -> (Point, F64)? {
+  // Nearly every candidate is ruled out by the slant of a stroke, which is quick to see.
+  for i, stroke in strokes {
+    turn = span(strokes[i..i + 1]).normalize_or_zero() - span(sample[i..i + 1]).normalize_or_zero()
+    if stroke.pen != strokes[0].pen or turn.length() > 1e-6 { return none }
+  }
+
+  scale = reach(strokes) / reach(sample)
+  origin = strokes[0].points[0] - sample[0].points[0] * scale
+  for i, stroke in strokes {
+    line = stroke.points.map(at => (at - origin) / scale)
+    if not (follows(line, sample[i].points) and follows(sample[i].points, line)) { return none }
+  }
+
+  (origin, scale)
+}
+
+// The way from where the pen first comes down to where it last lifts.
+fn span(strokes: [Stroke]) -> Point {
+  last = strokes[strokes.size - 1].points
+  last[last.size - 1] - strokes[0].points[0]
+}
+
+// A measure of size. The ends of strokes are exact, but an 8 ends where it began.
+fn reach(strokes: [Stroke]) -> F64 {
+  between_ends = span(strokes).length()
+  if between_ends > 0.0 { between_ends } else { geometry.length_of(strokes[0].points) }
+}
+
+fn follows(points: [Point], line: [Point]) -> Bool {
+  fine = geometry.resampled(line, 0.05)
+  points.all(at => fine.any(near => (near - at).length() < 0.2))
+}
+
+// Whether the pen's stroke before these words, or its next one, is beside them on the same line.
+fn runs_on(writing: Writing, sheet: Sheet) -> Bool {
+  half = (writing.high - writing.low) / 2.0
+  [writing.first_stroke - 1, writing.last_stroke + 1].any(i => {
+    stroke = sheet.strokes.get(i) else return false
+    offset = (stroke.points[0] - writing.middle()).abs()
+    stroke.pen == writing.pen and offset.y < 1.1 * half.y and 0.3 < offset.x - half.x < 5.0 * half.y
+  })
+}
+
+data Segment { stroke: Size, pen: Pen, start: Point, end: Point }
+
+// A sheet's strokes, filed under the unit squares that they may touch.
+pub type Ink { squares: Map<(Int, Int), List<Segment>> = Map() }
+
+// A stroke is simplified as it's drawn, which moves it by up to 0.02.
+const on_the_line = 0.03
+
+pub fn Ink.new(sheet: Sheet) -> Ink {
+  var ink = Ink {}
+  for number, stroke in sheet.strokes {
+    for i in 1..stroke.points.size {
+      (start, end) = (stroke.points[i - 1], stroke.points[i])
+      for square in squares_in(start.min(end) - on_the_line, start.max(end) + on_the_line) {
+        ink.squares.get_or_insert(square, [])
+          .push(Segment { stroke: number, pen: stroke.pen, start, end })
+      }
+    }
+  }
+
+  ink
+}
+
+// The share of these points that a pen passes through.
+pub fn Ink.share(self, pen: Pen, points: [Point]) -> F64 {
+  inked = points.count(at => {
+    near = @squares.get(square_at(at)) else return false
+    near.any(
+      line => line.pen == pen and distance_to_segment(at, line.start, line.end) < on_the_line
+    )
+  })
+
+  fraction(inked, points.size)
+}
+
+// Whether nothing else is drawn in the box around some words.
+pub fn Ink.leaves_clear(self, writing: Writing) -> Bool {
+  squares_in(writing.low, writing.high).all(square => {
+    near = @squares.get(square) else return true
+    near.all(line => {
+      writing.first_stroke <= line.stroke <= writing.last_stroke
+        or geometry.resampled([line.start, line.end], 0.2)
+          .all(at => at.max(writing.low).min(writing.high) != at)
+    })
+  })
+}
+
+test "words are found where they're written, and nothing like them is" {
+  var sheet = Sheet(200.0)
+  lettering.write_centered(edit sheet, :slate, "15 of 11 sneezes", xy(80, 40), 2.6)
+  [found] = find_words(sheet, "15 of 11 sneezes") else panic("found once")
+  expect found.pen == :slate and (found.middle() - xy(80, 40)).length() < 0.5
+  expect find_words(sheet, each("16 of 11 sneezes", "5 of 11 sneezes", "15 of 11")).is_empty()
+
+  expect Ink(sheet).leaves_clear(found)
+  sheet.draw(:black, [xy(70, 10), xy(70, 90)])
+  expect not Ink(sheet).leaves_clear(found)
+}
