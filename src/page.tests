@@ -1,10 +1,16 @@
+import ./clay { Pressing }
+import ./engraving { Solid, eye }
+import ./pillow
 import ./reading { Ink, Writing, find_words }
+import ./ring { Ring }
+import ./sight
 
 // A day, and the sheet that was drawn for it.
 data Drawing { day: Day, sheet: Sheet, ink: Ink }
 
 // Day 6 has four rallies and eight dogs, and ends in a wide ring. Day 1461 has three rallies, and
-// ends in a small one. Drawing is slow, so one test looks at all of a page.
+// ends in a small one, where trails cover more of a whorl than on most days. Drawing is slow, so
+// one test looks at all of a page.
 test "a finished page shows the day that was invented" {
   set_time_limit(300s)
   seed = each(6, 1461)
@@ -16,9 +22,20 @@ test "a finished page shows the day that was invented" {
 
   var left = 0.0
   for rally in day.rallies {
-    x = drawing.expect_caption(rally)
-    expect x > left
-    left = x
+    // A study is looked for under its own caption, wherever that was found.
+    center = xy(drawing.expect_caption(rally), row_middle)
+    model = study.model(rally, day.pack.dogs)
+    drawing.expect_coil(model.pressing.ring, center, rally.is_carried)
+    drawing.expect_whorls(rally, model.pressing, center)
+    drawing.expect_labels(rally, model.labels.map(label => center + label.at))
+    for body in bodies(model.scene) { drawing.expect_dog(body, center) }
+    if rally.is_carried { drawing.expect_hunt(rally, model.pressing, center, seed) }
+
+    // The studies go from left to right, and don't run into each other.
+    across =
+      model.scene.solids.flat_map(solid => solid.mesh.spots.map(spot => center.x + spot.at.x))
+    expect across.all(x => x > left)
+    left = across.max() else panic("a study has clay")
   }
 }
 
@@ -58,4 +75,88 @@ fn Drawing.expect_caption(self, rally: Rally) -> F64 {
   heading = @expect_words(@day.heading(rally), _ => true)
   _ = @expect_words(rally.outcome(), at => is_just_below(at, heading))
   heading.middle().x
+}
+
+// Where a solid's first hatching would be on the sheet, if nothing hid the side that faces the eye.
+fn hatched_points(solid: Solid, center: Point) -> List<Point> {
+  hatching = solid.hatchings[0]
+  solid.mesh.contours(hatching.values, hatching.is_phase).flat_map(line => {
+    line
+      .filter(spot => spot.normal.dot(eye.toward) > 0.0)
+      .map(spot => center + eye.flatten(spot.at))
+  })
+}
+
+// The coil is there, and so is the stretch that closes it, unless the rally was carried.
+fn Drawing.expect_coil(self, coil: Ring, center: Point, is_carried: Bool) {
+  expect @ink.share(:slate, hatched_points(coil.solid(), center)) > 0.8
+
+  joint = hatched_points(Ring.whole(coil.radius).solid(), center)
+    .filter(at => at.y > center.y and (at.x - center.x).abs() < 12.0)
+  share = @ink.share(:slate, joint)
+  expect if is_carried { share < 0.1 } else { share > 0.8 }
+}
+
+// Each lump shows most of its sneezer's whorl, which a whorl of another kind couldn't pass for.
+fn Drawing.expect_whorls(self, rally: Rally, pressing: Pressing, center: Point) {
+  (dogs, outlines) = (@day.pack.dogs, pressing.lumps.map(lump => lump.outline))
+  for i, sneezer in rally.sneezers {
+    shares = [sneezer, (sneezer + 1) % dogs.size].map(dog => {
+      lump = pillow.solid(outlines[i], dogs[dog].whorl, outlines[i + 1..])
+      core = center + eye.flatten(lump.mesh.spots[0].at)
+      @ink.share(:sanguine, hatched_points(lump, center).filter(at => (at - core).length() < 7.0))
+    })
+
+    expect shares[0] > 0.5 and shares[1] < 0.2
+  }
+}
+
+// Each dog's name is nearer to it than to any other, above the numbers of its sneezes.
+fn Drawing.expect_labels(self, rally: Rally, middles: [Point]) {
+  for i, dog in @day.pack.dogs {
+    name = @expect_words(dog.name, at => {
+      // A dog is about twice as long as it's tall.
+      distances = middles.map(middle => xy((at.x - middle.x) / 2.0, at.y - middle.y).length())
+      distances[i] < 30.0 and distances.min() == distances[i]
+    })
+
+    var turns = List<Text>()
+    for turn, sneezer in rally.sneezers {
+      if sneezer == i { turns.push("{turn + 1}") }
+    }
+
+    if not turns.is_empty() {
+      expect @expect_words(turns.join(","), at => is_just_below(at, name)).pen == :sanguine
+    }
+  }
+}
+
+// Only a dog's body is hatched in ochre first.
+fn bodies(scene: Scene) -> List<Solid> {
+  scene.solids.filter(solid => solid.hatchings[0].pen == :ochre)
+}
+
+// Some of a dog is white, or behind its own ears or a neighbor.
+fn Drawing.expect_dog(self, body: Solid, center: Point) {
+  expect @ink.share(:ochre, hatched_points(body, center)) > 0.6
+}
+
+// Every trail is drawn, and the field has a dog for each sneezer and no others.
+fn Drawing.expect_hunt(self, rally: Rally, pressing: Pressing, center: Point, seed: Int) {
+  var rng = random.stream(seed, 1)
+  paths = trails.unwind(pressing, center, Field { left: 24.0, top: 222.0, bottom: 388.0 }, edit rng)
+  expect paths.map(trail => trail.sneezer).sorted() == rally.sneezers.sorted()
+
+  chase = hunt.model(paths, @day.pack.dogs, xy(@sheet.width, sheet_height))
+  for ribbon in chase.ribbons {
+    points = ribbon.threads.flat_map(thread => thread.map(at => eye.flatten(at)))
+    expect @ink.share(:sanguine, points) > 0.7
+  }
+
+  runners = bodies(chase)
+  expect runners.size == Set.of(rally.sneezers).size
+  for body in runners { @expect_dog(body, Point.zero()) }
+  ends = paths.map(trail => trail.path[trail.path.size - 1])
+  in_field = sight.ink_of(@sheet, :ochre).filter(at => at.y > field_top)
+  expect in_field.all(at => ends.any(end => (at - end).length() < 50.0))
 }
