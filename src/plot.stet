@@ -81,3 +81,20 @@ test "a stroke is scaled to the paper, in its pen's layer" {
   expect lines.count(line => line.starts_with("<path")) == 1
   expect lines.has("<title>Cats &amp; dogs</title>")
 }
+
+test "every stroke reaches the file once, in its own pen's layer" (lines: List<(Pen, u8, u8)>) {
+  var sheet = Sheet(297.0), expected = List<Text>()
+  for (pen, x, y) in lines {
+    sheet.draw(pen, [geometry.xy(F64(x), F64(y)) * (454.0 / 420.0), geometry.xy(0, 0)])
+    expected.push("{pen.name} M{x}.00,{y}.00 0.00,0.00")
+  }
+
+  var layer: Text = "", found = List<Text>()
+  for line in sheet.svg("", "").lines() {
+    value = line.split('"').get(1) else continue
+    if line.starts_with("<g ") { layer = value }
+    if line.starts_with("<path ") { found.push("{layer} {value}") }
+  }
+
+  expect found.sorted() == expected.sorted()
+}
