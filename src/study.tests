@@ -36,3 +36,29 @@ test "each lump is hatched with its sneezer's whorl, and each dog's label number
     expect outline.nearest_edge(lumps[i].mesh.spots[0].at.xy()).distance < 0.0
   }
 }
+
+test "the latest lump comes from its sneezer's nose, and only the dogs that sneezed are awake" {
+  set_time_limit(120s)
+  (dogs, sneezer) = (votes.invent_day(6).pack.dogs, each(1, 4, 7))
+  var rally = Rally(600, 0, :leader)
+  for dog in [0, sneezer] { rally.sneeze(dog) }
+  study = model(rally, dogs)
+
+  // Only a face, with its nose and eyes, is hatched in black first.
+  faces = study.scene.solids.filter(solid => solid.hatchings[0].pen == :black).map(face => {
+    var total = Point3.zero()
+    for spot in face.mesh.spots { total += spot.at }
+    total / F64(face.mesh.spots.size)
+  })
+
+  expect faces.size == dogs.size
+  latest = study.pressing.lumps[1].outline.center()
+  expect faces.find_max_by(face => face.xy().normalize_or_zero().dot(latest)) == sneezer
+  for i, face in faces {
+    has_sneezed = rally.sneezers.has(i)
+    expect (face.z > 9.0) == has_sneezed
+    expect has_sneezed
+      == study.scene.ribbons.any(spray => (eye.flatten(spray.threads[0][0] - face)).length() < 9.0)
+    expect study.labels.find_min_by(label => (label.at - eye.flatten(face)).length()) == i
+  }
+}
