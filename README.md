@@ -36,7 +36,7 @@ The proofs stop at counts and marks. They say nothing of shapes, strokes or word
 
 **Only tested:**
 - The words. On generated days, the times, proposers, ranks, voters and counts are read back from the captions' text and the description. Every stroke reaches its pen's layer of the SVG.
-- The page, on two whole days. The captions, labels and key are read from the strokes, with nothing drawn over them. Each study is under its own caption, each lump shows its sneezer's whorl, the key has each whorl over its dog's name, and the hunt has every trail and just the dogs that sneezed.
+- The page, on two whole days. The words of the captions, labels and key are read from the strokes, with nothing drawn over them. Each study is under its own caption, each lump shows its sneezer's whorl, the key has each whorl over its dog's name, and the hunt has every trail and just the dogs that sneezed.
 - Hidden lines, against exact rays, on two real studies and a running dog. They're found on a grid, so a stroke can overshoot an edge by about 0.2 mm, or run 0.4 mm deep where two surfaces meet.
 - On chosen examples: the gap in the coil as it's drawn, the rings' sizes, a lump coming from its dog's nose and covering its outline, who's awake, the kinds of whorl differing, the trails' paths, and a seed repeating its drawing.
 
