@@ -9,6 +9,7 @@ import ./hunt
 import ./outline { Outline }
 import ./pillow
 import ./plot { Sheet }
+import ./reading { Ink }
 import ./ribbons
 import ./sight { Sight, holds_around, ink_of, overshoot }
 import ./study
@@ -104,19 +105,24 @@ fn is_face_on(view: Sight, at: Point) -> Bool {
   })
 }
 
+// One of a day's studies, with its trails if it has any. Their ribbons come last in the scene.
+fn real_study(seed: Int, rally: Size) -> (Scene, List<Trail>) {
+  (day, center) = (votes.invent_day(seed), xy(500, 122))
+  model = study.model(day.rallies[rally], day.pack.dogs)
+  var scene = copy model.scene, rng = random.new(seed)
+  scene.shift(engraving.on_table(center))
+  if not model.pressing.ring.is_split { return (scene, []) }
+
+  field = Field { left: 24.0, top: 222.0, bottom: 388.0 }
+  paths = trails.unwind(model.pressing, center, field, edit rng)
+  scene.ribbons.append(ribbons.weave(paths, sheet_size))
+  (scene, paths)
+}
+
 // Eight dogs crowd this day's first ring, and its last has eleven lumps under their trails.
 test "a real study's dogs, ring, lumps and trails hide each other and the table" {
   set_time_limit(120s)
-  (day, center) = (votes.invent_day(6), xy(500, 122))
-  model = study.model(day.rallies[each(0, 3)], day.pack.dogs)
-  var scene = copy model.scene, rng = random.new(6)
-  scene.shift(engraving.on_table(center))
-  if model.pressing.ring.is_split {
-    field = Field { left: 24.0, top: 222.0, bottom: 388.0 }
-    paths = trails.unwind(model.pressing, center, field, edit rng)
-    scene.ribbons.append(ribbons.weave(paths, sheet_size))
-  }
-
+  var scene = real_study(6, each(0, 3)).0
   rule_solids(edit scene)
   (sheet, view) = (drawn(scene), sight_of(scene))
   expect_ruled_in_front(sheet, view, scene.solids.size)
@@ -126,6 +132,13 @@ test "a real study's dogs, ring, lumps and trails hide each other and the table"
   expect outlines.size > 5000 and shadows.size > 5000
   expect outlines.filter(at => is_face_on(view, at)) == []
   expect shadows.filter(at => is_covered(view, engraving.at_height(at, 0))) == []
+}
+
+// On day 32, the trail from the far side of the ring passes behind the leftmost lump.
+test "a trail is drawn from the top of its lump, though another passes behind the lump" {
+  set_time_limit(120s)
+  (scene, paths) = real_study(32, 3)
+  expect Ink(drawn(scene)).share(:sanguine, paths[0].path[9..14]) == 1.0
 }
 
 // One dog runs at (300, 100), and another's trail goes past it along a level line.
