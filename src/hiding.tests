@@ -141,6 +141,39 @@ test "a trail is drawn from the top of its lump, though another passes behind th
   expect Ink(drawn(scene)).share(:sanguine, paths[0].path[9..14]) == 1.0
 }
 
+// Whether a trail's band is all that could show at a point: it's in front of the clay, and neither
+// a later band nor another stretch of its own is. A band has two faces, so a ray meets it twice.
+fn is_uppermost(view: Sight, band: Size, solid_count: Size, at: Point) -> Bool {
+  hits = view.hits(at)
+  clay = hits.first_where(hit => hit.surface < solid_count)?.nearness else -F64.infinity()
+  hits.count(hit => hit.surface == band and hit.nearness > clay) == 2
+    and hits.all(hit => hit.surface <= band or hit.nearness < clay - slack)
+}
+
+// The last 190 units of a trail are left out, since it frays there.
+test "a trail's middle thread is drawn wherever nothing that's in view covers it" {
+  set_time_limit(120s)
+  (seed, rally) = each((32, 3), (59, 2), (86, 3))
+  (scene, paths) = real_study(seed, rally)
+  (ink, view, solid_count) = (Ink(drawn(scene)), sight_of(scene), scene.solids.size)
+  for i, trail in paths {
+    middles =
+      List.filled_by(trail.path.size - 390, n => trail.path[n + 9].mix(trail.path[n + 10], 0.3))
+    is_clear = middles.map(at => {
+      holds_around(at, near => is_uppermost(view, solid_count + i, solid_count, near))
+    })
+
+    // Under its own loop a thread ends at a whole step, so the next steps have to be clear too.
+    var in_view = List<Point>()
+    for n in 1..middles.size - 1 {
+      if is_clear[n - 1] and is_clear[n] and is_clear[n + 1] { in_view.push(middles[n]) }
+    }
+
+    expect in_view.filter(at => ink.share(:sanguine, [at]) == 0.0) == []
+    expect in_view.size > 100
+  }
+}
+
 // One dog runs at (300, 100), and another's trail goes past it along a level line.
 fn overtaking(y: F64) -> Scene {
   paths = [[xy(600, 100), xy(300, 100)], [xy(600, y), xy(60, y)]]
