@@ -45,7 +45,15 @@ fn DepthMap.locate(self, at: Point3) -> Point3 {
 }
 
 // Adds a surface, which has to lie in the map's box.
-pub fn DepthMap.add(edit self, surface: Mesh) {
+pub fn DepthMap.add(edit self, surface: Mesh) { @paint(surface, (had, new) => max(had, new)) }
+
+// Adds a surface that leaves nothing else exposed wherever it's in front, however near that is.
+pub fn DepthMap.cover(edit self, surface: Mesh) {
+  @paint(surface, (had, new) => if new > had { F32.infinity() } else { had })
+}
+
+// At each node under a surface, `merge` is given the map's nearness and then the surface's.
+fn DepthMap.paint(edit self, surface: Mesh, merge: fn(F32, F32) -> F32) {
   points = surface.spots.map(spot => @locate(spot.at))
   for corners in surface.triangles {
     (a, b, c) = (points[corners[0]], points[corners[1]], points[corners[2]])
@@ -59,7 +67,7 @@ pub fn DepthMap.add(edit self, surface: Mesh) {
         (u, v) = (offset.cross(second) / area, first.cross(offset) / area)
         if u < -1e-9 or v < -1e-9 or u + v > 1.0 + 1e-9 { continue }
         edit nearest = @nearness[row * @columns + column]
-        nearest = max(nearest, F32(a.z + u * (b.z - a.z) + v * (c.z - a.z)))
+        nearest = merge(nearest, F32(a.z + u * (b.z - a.z) + v * (c.z - a.z)))
       }
     }
   }

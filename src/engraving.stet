@@ -11,8 +11,8 @@ pub data Hatching { pen: Pen, values: List<F64>, is_phase: Bool = false, from: F
 // `mark` lists spots that are spread evenly over a part that has to stay in view, if it has one.
 pub data Solid { mesh: Mesh, hatchings: List<Hatching>, mark: List<Size> = [] }
 
-// Loose lines in the sanguine pen. The backing isn't drawn and casts no shadow, but it hides what
-// the threads pass over.
+// Loose lines in the sanguine pen. The backing isn't drawn and casts no shadow. Wherever no clay is
+// in front of it, it hides the clay, the table and the scene's earlier ribbons.
 pub data Ribbon { threads: List<List<Point3>>, backing: Mesh? = none }
 
 pub data Scene { solids: List<Solid> = [], ribbons: List<Ribbon> = [] }
@@ -127,15 +127,15 @@ pub fn draw(edit sheet: Sheet, scene: Scene, clearings: [Clearing] = []) {
   backings = scene.ribbons.filter_map(ribbon => ribbon.backing)
   var stage = Stage(scene.solids, backings)
 
-  // Ribbons have already been woven over and under each other, so only clay may hide their threads.
-  for ribbon in scene.ribbons {
+  for ribbon in reverse scene.ribbons {
     for thread in ribbon.threads {
       line = thread.map(at => Spot { at, normal: xyz(0, 0, 1) })
       trace_line(edit sheet, :sanguine, line, spot => stage.is_visible(spot))
     }
+
+    if ribbon.backing is some(backing) { stage.seen.cover(backing) }
   }
 
-  for backing in backings { stage.seen.add(backing) }
   for solid in scene.solids {
     if not stage.shows_mark(solid) { panic("the middle of every whorl is at least half in view") }
     for line in solid.mesh.contours(

@@ -16,8 +16,6 @@ import ./study
 import ./trails { Field, Trail }
 import ./votes
 
-const sheet_size = xy(640, 454)
-
 // Where two surfaces meet, the lines of each may run this far beneath the other.
 const slack = 0.4
 
@@ -27,7 +25,7 @@ fn sight_of(scene: Scene) -> Sight {
 }
 
 fn drawn(scene: Scene) -> Sheet {
-  var sheet = Sheet(sheet_size.x)
+  var sheet = Sheet(640.0)
   engraving.draw(edit sheet, scene)
   sheet
 }
@@ -115,7 +113,7 @@ fn real_study(seed: Int, rally: Size) -> (Scene, List<Trail>) {
 
   field = Field { left: 24.0, top: 222.0, bottom: 388.0 }
   paths = trails.unwind(model.pressing, center, field, edit rng)
-  scene.ribbons.append(ribbons.weave(paths, sheet_size))
+  scene.ribbons.append(ribbons.weave(paths))
   (scene, paths)
 }
 
@@ -181,7 +179,7 @@ fn overtaking(y: F64) -> Scene {
     Trail { sneezer, path: geometry.resampled(paths[sneezer], trails.step), inside_length: 20.0 }
   })
 
-  hunt.model(both, votes.invent_day(6).pack.dogs, sheet_size)
+  hunt.model(both, votes.invent_day(6).pack.dogs)
 }
 
 test "a running dog hides the trail behind it, and no more of it" {

@@ -7,8 +7,8 @@ import ./pack { Dog }
 import ./ribbons
 import ./trails { Trail, step }
 
-pub fn model(all: [Trail], dogs: [Dog], sheet_size: Point) -> Scene {
-  var scene = Scene { ribbons: ribbons.weave(all, sheet_size) }
+pub fn model(all: [Trail], dogs: [Dog]) -> Scene {
+  var scene = Scene { ribbons: ribbons.weave(all) }
   for i, dog in dogs {
     path = (all.first_where(trail => trail.sneezer == i) else continue).path
     end = path[path.size - 1]

@@ -37,8 +37,7 @@ pub fn draw(day: Day, seed: Int) -> Sheet {
 
   var sheet = Sheet(right + margin), scene = Scene {}, rng = random.stream(seed, 1)
   var wanted = List<Label>()
-  size = xy(sheet.width, sheet_height)
-  field = Field { left: margin, top: field_top, bottom: size.y - margin - key_height }
+  field = Field { left: margin, top: field_top, bottom: sheet_height - margin - key_height }
   for i, model in studies {
     write_caption(edit sheet, day, day.rallies[i], centers[i].x)
     var placed = copy model.scene
@@ -47,7 +46,7 @@ pub fn draw(day: Day, seed: Int) -> Sheet {
     wanted.append(model.labels.map(label => Label { ..label, at: label.at + centers[i] }))
     if model.pressing.ring.is_split {
       paths = trails.unwind(model.pressing, centers[i], field, edit rng)
-      scene.add(hunt.model(paths, day.pack.dogs, size))
+      scene.add(hunt.model(paths, day.pack.dogs))
     }
   }
 

@@ -3,7 +3,7 @@ import ./engraving { Solid, eye }
 import ./pillow
 import ./reading { Ink, Writing, find_words }
 import ./ring { Ring }
-import ./sight
+import ./sight { Sight }
 
 // A day, and the sheet that was drawn for it.
 data Drawing { day: Day, sheet: Sheet, ink: Ink }
@@ -147,10 +147,12 @@ fn Drawing.expect_hunt(self, rally: Rally, pressing: Pressing, center: Point, se
   paths = trails.unwind(pressing, center, Field { left: 24.0, top: 222.0, bottom: 388.0 }, edit rng)
   expect paths.map(trail => trail.sneezer).sorted() == rally.sneezers.sorted()
 
-  chase = hunt.model(paths, @day.pack.dogs, xy(@sheet.width, sheet_height))
-  for ribbon in chase.ribbons {
+  chase = hunt.model(paths, @day.pack.dogs)
+  bands = Sight(chase.ribbons.filter_map(ribbon => ribbon.backing))
+  for i, ribbon in chase.ribbons {
     points = ribbon.threads.flat_map(thread => thread.map(at => eye.flatten(at)))
-    expect @ink.share(:sanguine, points) > 0.7
+    uncovered = points.filter(at => bands.hits(at).all(hit => hit.surface <= i))
+    expect @ink.share(:sanguine, uncovered) > 0.7
   }
 
   runners = bodies(chase)

@@ -3,46 +3,48 @@
 import math { pi }
 import ./depth { DepthMap, View }
 import ./engraving { Ribbon, at_height }
-import ./geometry { Point, Point3, noise, raised, ramp, tangent, xy, xyz }
+import ./geometry { Point, Point3, noise, raised, ramp, tangent, xy }
 import ./mesh { Mesh }
 import ./trails { Trail, crease_height, step }
 
 // The last stretch of a trail has no ridges left.
 const bare_length = 52.0
 
-// A band that lay closer to the table would count as part of it, and shadows would show through.
+// How high a band lies once it has come down to the table.
 const least_height = 0.4
 
 // A cut across a band. Threads that are absent there are none.
 data Section { threads: List<Point?>, edges: [Point; 2], height: F64 }
 
-// Where trails cross, a later one passes over an earlier one, and each passes over its own past.
-pub fn weave(all: [Trail], sheet_size: Point) -> List<Ribbon> {
+// Returns a ribbon for each trail, in order, so a later one passes over an earlier one.
+pub fn weave(all: [Trail]) -> List<Ribbon> {
   // The fewer the trails, the broader each can be.
   thread_count = if all.size > 6 { 7 } else { 11 }
-  bands = List.filled_by(all.size, i => sections(all[i], thread_count, F64(i)))
-  var stack = DepthMap(View.from(pi / 2.0, pi / 2.0), xyz(0, 0, 0), raised(sheet_size, 0), 0.2)
-  for layer, band in bands {
-    edges =
-      List.filled_by(2 * band.size, i => raised(band[i / 2].edges[i % 2], level(layer, i / 2)))
-    stack.add(Mesh.wrapped(edges, 2))
-  }
-
-  List.filled_by(bands.size, layer => {
-    edges = bands[layer].flat_map(cut => cut.edges.map(at => at_height(at, cut.height)))
-    Ribbon { threads: threads_of(bands[layer], layer, stack), backing: Mesh.wrapped(edges, 2) }
+  List.filled_by(all.size, i => {
+    band = sections(all[i], thread_count, F64(i))
+    edges = band.flat_map(cut => cut.edges.map(at => at_height(at, cut.height)))
+    Ribbon { threads: threads_of(band), backing: Mesh.wrapped(edges, 2) }
   })
 }
 
-// A section's place in the stack of bands.
-fn level(layer: Int, section: Int) -> F64 { F64(10_000 * layer + section) }
+// The band seen from above, with each section raised by its position.
+fn stacked(band: [Section]) -> DepthMap {
+  edges = List.filled_by(2 * band.size, i => raised(band[i / 2].edges[i % 2], F64(i / 2)))
+  var low = edges[0], high = low
+  for at in edges { (low, high) = (low.min(at), high.max(at)) }
+  var stack = DepthMap(View.from(pi / 2.0, pi / 2.0), low, high, 0.2)
+  stack.add(Mesh.wrapped(edges, 2))
+  stack
+}
 
-fn threads_of(band: [Section], layer: Int, stack: DepthMap) -> List<List<Point3>> {
+// Where a band loops, it passes over its own past.
+fn threads_of(band: [Section]) -> List<List<Point3>> {
+  stack = stacked(band)
   var threads = List<List<Point3>>()
   for k in 0..band[0].threads.size {
     var thread = List<Point3>()
     for i, cut in band {
-      if cut.threads[k] is some(at) and stack.exposure(raised(at, level(layer, i)), 16.0) > 0.5 {
+      if cut.threads[k] is some(at) and stack.exposure(raised(at, F64(i)), 16.0) > 0.5 {
         thread.push(at_height(at, cut.height))
       } else if not thread.is_empty() {
         threads.push(replace(edit thread, []))
