@@ -203,6 +203,12 @@ test "a running dog hides the trail behind it, and no more of it" {
   expect covered > 200
 }
 
+test "a running dog keeps its outline where a trail passes behind it" {
+  scene = overtaking(88.0)
+  alone = ink_of(drawn(Scene { solids: scene.solids }), :black)
+  expect Ink(drawn(scene)).share(:black, alone) == 1.0
+}
+
 test "a trail hides the shadow that it passes over" {
   scene = overtaking(104.0)
   bands = Sight(scene.ribbons.filter_map(ribbon => ribbon.backing))
