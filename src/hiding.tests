@@ -6,6 +6,7 @@ import tasks
 import ./engraving { Hatching, Ribbon, Scene, Solid, eye }
 import ./geometry { Point, Point3, fraction, xy }
 import ./hunt
+import ./mesh { Spot }
 import ./outline { Outline }
 import ./pillow
 import ./plot { Sheet }
@@ -130,6 +131,43 @@ test "a real study's dogs, ring, lumps and trails hide each other and the table"
   expect outlines.size > 5000 and shadows.size > 5000
   expect outlines.filter(at => is_face_on(view, at)) == []
   expect shadows.filter(at => is_covered(view, engraving.at_height(at, 0))) == []
+}
+
+// Whether the clay ends at a spot, well in front of whatever is seen beyond it.
+fn stands_out(view: Sight, spot: Spot) -> Bool {
+  (at, nearness) = (eye.flatten(spot.at), spot.at.dot(eye.toward))
+  beyond = at + eye.flatten(spot.normal).normalize_or_zero() * 0.05
+  spot.at.z > slack
+    and view.hits(beyond).all(hit => hit.nearness < nearness - slack)
+    and holds_around(beyond + (beyond - at).normalize_or_zero() * overshoot, near => {
+      view.hits(near).all(hit => hit.nearness < nearness - slack)
+    })
+}
+
+test "clay is outlined wherever it stands out from the table, a trail or other clay" {
+  set_time_limit(120s)
+  (seed, rally) = each((10, 2), (3, 3))
+  (ring, paths) = real_study(seed, rally)
+  var scene = hunt.model(paths, votes.invent_day(seed).pack.dogs)
+  scene.solids.extend(ring.solids)
+  for edit solid in scene.solids { solid.hatchings = [] }
+  (ink, view) = (Ink(drawn(scene)), sight_of(scene))
+
+  // A glimpse of an edge can be too short to draw, so the spots near each have to stand out too.
+  var in_view = List<Point>()
+  for solid in scene.solids {
+    facing = solid.mesh.spots.map(spot => spot.normal.dot(eye.toward) / 2.0)
+    for edge in solid.mesh.contours(facing) {
+      for stretch in edge.split_where(spot => not stands_out(view, spot)) {
+        if stretch.is_empty() { continue }
+        points = geometry.resampled(stretch.map(spot => eye.flatten(spot.at)), 0.5)
+        if points.size > 2 { in_view.extend(points[1..points.size - 1]) }
+      }
+    }
+  }
+
+  expect in_view.filter(at => ink.share(:black, [at]) == 0.0) == []
+  expect in_view.size > 3000
 }
 
 // On day 32, the trail from the far side of the ring passes behind the leftmost lump.
