@@ -97,9 +97,11 @@ fn Stage.new(solids: [Solid], backings: [Mesh]) -> Stage {
 }
 
 // Lifting the spot off its own surface keeps that from hiding it, where the surface turns away.
-fn Stage.is_visible(self, spot: Spot) -> Bool {
-  spot.at.z >= 0.0 and @seen.exposure(spot.at + spot.normal * 0.1, 0.3) > 0.4
+fn is_exposed(spot: Spot, seen: DepthMap) -> Bool {
+  spot.at.z >= 0.0 and seen.exposure(spot.at + spot.normal * 0.1, 0.3) > 0.4
 }
+
+fn Stage.is_visible(self, spot: Spot) -> Bool { is_exposed(spot, @seen) }
 
 fn Stage.shows_mark(self, solid: Solid) -> Bool {
   2 * solid.mark.count(i => @is_visible(solid.mesh.spots[i])) >= solid.mark.size
@@ -126,16 +128,9 @@ fn light_on(spot: Spot, lights: [DepthMap]) -> F64 {
 pub fn draw(edit sheet: Sheet, scene: Scene, clearings: [Clearing] = []) {
   backings = scene.ribbons.filter_map(ribbon => ribbon.backing)
   var stage = Stage(scene.solids, backings)
+  draw_threads(edit sheet, scene.ribbons, stage.seen)
 
-  for ribbon in reverse scene.ribbons {
-    for thread in ribbon.threads {
-      line = thread.map(at => Spot { at, normal: xyz(0, 0, 1) })
-      trace_line(edit sheet, :sanguine, line, spot => stage.is_visible(spot))
-    }
-
-    if ribbon.backing is some(backing) { stage.seen.cover(backing) }
-  }
-
+  for backing in backings { stage.seen.add(backing) }
   for solid in scene.solids {
     if not stage.shows_mark(solid) { panic("the middle of every whorl is at least half in view") }
     for line in solid.mesh.contours(
@@ -152,6 +147,20 @@ pub fn draw(edit sheet: Sheet, scene: Scene, clearings: [Clearing] = []) {
   }
 
   stage.draw_shadows(edit sheet, clearings)
+}
+
+// Ribbons hide each other by their order, and not their depth. That takes a map of their own, since
+// it would also hide the outline of any clay that a ribbon passes behind.
+fn draw_threads(edit sheet: Sheet, ribbons: [Ribbon], clay: DepthMap) {
+  var seen = copy clay
+  for ribbon in reverse ribbons {
+    for thread in ribbon.threads {
+      line = thread.map(at => Spot { at, normal: xyz(0, 0, 1) })
+      trace_line(edit sheet, :sanguine, line, spot => is_exposed(spot, seen))
+    }
+
+    if ribbon.backing is some(backing) { seen.cover(backing) }
+  }
 }
 
 // Each line starts at a slightly different darkness, so that a tone has a feathered edge.

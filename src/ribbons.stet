@@ -10,7 +10,7 @@ import ./trails { Trail, crease_height, step }
 // The last stretch of a trail has no ridges left.
 const bare_length = 52.0
 
-// How high a band lies once it has come down to the table.
+// A band that lay closer to the table would count as part of it, and shadows would show through.
 const least_height = 0.4
 
 // A cut across a band. Threads that are absent there are none.
