@@ -258,6 +258,21 @@ test "a trail hides the shadow that it passes over" {
   expect counts[0] > 500 and counts[1] == 0
 }
 
+test "a trail's lines don't run through the paw prints that are stamped on it" {
+  sheet = drawn(overtaking(101.0))
+
+  // A pad is a coil, drawn from its middle, and these trails are straight.
+  (pads, lines) = (
+    sheet.strokes.filter(stroke => stroke.pen == :sanguine and stroke.points.size > 12),
+    sheet.strokes.filter(stroke => stroke.pen == :sanguine and stroke.points.size <= 12),
+  )
+
+  middles = pads.map(pad => pad.points[0]).filter(at => 315.0 < at.x < 371.0)
+  ink = lines.flat_map(line => geometry.resampled(line.points, 0.3))
+  expect middles.size >= 7
+  expect middles.filter(middle => ink.any(at => (at - middle).length() < 0.45)) == []
+}
+
 // A lump with a trail, or another lump, in the air above it and `aside` from its middle.
 fn lump_under(is_trail: Bool, aside: F64) -> Scene {
   lump = pillow.solid(Outline.circle(engraving.on_table(xy(200, 100)), 12.0), :spiral, [])
