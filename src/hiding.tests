@@ -273,6 +273,15 @@ test "a trail's lines don't run through the paw prints that are stamped on it" {
   expect middles.filter(middle => ink.any(at => (at - middle).length() < 0.45)) == []
 }
 
+// Whatever lies on top breaks the lines beneath it, so red lines that cross are showing through.
+// Only the open ground is looked at, since a trail starts as loose threads among its lump's ridges.
+test "no two red strokes cross anywhere in a hunt" {
+  set_time_limit(120s)
+  (seed, rally) = each((6, 3), (10, 2), (32, 3), (83, 2))
+  chase = hunt.model(real_study(seed, rally).1, votes.invent_day(seed).pack.dogs)
+  expect Ink(drawn(chase)).crossings(:sanguine).filter(at => at.y > 165.0) == []
+}
+
 // A lump with a trail, or another lump, in the air above it and `aside` from its middle.
 fn lump_under(is_trail: Bool, aside: F64) -> Scene {
   lump = pillow.solid(Outline.circle(engraving.on_table(xy(200, 100)), 12.0), :spiral, [])

@@ -124,6 +124,33 @@ pub fn Ink.leaves_clear(self, writing: Writing) -> Bool {
   })
 }
 
+// Returns the places where two of a pen's strokes cross, some of them more than once.
+pub fn Ink.crossings(self, pen: Pen) -> List<Point> {
+  var found = List<Point>()
+  for _, near in @squares {
+    lines = near.filter(line => line.pen == pen)
+    for first in lines {
+      for second in lines.filter(line => line.stroke < first.stroke) {
+        (along, across) = (first.end - first.start, second.end - second.start)
+        offset = second.start - first.start
+        shares = [offset.cross(across), offset.cross(along)].map(area => area / along.cross(across))
+        if shares.all(share => 0.0 < share < 1.0) { found.push(first.start + along * shares[0]) }
+      }
+    }
+  }
+
+  found
+}
+
+test "strokes cross only where two of one pen pass through each other" {
+  var sheet = Sheet(200.0)
+  sheet.draw(:black, [xy(10, 10.5), xy(30, 10.5)])
+  sheet.draw(:black, [xy(12.5, 5), xy(12.5, 15)])
+  sheet.draw(:black, [xy(20, 5), xy(20, 10.4)])
+  sheet.draw(:slate, [xy(25, 5), xy(25, 15)])
+  expect Ink(sheet).crossings(:black) == [xy(12.5, 10.5)]
+}
+
 test "words are found where they're written, and nothing like them is" {
   var sheet = Sheet(200.0)
   lettering.write_centered(edit sheet, :slate, "15 of 11 sneezes", xy(80, 40), 2.6)
