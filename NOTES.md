@@ -19,5 +19,5 @@
 - A pack has 6 to 8 dogs, of which two lead. A day has 3 or 4 rallies, and always shows both sizes of ring.
 - The proposer sneezes first. A dog may sneeze more than once, and then its trails run together.
 - Only the dogs that sneezed in the last rally are drawn running.
-- A trail hides the clay, the shadows and the trails that it passes over. Paw prints are stamped on top of any trail that they meet.
+- A trail hides the clay, the shadows and the trails that it passes over. A paw print hides any trail or shadow that it meets.
 - A wrong option exits with 2, and output that can't be written exits with 1.

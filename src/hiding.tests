@@ -277,7 +277,7 @@ test "a trail's lines don't run through the paw prints that are stamped on it" {
 // Only the open ground is looked at, since a trail starts as loose threads among its lump's ridges.
 test "no two red strokes cross anywhere in a hunt" {
   set_time_limit(120s)
-  (seed, rally) = each((6, 3), (10, 2), (32, 3), (83, 2))
+  (seed, rally) = each((6, 3), (10, 2), (32, 3), (83, 3))
   chase = hunt.model(real_study(seed, rally).1, votes.invent_day(seed).pack.dogs)
   expect Ink(drawn(chase)).crossings(:sanguine).filter(at => at.y > 165.0) == []
 }

@@ -3,6 +3,7 @@ import math { tau }
 import ./engraving { Ribbon, Scene, at_height, on_table }
 import ./figure
 import ./geometry { Point, Point3, direction, fraction, noise, tangent, xy }
+import ./mesh { Mesh }
 import ./pack { Dog }
 import ./ribbons
 import ./trails { Trail, step }
@@ -15,37 +16,53 @@ pub fn model(all: [Trail], dogs: [Dog]) -> Scene {
     heading = (tangent(path, path.size - 1) + xy(0, 0.16 * noise(end, 3.0))).normalize_or_zero()
     stride = [1.05, 0.8, 0.95, 0.08, 0.88][i % 5]
     scene.solids.append(figure.running(on_table(end + xy(0, 4)), heading, stride).solids(dog))
-    scene.ribbons.push(Ribbon { threads: tracks(path) })
+    scene.ribbons.push(tracks(path))
   }
 
   scene
 }
 
 // Prints lie on alternate sides of the path, in the pairs that a gallop leaves.
-fn tracks(path: [Point]) -> List<List<Point3>> {
-  var lines = List<List<Point3>>()
+fn tracks(path: [Point]) -> Ribbon {
+  var threads = List<List<Point3>>(), backing = Mesh { spots: [], triangles: [] }
   for print in 0..7 {
     behind = 17.0 + 17.0 * F64(print / 2) + 6.0 * F64(print % 2)
     i = path.size - 1 - (behind / step).to_int_clamped()
     heading = tangent(path, i)
     center = path[i] + heading.perpendicular() * (if print % 2 == 0 { 2.3 } else { -2.3 })
     for pad in paw_print() {
-      lines.push(pad.map(at => at_height(center + at.rotate(heading), 0.1)))
+      threads.push(stamped(pad.coil(), center, heading))
+      backing.add(Mesh.wrapped(stamped(pad.patch(), center, heading), 12))
     }
   }
 
-  lines
+  Ribbon { threads, backing }
 }
 
-// A heel and four toes, pointing along x. Each is a tiny whorl, the last of the big one.
-fn paw_print() -> List<List<Point>> {
-  var pads: List<List<Point>> = [coil(xy(-0.5, 0), 1.15, 3)]
-  for angle in [-1.1, -0.36, 0.36, 1.1] { pads.push(coil(direction(angle) * 1.8, 0.45, 2)) }
+fn stamped(points: [Point], center: Point, heading: Point) -> List<Point3> {
+  points.map(at => at_height(center + at.rotate(heading), ribbons.least_height))
+}
+
+// A tiny whorl, the last of the big one.
+data Pad { center: Point, radius: F64, turns: Int }
+
+// A heel and four toes, pointing along x.
+fn paw_print() -> List<Pad> {
+  var pads: List<Pad> = [Pad { center: xy(-0.5, 0), radius: 1.15, turns: 3 }]
+  for angle in [-1.1, -0.36, 0.36, 1.1] {
+    pads.push(Pad { center: direction(angle) * 1.8, radius: 0.45, turns: 2 })
+  }
+
   pads
 }
 
-fn coil(center: Point, radius: F64, turns: Int) -> List<Point> {
-  List.filled_by(12 * turns + 1, i => {
-    center + direction(tau * fraction(i, 12)) * (radius * min(fraction(i, 12 * turns - 9), 1.0))
+fn Pad.coil(self) -> List<Point> {
+  List.filled_by(12 * @turns + 1, i => {
+    @center + direction(tau * fraction(i, 12)) * (@radius * min(fraction(i, 12 * @turns - 9), 1.0))
   })
+}
+
+// The ground that a pad keeps to itself, with a bare rim to set it off from a trail.
+fn Pad.patch(self) -> List<Point> {
+  geometry.disc(2, 12).map(at => @center + at * (@radius + 0.6))
 }

@@ -1,4 +1,5 @@
 // Surfaces made of triangles, and the lines that run across them.
+import arrays
 import ./geometry { Point, Point3 }
 
 // A place on a surface. The normal points out of the clay. Pigment adds to the darkness that the
@@ -43,6 +44,14 @@ pub fn Mesh.shaded(points: [Point3], take triangles: List<[Int; 3]>) -> Mesh {
 
   for edit spot in spots { spot.normal = spot.normal.normalize_or_zero() }
   Mesh { spots, triangles }
+}
+
+pub fn Mesh.add(edit self, other: Mesh) {
+  first = @spots.size
+  @spots.extend(other.spots)
+  for corners in other.triangles {
+    @triangles.push(arrays.map(corners, corner => first + corner))
+  }
 }
 
 pub fn Mesh.shift(edit self, by: Point) {

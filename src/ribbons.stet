@@ -11,7 +11,7 @@ import ./trails { Trail, crease_height, step }
 const bare_length = 52.0
 
 // A band that lay closer to the table would count as part of it, and shadows would show through.
-const least_height = 0.4
+pub const least_height = 0.4
 
 // A cut across a band. Threads that are absent there are none.
 data Section { threads: List<Point?>, edges: [Point; 2], height: F64 }
