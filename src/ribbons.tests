@@ -2,6 +2,7 @@ import ./engraving { Scene }
 import ./outline { Outline }
 import ./pillow
 import ./plot { Sheet }
+import ./reading { Ink }
 
 fn straight(start: Point, end: Point) -> Trail {
   Trail { sneezer: 0, path: geometry.resampled([start, end], step), inside_length: 20.0 }
@@ -21,4 +22,37 @@ test "where two trails cross, the lower one is broken and the upper one isn't" {
   }
 
   expect level == 0 and upright > 15
+}
+
+type Tenths = Int where 15 <= it <= 150
+
+test "no thread doubles back or crosses another, however tightly its trail turns" (
+  tenths: Tenths,
+  is_left: Bool,
+) {
+  radius = F64(tenths) / 10.0
+  bend = List.filled_by(61, i => {
+    turn = geometry.direction(pi * geometry.fraction(i, 60))
+    xy(turn.y, 1.0 - turn.x) * radius
+  })
+
+  way = ([xy(-150, 0)] + bend + [xy(-250, 2.0 * radius)]).map(
+    at => xy(300, 100) + xy(at.x, if is_left { -at.y } else { at.y })
+  )
+  path = geometry.smoothed(geometry.resampled(way, step), 10)
+  threads = weave([Trail { sneezer: 0, path, inside_length: 20.0 }])[0].threads
+  expect threads.sum(thread => thread.size) > 3000
+
+  var sheet = Sheet(400.0)
+  for thread in threads {
+    for i in 2..thread.size {
+      expect (thread[i] - thread[i - 1]).dot(thread[i - 1] - thread[i - 2]) > 0.0
+    }
+
+    if thread.size > 1 {
+      sheet.draw(:sanguine, thread.map(at => engraving.eye.flatten(at)))
+    }
+  }
+
+  expect Ink(sheet).crossings(:sanguine) == []
 }
