@@ -13,6 +13,9 @@ const bare_length = 52.0
 // A band that lay closer to the table would count as part of it, and shadows would show through.
 pub const least_height = 0.4
 
+// Sections that are further apart than this can only meet by looping.
+const same_turn = 16
+
 // A cut across a band. Threads that are absent there are none.
 data Section { threads: List<Point?>, edges: [Point; 2], height: F64 }
 
@@ -44,7 +47,7 @@ fn threads_of(band: [Section]) -> List<List<Point3>> {
   for k in 0..band[0].threads.size {
     var thread = List<Point3>()
     for i, cut in band {
-      if cut.threads[k] is some(at) and stack.exposure(raised(at, F64(i)), 16.0) > 0.5 {
+      if cut.threads[k] is some(at) and stack.exposure(raised(at, F64(i)), F64(same_turn)) > 0.5 {
         thread.push(at_height(at, cut.height))
       } else if not thread.is_empty() {
         threads.push(replace(edit thread, []))
@@ -78,7 +81,8 @@ fn sections(trail: Trail, thread_count: Size, variety: F64) -> List<Section> {
       }
 
       reach = max(reach, offset.abs() + 0.5 + 0.4 * freed)
-      trail.path[i] + across * offset
+      at = trail.path[i] + across * offset
+      if is_folded_under(at, trail.path, i) { none } else { at }
     })
 
     // It starts above its own lump, sinks into the creases and then comes down to the table.
@@ -88,4 +92,11 @@ fn sections(trail: Trail, thread_count: Size, variety: F64) -> List<Section> {
     edge = across * (reach * ramp(run, 0.0, 4.0))
     Section { threads, edges: [trail.path[i] - edge, trail.path[i] + edge], height }
   })
+}
+
+// On the inside of a tight turn, a section reaches into ground that's nearer to its neighbors.
+fn is_folded_under(at: Point, path: [Point], section: Size) -> Bool {
+  own = (at - path[section]).length_squared()
+  neighbors = path[max(section - same_turn, 0)..min(section + same_turn + 1, path.size)]
+  neighbors.any(middle => (at - middle).length_squared() < own)
 }
