@@ -25,7 +25,7 @@ The SVG has only unfilled strokes, in four numbered layers from light to dark: o
 - No two dogs have the same kind of whorl, or the same name.
 - The drawing and the description that go into the SVG are made from the same day.
 
-The proofs stop at counts and marks. They say nothing of shapes, strokes or words, or that a run finishes.
+The proofs stop at counts and marks. They say nothing of shapes, strokes or words, or that a run finishes. That the counts are 5 and 11, and that the SVG is what's printed or saved, are only tested.
 
 **Checked on every run,** which stops before it writes anything if one fails:
 - The coil's ends meet until the needed count, and are then far enough apart for a lump.
@@ -38,6 +38,8 @@ The proofs stop at counts and marks. They say nothing of shapes, strokes or word
 - The words. On generated days, the times, proposers, ranks, voters and counts are read back from the captions' text and the description. Every stroke reaches its pen's layer of the SVG.
 - The page, on two whole days. The words of the captions, labels and key are read from the strokes, with nothing drawn over them. Each study is under its own caption, each lump shows its sneezer's whorl, the key has each whorl over its dog's name, and the hunt has every trail and just the dogs that sneezed.
 - Hidden lines, against exact rays, on two real studies and a running dog. They're found on a grid, so a stroke can overshoot an edge by about 0.2 mm, or run 0.4 mm deep where two surfaces meet.
+- What should show, against exact rays: the clay's outlines on two hunts, and each trail's middle thread on three, until it frays.
+- That red strokes don't cross, on the open ground of four hunts and in generated turns.
 - On chosen examples: the gap in the coil as it's drawn, the rings' sizes, a lump coming from its dog's nose and covering its outline, who's awake, the kinds of whorl differing, the trails' paths, and a seed repeating its drawing.
 
 That letters, dogs and whorls are recognizable has only been judged by eye.
