@@ -1,5 +1,4 @@
 // Surfaces made of triangles, and the lines that run across them.
-import arrays
 import ./geometry { Point, Point3 }
 
 // A place on a surface. The normal points out of the clay. Pigment adds to the darkness that the
@@ -50,7 +49,7 @@ pub fn Mesh.add(edit self, other: Mesh) {
   first = @spots.size
   @spots.extend(other.spots)
   for corners in other.triangles {
-    @triangles.push(arrays.map(corners, corner => first + corner))
+    @triangles.push([first + corners[0], first + corners[1], first + corners[2]])
   }
 }
 
