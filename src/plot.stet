@@ -1,6 +1,7 @@
 // Pen strokes on a sheet, and the SVG file that a plotter draws them from.
 import markup
 import ./geometry { Point }
+import ./travel
 
 // The pens are listed in the order to plot them, from light to dark. Widths are in millimeters.
 pub table Pen | color: Str | width: F64 {
@@ -34,7 +35,15 @@ pub fn Sheet.draw(edit self, pen: Pen, points: [Point]) {
 // not a shape, so that a plotter won't trace it.
 pub fn Sheet.svg(self, title: Str, description: Str) -> Text {
   paper_width = (@width * millimeters_per_unit).round()
-  layers: List<Html> = Pen.all.map(pen => @layer(pen))
+  var layers = List<Html>(), pen_at = Point.zero()
+  for pen in Pen.all {
+    own = @strokes.filter(stroke => stroke.pen == pen)
+    lines =
+      travel.ordered(own.map(stroke => stroke.points.map(at => at * millimeters_per_unit)), pen_at)
+    layers.push(layer(pen, lines))
+    if lines.last() is some(line) { pen_at = line[line.size - 1] }
+  }
+
   document: Html = """
     <svg xmlns="http://www.w3.org/2000/svg" xmlns:inkscape="http://www.inkscape.org/namespaces/inkscape"
       width="{paper_width}mm" height="{paper_height}mm" viewBox="0 0 {paper_width} {paper_height}"
@@ -48,10 +57,9 @@ pub fn Sheet.svg(self, title: Str, description: Str) -> Text {
   document.text()
 }
 
-fn Sheet.layer(self, pen: Pen) -> Html {
-  strokes = @strokes.filter(stroke => stroke.pen == pen).sorted_by(plotting_order)
+fn layer(pen: Pen, lines: [List<Point>]) -> Html {
   label = markup.attribute_text("{Int(pen) + 1} {pen.name}")
-  paths: List<Html> = strokes.map(stroke => path(stroke.points))
+  paths: List<Html> = lines.map(line => path(line))
   """
     <g id="{pen.name}" inkscape:groupmode="layer" inkscape:label="{label}" stroke="{pen.color}" stroke-width="{pen.width}">
     {paths}</g>
@@ -59,16 +67,8 @@ fn Sheet.layer(self, pen: Pen) -> Html {
     """
 }
 
-// Sweeps the sheet back and forth in bands, so that the pen doesn't travel far between strokes.
-fn plotting_order(stroke: Stroke) -> (F64, F64) {
-  start = stroke.points[0]
-  band = (start.y / 8.0).floor()
-  (band, if band.floor_mod(2.0) == 0.0 { start.x } else { -start.x })
-}
-
 fn path(points: [Point]) -> Html {
-  on_paper = points.map(point => point * millimeters_per_unit)
-  pairs = on_paper.map(point => "{point.x.to_fixed(2)},{point.y.to_fixed(2)}")
+  pairs = points.map(point => "{point.x.to_fixed(2)},{point.y.to_fixed(2)}")
   "<path d=\"M{pairs.join(" ")}\"/>\n"
 }
 
@@ -86,14 +86,17 @@ test "every stroke reaches the file once, in its own pen's layer" (lines: List<(
   var sheet = Sheet(297.0), expected = List<Text>()
   for (pen, x, y) in lines {
     sheet.draw(pen, [geometry.xy(F64(x), F64(y)) * (454.0 / 420.0), geometry.xy(0, 0)])
-    expected.push("{pen.name} M{x}.00,{y}.00 0.00,0.00")
+    expected.push("{pen.name} 0.00,0.00 {x}.00,{y}.00")
   }
 
   var layer: Text = "", found = List<Text>()
   for line in sheet.svg("", "").lines() {
     value = line.split('"').get(1) else continue
     if line.starts_with("<g ") { layer = value }
-    if line.starts_with("<path ") { found.push("{layer} {value}") }
+
+    // A stroke may be drawn from either end.
+    ends = value.trim_prefix("M").words().list().sorted()
+    if line.starts_with("<path ") { found.push("{layer} {ends.join(" ")}") }
   }
 
   expect found.sorted() == expected.sorted()

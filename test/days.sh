@@ -21,6 +21,17 @@ for seed in 3 6 0 -9223372036854775808 9223372036854775807; do
     END { for (pen = 1; pen <= 4; pen++) if (strokes[pen] < 500) exit 1 }' day.svg
   test "$(grep '^<path' day.svg | grep -cvE '^<path d="M[0-9.,]+( [0-9.,]+)+"/>$')" = 0
 
+  # The pen travels at most half as far in the air as it draws.
+  awk -F '"' '/^<path/ {
+      count = split(substr($2, 2), at, /[ ,]/)
+      for (i = 1; i < count; i += 2) {
+        step = sqrt((at[i] - x) ^ 2 + (at[i + 1] - y) ^ 2)
+        if (i > 1) drawn += step; else if (drawn) air += step
+        x = at[i]; y = at[i + 1]
+      }
+    }
+    END { exit !(air <= drawn / 2) }' day.svg
+
   grep -qxF "<title>Carried by a Sneeze, day $seed</title>" day.svg
   if [ "$seed" = 6 ]; then sed -n '/<desc>/,/<\/desc>/p' day.svg | diff story - ; fi
 
