@@ -39,11 +39,11 @@ test "a finished page shows the day that was invented" {
   }
 }
 
-// On day 499, a trail makes a loop that's tighter than its band is wide.
+// On day 123, a trail makes a loop that's tighter than its band is wide.
 test "the eye of a tight loop has no knot in it" {
   set_time_limit(120s)
-  crossings = Ink(draw(votes.invent_day(499), 499)).crossings(:sanguine)
-  expect crossings.filter(at => (at - xy(384, 333)).length() < 20.0) == []
+  crossings = Ink(draw(votes.invent_day(123), 123)).crossings(:sanguine)
+  expect crossings.filter(at => field_top < at.y < 400.0) == []
 }
 
 // Expects the words to be written once in part of the sheet, with nothing drawn over them.

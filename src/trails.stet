@@ -36,7 +36,7 @@ pub fn unwind(
   order = List.filled_by(tops.size, i => i).sorted_by(i => tops[i].center().x)
   var runners = List<Size>()
   for i in order { runners.push_unique(pressing.lumps[i].sneezer) }
-  lanes = plan_lanes(runners.size, center.x, field, edit rng)
+  lanes = plan_lanes(runners.size, field, edit rng)
 
   // A few trails have room for bigger loops than many do.
   loop_radius = 19.0 - 0.85 * F64(tops.size)
@@ -47,7 +47,7 @@ pub fn unwind(
     across = (F64(slot) + 0.5) / F64(order.size)
     exit = wall[0].mix(wall[wall.size - 1], 0.18 + 0.64 * across)
     inside = way_out(tops[i], terrain, exit)
-    outside = curled(course(exit, across, lane, field, edit rng), loop_radius, edit rng)
+    outside = curled(course(exit, across, lane, field, edit rng), lane, loop_radius, edit rng)
     path = geometry.smoothed(resampled(inside + outside, step), 50)
     trails.push(Trail { sneezer, path, inside_length: geometry.length_of(inside) })
   }
@@ -77,17 +77,30 @@ fn way_out(top: Outline, terrain: Terrain, exit: Point) -> List<Point> {
   peel + geometry.smoothed(terrain.route(peel[12], exit), 10)
 }
 
-// Where one dog's trails end, and how they sway on the way there.
-data Lane { end: Point, sway: F64 }
+// Where one dog's trails end, and how they sway on the way there. To the left of `level_from`,
+// where the dogs are, they keep to the level of their end.
+data Lane { end: Point, sway: F64, level_from: F64 }
 
-// Neighboring lanes end far apart, so that there's room for a dog at the head of each.
-fn plan_lanes(count: Size, start_x: F64, field: Field, edit rng: random.Rng) -> List<Lane> {
+// A dog stands taller than its lane is wide, so there's room for a trail to pass below it, but not
+// above. So the dogs run in slanting files, each ahead of the one above it, and only the gap
+// between two files has to clear a dog's ears.
+const longest_file = 4
+const lead = 56.0
+
+// In widths of a lane.
+const file_gap = 1.4
+
+fn plan_lanes(count: Size, field: Field, edit rng: random.Rng) -> List<Lane> {
   sway = tau * rng.float()
-  room = start_x - field.left
+  files = count.ceil_div(longest_file)
+  file_size = count.ceil_div(files)
+  width = (field.bottom - field.top) / (F64(count) - 0.5 + file_gap * F64(files - 1))
+  front = field.left + 48.0
   List.filled_by(count, i => {
-    lag = [0.15, 0.0, 0.3][i % 3] + 0.04 * rng.float()
-    y = field.top + (field.bottom - field.top) * (F64(i) + 0.5) / F64(count)
-    Lane { end: xy(field.left + 48.0 + room * lag, y), sway: sway + 0.3 * F64(i) }
+    (file, place) = (i / file_size, i % file_size)
+    x = front + lead * (F64(file_size - 1 - place) + 0.3 * F64(file) + 0.15 * rng.float())
+    y = field.top + width * (F64(i) + 0.25 + file_gap * F64(file))
+    Lane { end: xy(x, y), sway: sway + 0.3 * F64(i), level_from: front + lead * F64(file_size) }
   })
 }
 
@@ -102,8 +115,10 @@ fn course(exit: Point, across: F64, lane: Lane, field: Field, edit rng: random.R
   for stage in 1..=stages {
     share = fraction(stage, stages)
     at = corner.mix(lane.end, share)
-    swing = 17.0 * (at.x / 44.0 + lane.sway).sin() * (1.0 - ramp(share, 0.5, 0.9))
-    way.push(xy(at.x, (at.y + swing).clamp(field.top, field.bottom)))
+    swing = 17.0 * (at.x / 44.0 + lane.sway).sin()
+    freedom = ramp(at.x, lane.level_from - 10.0, lane.level_from + 110.0)
+    y = lane.end.y + (at.y - lane.end.y + swing) * freedom
+    way.push(xy(at.x, y.clamp(field.top, field.bottom)))
   }
 
   for _ in 0..5 { way = geometry.rounded(way) }
@@ -113,11 +128,14 @@ fn course(exit: Point, across: F64, lane: Lane, field: Field, edit rng: random.R
 const fine_step = 0.2
 
 // Throws in what's left of the whorl: loops that shrink as it straightens out.
-fn curled(way: [Point], loop_radius: F64, edit rng: random.Rng) -> List<Point> {
+fn curled(way: [Point], lane: Lane, loop_radius: F64, edit rng: random.Rng) -> List<Point> {
   length = geometry.length_of(way)
   var curls = copy way, start = length * (0.14 + 0.2 * rng.float())
   var radius = loop_radius * (1.0 + 0.3 * rng.float())
-  while radius > 0.6 * loop_radius and start < length - 190.0 {
+
+  // There's no loop where the trail frays, or among the dogs.
+  plain_length = max(190.0, lane.level_from - lane.end.x + 50.0)
+  while radius > 0.6 * loop_radius and start < length - plain_length {
     for i in 0..way.size {
       turn = tau * ramp(fine_step * F64(i), start, start + 2.6 * radius)
       curls[i] += (xy(turn.sin(), 1.0 - turn.cos()) * radius).rotate(tangent(way, i))

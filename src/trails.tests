@@ -1,3 +1,6 @@
+import ./hunt
+import ./sight { square_at, squares_in }
+import ./study
 import ./votes { Rally }
 
 test "each lump unwinds into a trail that leaves by the gap, and joins its sneezer's others" {
@@ -23,6 +26,60 @@ test "each lump unwinds into a trail that leaves by the gap, and joins its sneez
     for other in hunt {
       is_together = (other.path[other.path.size - 1] - end).length() < 1.0
       expect is_together == (other.sneezer == trail.sneezer)
+    }
+  }
+}
+
+const page_field = Field { left: 24.0, top: 222.0, bottom: 388.0 }
+
+// How far a point is outside the box that a running dog takes up, from the end of its trail.
+fn distance_to_runner(at: Point, end: Point) -> F64 {
+  (at - at.max(end - xy(35, 34)).min(end + xy(19, 7))).length()
+}
+
+// A trail used to run behind a neighbor's head on days 5, 6 and 10. Day 3 has broad trails.
+test "trails and paw prints keep clear of every runner but their own" {
+  set_time_limit(120s)
+  seed = each(5, 6, 10, 3)
+  (day, center) = (votes.invent_day(seed), xy(515, 122))
+  rally = day.rallies[day.rallies.size - 1]
+  var rng = random.stream(seed, 1)
+  pressing = clay.press_rally(rally, study.seats(day.pack.dogs.size, rally))
+  all = unwind(pressing, center, page_field, edit rng)
+  chase = hunt.model(all, day.pack.dogs)
+
+  // The trails' ribbons are followed by each runner's paw prints, and a runner has two solids.
+  runners = Set.of(rally.sneezers).keys().sorted()
+  owners = all.map(trail => trail.sneezer) + runners
+  for i, runner in runners {
+    body = chase.solids[2 * i].mesh.spots.map(spot => eye.flatten(spot.at))
+    path = all.filter(trail => trail.sneezer == runner)[0].path
+    expect body.filter(at => distance_to_runner(at, path[path.size - 1]) > 0.0) == []
+
+    covered = Set.of(body.map(at => square_at(at)))
+    for n, ribbon in chase.ribbons {
+      if owners[n] == runner { continue }
+      ink = ribbon.threads.flat_map(thread => thread.map(at => eye.flatten(at)))
+      expect ink.filter(at => squares_in(at - 4.0, at + 4.0).any(square => covered.has(square)))
+        == []
+    }
+  }
+}
+
+type Runners = Int where 1 <= it <= 8
+
+// The gap is at its nearest to the runners on a day of three rallies, and at its farthest on one of
+// four. More than five runners leave eleven trails, which are narrower and loop less widely than
+// five.
+test "no course comes within a band's reach of another lane's dog" (seed: u32, count: Runners) {
+  (exit, across) = (xy(each(495.0, 725.0), 165), each(0.05, 0.5, 0.95))
+  (reach, loop_radius) = if count > 5 { (6.0, 9.7) } else { (9.0, 14.8) }
+  var rng = random.new(seed)
+  lanes = plan_lanes(count, page_field, edit rng)
+  for lane in lanes {
+    way = curled(course(exit, across, lane, page_field, edit rng), lane, loop_radius, edit rng)
+    for other in lanes.filter(other => other.end != lane.end) {
+      expect way.all(at => distance_to_runner(at, other.end) > reach)
     }
   }
 }
