@@ -1,8 +1,9 @@
 // The hunt: each trail frays into paw prints, which lead to its dog at a gallop.
 import math { tau }
-import ./engraving { Ribbon, Scene, at_height, on_table }
-import ./figure
+import ./engraving { Ribbon, Scene, at_height, eye, on_table }
+import ./figure { Figure }
 import ./geometry { Point, Point3, direction, fraction, noise, tangent, xy }
+import ./labels { Label }
 import ./mesh { Mesh }
 import ./pack { Dog }
 import ./ribbons
@@ -12,14 +13,30 @@ pub fn model(all: [Trail], dogs: [Dog]) -> Scene {
   var scene = Scene { ribbons: ribbons.weave(all) }
   for i, dog in dogs {
     path = (all.first_where(trail => trail.sneezer == i) else continue).path
-    end = path[path.size - 1]
-    heading = (tangent(path, path.size - 1) + xy(0, 0.16 * noise(end, 3.0))).normalize_or_zero()
-    stride = [1.05, 0.8, 0.95, 0.08, 0.88][i % 5]
-    scene.solids.append(figure.running(on_table(end + xy(0, 4)), heading, stride).solids(dog))
+    scene.solids.append(runner(path, i).solids(dog))
     scene.ribbons.push(tracks(path))
   }
 
   scene
+}
+
+// A label for each running dog, which goes over its back, out of the thick of its shadow.
+pub fn names(all: [Trail], dogs: [Dog]) -> List<Label> {
+  var wanted = List<Label>()
+  for i, dog in dogs {
+    path = (all.first_where(trail => trail.sneezer == i) else continue).path
+    at = eye.flatten(runner(path, i).middle) - xy(0, 5)
+    wanted.push(Label { name: dog.name, sneezes: "", at })
+  }
+
+  wanted
+}
+
+fn runner(path: [Point], dog: Size) -> Figure {
+  end = path[path.size - 1]
+  heading = (tangent(path, path.size - 1) + xy(0, 0.16 * noise(end, 3.0))).normalize_or_zero()
+  stride = [1.05, 0.8, 0.95, 0.08, 0.88][dog % 5]
+  figure.running(on_table(end + xy(0, 4)), heading, stride)
 }
 
 // Prints lie on alternate sides of the path, in the pairs that a gallop leaves.

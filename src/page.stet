@@ -47,6 +47,7 @@ pub fn draw(day: Day, seed: Int) -> Sheet {
     if model.pressing.ring.is_split {
       paths = trails.unwind(model.pressing, centers[i], field, edit rng)
       scene.add(hunt.model(paths, day.pack.dogs))
+      wanted.append(hunt.names(paths, day.pack.dogs))
     }
   }
 

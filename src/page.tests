@@ -8,6 +8,8 @@ import ./sight { Sight }
 // A day, and the sheet that was drawn for it.
 data Drawing { day: Day, sheet: Sheet, ink: Ink }
 
+const key_top = 400.0
+
 // Day 6 has four rallies and eight dogs, and ends in a wide ring. Day 1461 has three rallies, and
 // ends in a small one, where trails cover more of a whorl than on most days. Drawing is slow, so
 // one test looks at all of a page.
@@ -67,7 +69,7 @@ fn Drawing.expect_title(self, seed: Int) {
 fn Drawing.expect_key(self) {
   titles = find_words(@sheet, "leader")
   for dog in @day.pack.dogs {
-    name = @expect_words(dog.name, at => at.y > field_top)
+    name = @expect_words(dog.name, at => at.y > key_top)
     expect titles.any(below => is_just_below(below.middle(), name)) == (dog.rank == :leader)
 
     center = name.middle() - xy(0, 16)
@@ -148,7 +150,7 @@ fn Drawing.expect_dog(self, body: Solid, center: Point) {
   expect @ink.share(:ochre, hatched_points(body, center)) > 0.6
 }
 
-// Every trail is drawn, and the field has a dog for each sneezer and no others.
+// Every trail is drawn, and the field has a dog for each sneezer and no others, beside its name.
 fn Drawing.expect_hunt(self, rally: Rally, pressing: Pressing, center: Point, seed: Int) {
   var rng = random.stream(seed, 1)
   paths = trails.unwind(pressing, center, Field { left: 24.0, top: 222.0, bottom: 388.0 }, edit rng)
@@ -165,7 +167,25 @@ fn Drawing.expect_hunt(self, rally: Rally, pressing: Pressing, center: Point, se
   runners = bodies(chase)
   expect runners.size == Set.of(rally.sneezers).size
   for body in runners { @expect_dog(body, Point.zero()) }
+  @expect_names(Set.of(rally.sneezers).keys().sorted(), runners)
   ends = paths.map(trail => trail.path[trail.path.size - 1])
   in_field = sight.ink_of(@sheet, :ochre).filter(at => at.y > field_top)
   expect in_field.all(at => ends.any(end => (at - end).length() < 50.0))
 }
+
+// A runner's name is close to its body, and much closer than to any other. No other dog is named.
+fn Drawing.expect_names(self, sneezers: [Size], runners: [Solid]) {
+  for i, dog in @day.pack.dogs {
+    if sneezers.find(i) is some(own) {
+      name = @expect_words(dog.name, at => is_in_field(at))
+      for n, body in runners {
+        distances = body.mesh.spots.map(spot => (eye.flatten(spot.at) - name.middle()).length())
+        expect distances.any(distance => distance < 12.0) == (n == own)
+      }
+    } else {
+      expect not find_words(@sheet, dog.name).any(name => is_in_field(name.middle()))
+    }
+  }
+}
+
+fn is_in_field(at: Point) -> Bool { 195.0 < at.y < key_top }
