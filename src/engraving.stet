@@ -6,7 +6,21 @@ import ./mesh { Mesh, Spot }
 import ./plot { Pen, Sheet }
 
 // A family of lines along the contours of `values`, inked where the darkness is at least `from`.
-pub data Hatching { pen: Pen, values: List<F64>, is_phase: Bool = false, from: F64 }
+// `offset` moves them by a share of their spacing, as to fall between another family's.
+pub data Hatching {
+  pen: Pen,
+  values: List<F64>,
+  offset: F64 = 0.0,
+  is_phase: Bool = false,
+  from: F64,
+}
+
+// The lines keep their spacing on paper at any scale. A phase would tear if it were multiplied, so
+// it has to be made for the scale.
+pub fn Hatching.lines(self, surface: Mesh, scale: F64) -> List<List<Spot>> {
+  density = if @is_phase { 1.0 } else { scale }
+  surface.contours(@values.map(value => value * density + @offset), @is_phase)
+}
 
 // `mark` lists spots that are spread evenly over a part that has to stay in view, if it has one.
 pub data Solid { mesh: Mesh, hatchings: List<Hatching>, mark: List<Size> = [] }
@@ -140,7 +154,7 @@ pub fn draw(edit sheet: Sheet, scene: Scene, clearings: [Clearing] = []) {
     }
 
     for hatching in solid.hatchings {
-      for line in solid.mesh.contours(hatching.values, hatching.is_phase) {
+      for line in hatching.lines(solid.mesh, sheet.scale) {
         stage.shade(edit sheet, hatching.pen, line, hatching.from)
       }
     }
@@ -174,8 +188,9 @@ fn Stage.draw_shadows(self, edit sheet: Sheet, clearings: [Clearing]) {
   thresholds = [0.16, 0.42, 0.27, 0.55]
   start = @low.xy() - xy(shadow_reach, shadow_reach)
   size = (@high - @low).xy() + xy(shadow_reach, shadow_reach) * 2.0
-  for row in 0..(size.y / 0.52).to_int_clamped() {
-    y = start.y + 0.52 * F64(row)
+  spacing = 0.52 / sheet.scale
+  for row in 0..(size.y / spacing).to_int_clamped() {
+    y = start.y + spacing * F64(row)
     crossed = clearings.filter(box => (y * elevation.sin() - box.middle.y).abs() < box.extent.y)
     line = List.filled_by((size.x / 0.7).to_int_clamped(), column => {
       at = xy(start.x + 0.7 * F64(column), y)
@@ -219,6 +234,6 @@ fn last_inked(inked: Spot, bare: Spot, is_inked: fn(Spot) -> Bool) -> Point {
 }
 
 fn lift_pen(edit sheet: Sheet, pen: Pen, edit stroke: List<Point>) {
-  if geometry.length_of(stroke) >= shortest_stroke { sheet.draw(pen, stroke) }
+  if geometry.length_of(stroke) >= shortest_stroke / sheet.scale { sheet.draw(pen, stroke) }
   stroke.clear()
 }

@@ -11,8 +11,8 @@ fn ball(center: Point3, pen: Pen, from: F64 = -9.0) -> Solid {
   Solid { mesh: Mesh.wrapped(points, 80), hatchings: [hatching] }
 }
 
-fn drawn(solids: [Solid]) -> Sheet {
-  var sheet = Sheet(200.0)
+fn drawn(solids: [Solid], scale: F64 = 1.0) -> Sheet {
+  var sheet = Sheet(200.0, scale)
   draw(edit sheet, Scene { solids })
   sheet
 }
@@ -62,4 +62,27 @@ test "shade and shadow fall away from the sun, which is on the left" {
   for pen in [Pen.ochre, Pen.slate] {
     expect ink(sheet, pen, at => at.x > 80.0) > 3.0 * ink(sheet, pen, at => at.x < 80.0)
   }
+}
+
+// On paper, a length grows with the scale and an area with its square.
+test "hatching and shadows put as much ink on an area of paper at any scale" {
+  (solids, scale) = ([ball(xyz(80, 80, 10), :ochre, from: 0.3)], each(0.5, 0.65, 1.5))
+  (full_size, scaled) = (drawn(solids), drawn(solids, scale))
+  for pen in [Pen.ochre, Pen.slate] {
+    expect (ink(scaled, pen, _ => true) / scale / ink(full_size, pen, _ => true)).is_near(1.0, 0.1)
+  }
+}
+
+test "offset lines fall midway between the others at any scale" {
+  (solid, scale) = (ball(xyz(80, 80, 10), :ochre), each(0.5, 0.65, 1.5))
+  between = Hatching {
+    pen: :black,
+    values: solid.mesh.spots.map(spot => spot.at.x),
+    offset: 0.5,
+    from: 0.0,
+  }
+
+  lines = between.lines(solid.mesh, scale)
+  expect lines.size >= 10
+  expect lines.all(line => (line[0].at.x * scale).floor_mod(1.0).is_near(0.5, 1e-6))
 }

@@ -175,7 +175,7 @@ pub fn Figure.solids(self, dog: Dog) -> List<Solid> {
     mesh: skin,
     hatchings: [
       Hatching { pen: :ochre, values: slices, from: -0.2 },
-      Hatching { pen: :black, values: slices.map(value => value + 0.5), from: 0.4 },
+      Hatching { pen: :black, values: slices, offset: 0.5, from: 0.4 },
       Hatching { pen: :black, values: across, from: 0.68 },
     ],
   }

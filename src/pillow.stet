@@ -54,12 +54,7 @@ pub fn solid(outline: Outline, whorl: Whorl, dents: [Outline]) -> Solid {
     mesh: Mesh.wrapped(points, spokes),
     hatchings: [
       Hatching { pen: :sanguine, values: phases, is_phase: true, from: -9.0 },
-      Hatching {
-        pen: :ochre,
-        values: phases.map(phase => phase + 0.5),
-        is_phase: true,
-        from: 0.16,
-      },
+      Hatching { pen: :ochre, values: phases, offset: 0.5, is_phase: true, from: 0.16 },
       Hatching { pen: :black, values: points.map(at => (at.x + 0.6 * at.y) / 0.66), from: 0.44 },
       Hatching { pen: :black, values: points.map(at => at.z / 0.6 + 0.1), from: 0.7 },
     ],

@@ -11,17 +11,22 @@ pub table Pen | color: Str | width: F64 {
   black       | "#221a17"  | 0.25
 }
 
-// Every sheet is as high as A2 paper, and as wide as its day needs. The scale never changes, so
-// that hatching keeps its tone under the same pens.
+// At full size, every sheet is as high as A2 paper, and as wide as its day needs.
 pub const sheet_height = 454.0
 const paper_height = 420.0
 const millimeters_per_unit = paper_height / sheet_height
 
 pub data Stroke { pen: Pen, points: List<Point> } where points.size >= 2
 
-pub type Sheet { pub readonly width: F64, pub readonly strokes: List<Stroke> = [] }
+// `scale` is how large it will be plotted, where 1 is full size. The pens don't grow or shrink with
+// it, so a distance that has to stay the same on paper is divided by it.
+pub type Sheet {
+  pub readonly width: F64,
+  pub readonly scale: F64,
+  pub readonly strokes: List<Stroke> = [],
+}
 
-pub fn Sheet.new(width: F64) -> Sheet { Sheet { width } }
+pub fn Sheet.new(width: F64, scale: F64 = 1.0) -> Sheet { Sheet { width, scale } }
 
 pub fn Sheet.draw(edit self, pen: Pen, points: [Point]) {
   require points.size >= 2

@@ -93,7 +93,7 @@ pub fn Ring.solid(self) -> Solid {
     mesh: Mesh.wrapped(points, girth_points),
     hatchings: [
       Hatching { pen: :slate, values: wraps, from: -0.02 },
-      Hatching { pen: :black, values: wraps.map(value => value + 0.5), from: 0.46 },
+      Hatching { pen: :black, values: wraps, offset: 0.5, from: 0.46 },
       Hatching { pen: :black, values: points.map(at => at.z / 0.55), from: 0.78 },
     ],
   }
