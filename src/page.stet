@@ -26,8 +26,8 @@ const dog_reach = 61.8
 const row_middle = 122.0
 const field_top = 222.0
 
-pub fn draw(day: Day, seed: Int) -> Sheet {
-  studies = day.rallies.map(rally => study.model(rally, day.pack.dogs))
+pub fn draw(day: Day, seed: Int, scale: F64 = 1.0) -> Sheet {
+  studies = day.rallies.map(rally => study.model(rally, day.pack.dogs, scale))
   var centers = List<Point>(), right = margin
   for model in studies {
     reach = model.pressing.ring.radius + dog_reach
@@ -35,7 +35,7 @@ pub fn draw(day: Day, seed: Int) -> Sheet {
     right += 2.0 * reach
   }
 
-  var sheet = Sheet(right + margin), scene = Scene {}, rng = random.stream(seed, 1)
+  var sheet = Sheet(right + margin, scale), scene = Scene {}, rng = random.stream(seed, 1)
   var wanted = List<Label>()
   field = Field { left: margin, top: field_top, bottom: sheet_height - margin - key_height }
   for i, model in studies {
@@ -85,7 +85,7 @@ fn draw_key(edit sheet: Sheet, dogs: [Dog]) {
     x = sheet.width - margin - key_radius - key_spacing * F64(dogs.size - 1 - i)
     name_at = xy(x, sheet_height - margin - 1.2)
     center = name_at - xy(0, key_radius + 5.0)
-    for ridge in whorls.flat_print(dog.whorl) {
+    for ridge in whorls.flat_print(dog.whorl, sheet.scale) {
       sheet.draw(:sanguine, ridge.map(point => center + point * key_radius))
     }
 

@@ -15,9 +15,9 @@ const key_top = 400.0
 // one test looks at all of a page.
 test "a finished page shows the day that was invented" {
   set_time_limit(300s)
-  seed = each(6, 1461)
+  (seed, scale) = each((6, 1.0), (1461, 1.0), (6, 0.5), (1461, 1.5))
   day = votes.invent_day(seed)
-  sheet = draw(day, seed)
+  sheet = draw(day, seed, scale)
   drawing = Drawing { day, sheet, ink: Ink(sheet) }
   drawing.expect_title(seed)
   drawing.expect_key()
@@ -26,7 +26,7 @@ test "a finished page shows the day that was invented" {
   for rally in day.rallies {
     // A study is looked for under its own caption, wherever that was found.
     center = xy(drawing.expect_caption(rally), row_middle)
-    model = study.model(rally, day.pack.dogs)
+    model = study.model(rally, day.pack.dogs, scale)
     drawing.expect_coil(model.pressing.ring, center, rally.is_carried)
     drawing.expect_whorls(rally, model.pressing, center)
     drawing.expect_labels(rally, model.labels.map(label => center + label.at))
@@ -73,8 +73,8 @@ fn Drawing.expect_key(self) {
     expect titles.any(below => is_just_below(below.middle(), name)) == (dog.rank == :leader)
 
     center = name.middle() - xy(0, 16)
-    ridges =
-      whorls.flat_print(dog.whorl).flat_map(ridge => ridge.map(at => center + at * key_radius))
+    ridges = whorls.flat_print(dog.whorl, @sheet.scale)
+      .flat_map(ridge => ridge.map(at => center + at * key_radius))
     expect @ink.share(:sanguine, ridges) == 1.0
   }
 }
@@ -87,9 +87,8 @@ fn Drawing.expect_caption(self, rally: Rally) -> F64 {
 }
 
 // Where a solid's first hatching would be on the sheet, if nothing hid the side that faces the eye.
-fn hatched_points(solid: Solid, center: Point) -> List<Point> {
-  hatching = solid.hatchings[0]
-  solid.mesh.contours(hatching.values, hatching.is_phase).flat_map(line => {
+fn Drawing.hatched_points(self, solid: Solid, center: Point) -> List<Point> {
+  solid.hatchings[0].lines(solid.mesh, @sheet.scale).flat_map(line => {
     line
       .filter(spot => spot.normal.dot(eye.toward) > 0.0)
       .map(spot => center + eye.flatten(spot.at))
@@ -98,9 +97,9 @@ fn hatched_points(solid: Solid, center: Point) -> List<Point> {
 
 // The coil is there, and so is the stretch that closes it, unless the rally was carried.
 fn Drawing.expect_coil(self, coil: Ring, center: Point, is_carried: Bool) {
-  expect @ink.share(:slate, hatched_points(coil.solid(), center)) > 0.8
+  expect @ink.share(:slate, @hatched_points(coil.solid(), center)) > 0.8
 
-  joint = hatched_points(Ring.whole(coil.radius).solid(), center)
+  joint = @hatched_points(Ring.whole(coil.radius).solid(), center)
     .filter(at => at.y > center.y and (at.x - center.x).abs() < 12.0)
   share = @ink.share(:slate, joint)
   expect if is_carried { share < 0.1 } else { share > 0.8 }
@@ -111,9 +110,9 @@ fn Drawing.expect_whorls(self, rally: Rally, pressing: Pressing, center: Point) 
   (dogs, outlines) = (@day.pack.dogs, pressing.lumps.map(lump => lump.outline))
   for i, sneezer in rally.sneezers {
     shares = [sneezer, (sneezer + 1) % dogs.size].map(dog => {
-      lump = pillow.solid(outlines[i], dogs[dog].whorl, outlines[i + 1..])
+      lump = pillow.solid(outlines[i], dogs[dog].whorl, outlines[i + 1..], @sheet.scale)
       core = center + eye.flatten(lump.mesh.spots[0].at)
-      @ink.share(:sanguine, hatched_points(lump, center).filter(at => (at - core).length() < 7.0))
+      @ink.share(:sanguine, @hatched_points(lump, center).filter(at => (at - core).length() < 7.0))
     })
 
     expect shares[0] > 0.5 and shares[1] < 0.2
@@ -147,7 +146,7 @@ fn bodies(scene: Scene) -> List<Solid> {
 
 // Some of a dog is white, or behind its own ears or a neighbor.
 fn Drawing.expect_dog(self, body: Solid, center: Point) {
-  expect @ink.share(:ochre, hatched_points(body, center)) > 0.6
+  expect @ink.share(:ochre, @hatched_points(body, center)) > 0.6
 }
 
 // Every trail is drawn, and the field has a dog for each sneezer and no others, beside its name.

@@ -24,7 +24,7 @@ const thumb = xy(0, 0.12)
 const middle_radius = 0.55
 
 // `dents` are the lumps that were pressed in after this one.
-pub fn solid(outline: Outline, whorl: Whorl, dents: [Outline]) -> Solid {
+pub fn solid(outline: Outline, whorl: Whorl, dents: [Outline], scale: F64 = 1.0) -> Solid {
   // The circles crowd toward the waist, where the dome is steep.
   unsquashed = List.filled_by(top_circles * spokes, i => {
     share = fraction(i / spokes, top_circles - 1)
@@ -40,13 +40,15 @@ pub fn solid(outline: Outline, whorl: Whorl, dents: [Outline]) -> Solid {
     raised(places[i], waist_height + plumpness * rise)
   })
 
-  var phases = unsquashed.map(at => whorl.phase(at - thumb))
+  var phases = unsquashed.map(at => whorl.phase(at - thumb, scale))
   for circle in 1..=underside_circles {
     above = (top_circles - 1 - 3 * circle) * spokes
     z = waist_height * (1.0 - fraction(circle, underside_circles - 1))
     for i in above..above + spokes {
       points.push(raised(places[i], z))
-      phases.push(phases[phases.size - spokes] + 0.45)
+
+      // A step of half a ridge or more would be taken for one backward.
+      phases.push(phases[phases.size - spokes] + 0.45 * min(scale, 1.0))
     }
   }
 

@@ -13,10 +13,10 @@ import ./votes { Rally }
 // A label's place is measured on the sheet, from the ring's center.
 pub data Study { pressing: Pressing, scene: Scene, labels: List<Label> }
 
-pub fn model(rally: Rally, dogs: [Dog]) -> Study {
+pub fn model(rally: Rally, dogs: [Dog], scale: F64 = 1.0) -> Study {
   angles = seats(dogs.size, rally)
   pressing = clay.press_rally(rally, angles)
-  var scene = Scene { solids: lumps_in_the_round(pressing, dogs) }, labels = List<Label>()
+  var scene = Scene { solids: lumps_in_the_round(pressing, dogs, scale) }, labels = List<Label>()
   scene.solids.push(pressing.ring.solid())
   scene.solids.append(pressing.ring.crumbs())
   for i, dog in dogs {
@@ -31,10 +31,10 @@ pub fn model(rally: Rally, dogs: [Dog]) -> Study {
   Study { pressing, scene, labels }
 }
 
-fn lumps_in_the_round(pressing: Pressing, dogs: [Dog]) -> List<Solid> {
+fn lumps_in_the_round(pressing: Pressing, dogs: [Dog], scale: F64) -> List<Solid> {
   outlines = pressing.lumps.map(lump => lump.outline)
   List.filled_by(outlines.size, i => {
-    pillow.solid(outlines[i], dogs[pressing.lumps[i].sneezer].whorl, outlines[i + 1..])
+    pillow.solid(outlines[i], dogs[pressing.lumps[i].sneezer].whorl, outlines[i + 1..], scale)
   })
 }
 

@@ -62,3 +62,11 @@ test "the latest lump comes from its sneezer's nose, and only the dogs that snee
     expect study.labels.find_min_by(label => (label.at - eye.flatten(face)).length()) == i
   }
 }
+
+test "a study's clay has the same shape at any scale" {
+  set_time_limit(120s)
+  day = votes.invent_day(6)
+  studies = [1.0, each(0.5, 1.5)].map(scale => model(day.rallies[0], day.pack.dogs, scale))
+  meshes = studies.map(study => study.scene.solids.map(solid => solid.mesh))
+  expect meshes[0] == meshes[1]
+}

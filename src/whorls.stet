@@ -15,33 +15,39 @@ pub type Whorl =
   | tripod
   | cross
 
-// How many ridges lie between the center of a print and its edge.
-const ridges = 9.0
+// How many ridges lie between the center of a print and its edge, at full size.
+const full_ridges = 9.0
 
 // Keeps the first ridge clear of the lines that a core is built on, where it would break up.
 const skeleton_gap = 0.06
 
-// A ridge runs wherever this is a whole number.
-pub fn Whorl.phase(self, at: Point) -> F64 {
+// A ridge runs wherever this is a whole number. A print that's plotted at another scale gains or
+// loses ridges, so that they stay as far apart on paper.
+pub fn Whorl.phase(self, at: Point, scale: F64) -> F64 {
   // No thumb was drawn with compasses, so the ridges wander a little, and two of them fork.
   quirk = F64(Int(self)) * 2.4
   point = at + xy((4.1 * at.y + quirk).sin(), (3.7 * at.x - quirk).sin()) * 0.03
   forks = turns(point - direction(quirk) * 0.66) - turns(point - direction(quirk + 1.1) * 0.8)
-  @core_phase(point) + forks
+  @core_phase(point, scale) + forks
 }
 
-fn Whorl.core_phase(self, at: Point) -> F64 {
+fn Whorl.core_phase(self, at: Point, scale: F64) -> F64 {
+  (ridges, gap) = (full_ridges * scale, skeleton_gap / scale)
   match self {
-    // A dark pupil in a bare moat keeps this one from passing for a spiral.
-    :bullseye => 14.6 * min(at.length(), 0.25) + ridges * max(at.length() - 0.4, 0.0)
+    // A dark pupil in a bare moat keeps this one from passing for a spiral. The moat's phase has to
+    // fall between two ridges, and a lump's mesh is too coarse for more of them in the pupil.
+    :bullseye => {
+      moat = (3.0 * min(scale, 1.0) - 0.25).round() + 0.65
+      moat * min(at.length() / 0.25, 1.0) + ridges * max(at.length() - 0.4, 0.0)
+    }
     :spiral => ridges * at.length() + 2.0 * turns(at)
-    :pinwheel => ridges * at.length().pow(0.75) - 11.0 * turns(at)
+    :pinwheel => ridges * at.length().pow(0.75) - (11.0 * scale).round() * turns(at)
     :twin_eyes => ridges * distance_to_eyes(at, 2, 0.36)
     :three_eyes => ridges * distance_to_eyes(at, 3, 0.42)
-    :double_loop => ridges * (skeleton_gap + min(distance_to_hook(at), distance_to_hook(-at)))
+    :double_loop => ridges * (gap + min(distance_to_hook(at), distance_to_hook(-at)))
     :hairpin => ridges * distance_to_segment(at, xy(0, 0), xy(0.9, 1.5))
-    :tripod => ridges * distance_to_arms(at, 3)
-    :cross => ridges * distance_to_arms(at, 4)
+    :tripod => ridges * (gap + distance_to_arms(at, 3))
+    :cross => ridges * (gap + distance_to_arms(at, 4))
   }
 }
 
@@ -64,7 +70,7 @@ fn distance_to_arms(at: Point, count: Int) -> F64 {
     distance = smooth_min(distance, distance_to_segment(at, xy(0, 0), tip), 0.06)
   }
 
-  skeleton_gap + distance
+  distance
 }
 
 // Half of an S: a half circle that starts at the center.
@@ -75,19 +81,29 @@ fn distance_to_hook(at: Point) -> F64 {
 }
 
 // Returns the ridges of a print that nothing has squashed.
-pub fn flat_print(whorl: Whorl) -> List<List<Point>> {
+pub fn flat_print(whorl: Whorl, scale: F64) -> List<List<Point>> {
   points = geometry.disc(50, 160)
   disc = Mesh.wrapped(points.map(at => geometry.raised(at, 0)), 160)
-  lines = disc.contours(points.map(at => whorl.phase(at)), is_phase: true)
+  lines = disc.contours(points.map(at => whorl.phase(at, scale)), is_phase: true)
   lines.map(line => line.map(spot => spot.at.xy()))
 }
 
-test "two kinds of whorl put their ridges in different places" {
-  (first, second) = (each(Whorl.all), each(Whorl.all))
-  points = geometry.disc(12, 24)
-  apart = points.count(at => {
-    0.2 < (first.phase(at) - second.phase(at)).floor_mod(1.0) < 0.8
+test "two kinds of whorl put their ridges in different places, at every scale" {
+  (scale, points) = (fraction(each(50..=150), 100), geometry.disc(12, 24))
+  phases = Whorl.all.map(whorl => points.map(at => whorl.phase(at, scale)))
+  for i, first in phases {
+    for second in phases[..i] {
+      gaps = List.filled_by(points.size, n => (first[n] - second[n]).floor_mod(1.0))
+      expect gaps.count(gap => 0.2 < gap < 0.8) > points.size / 3
+    }
+  }
+}
+
+test "a print puts about as much ink on an area of paper at any scale" {
+  (whorl, scale) = (each(Whorl.all), each(0.5, 0.65, 1.5))
+  lengths = [scale, 1.0].map(size => {
+    flat_print(whorl, size).sum(ridge => geometry.length_of(ridge)) / size
   })
 
-  if first != second { expect apart > points.size / 3 }
+  expect (lengths[0] / lengths[1]).is_near(1.0, 0.15)
 }
