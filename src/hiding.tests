@@ -25,8 +25,8 @@ fn sight_of(scene: Scene) -> Sight {
   Sight(scene.solids.map(solid => solid.mesh) + scene.ribbons.filter_map(ribbon => ribbon.backing))
 }
 
-fn drawn(scene: Scene) -> Sheet {
-  var sheet = Sheet(640.0)
+fn drawn(scene: Scene, scale: F64 = 1.0) -> Sheet {
+  var sheet = Sheet(640.0, scale)
   engraving.draw(edit sheet, scene)
   sheet
 }
@@ -277,9 +277,10 @@ test "a trail's lines don't run through the paw prints that are stamped on it" {
 // Only the open ground is looked at, since a trail starts as loose threads among its lump's ridges.
 test "no two red strokes cross anywhere in a hunt" {
   set_time_limit(120s)
-  (seed, rally) = each((6, 3), (10, 2), (32, 3), (83, 3))
-  chase = hunt.model(real_study(seed, rally).1, votes.invent_day(seed).pack.dogs)
-  expect Ink(drawn(chase)).crossings(:sanguine).filter(at => at.y > 165.0) == []
+  (seed, rally, scale) =
+    each((6, 3, 1.0), (10, 2, 0.5), (10, 2, 1.0), (32, 3, 1.0), (83, 3, 1.0), (83, 3, 1.5))
+  chase = hunt.model(real_study(seed, rally).1, votes.invent_day(seed).pack.dogs, scale)
+  expect Ink(drawn(chase, scale)).crossings(:sanguine).filter(at => at.y > 165.0) == []
 }
 
 // A lump with a trail, or another lump, in the air above it and `aside` from its middle.

@@ -9,12 +9,12 @@ import ./pack { Dog }
 import ./ribbons
 import ./trails { Trail, step }
 
-pub fn model(all: [Trail], dogs: [Dog]) -> Scene {
-  var scene = Scene { ribbons: ribbons.weave(all) }
+pub fn model(all: [Trail], dogs: [Dog], scale: F64 = 1.0) -> Scene {
+  var scene = Scene { ribbons: ribbons.weave(all, scale) }
   for i, dog in dogs {
     path = (all.first_where(trail => trail.sneezer == i) else continue).path
     scene.solids.append(runner(path, i).solids(dog))
-    scene.ribbons.push(tracks(path))
+    scene.ribbons.push(tracks(path, scale))
   }
 
   scene
@@ -40,7 +40,7 @@ fn runner(path: [Point], dog: Size) -> Figure {
 }
 
 // Prints lie on alternate sides of the path, in the pairs that a gallop leaves.
-fn tracks(path: [Point]) -> Ribbon {
+fn tracks(path: [Point], scale: F64) -> Ribbon {
   var threads = List<List<Point3>>(), backing = Mesh { spots: [], triangles: [] }
   for print in 0..7 {
     behind = 17.0 + 17.0 * F64(print / 2) + 6.0 * F64(print % 2)
@@ -48,7 +48,7 @@ fn tracks(path: [Point]) -> Ribbon {
     heading = tangent(path, i)
     center = path[i] + heading.perpendicular() * (if print % 2 == 0 { 2.3 } else { -2.3 })
     for pad in paw_print() {
-      threads.push(stamped(pad.coil(), center, heading))
+      threads.push(stamped(pad.coil(scale), center, heading))
       backing.add(Mesh.wrapped(stamped(pad.patch(), center, heading), 12))
     }
   }
@@ -60,7 +60,7 @@ fn stamped(points: [Point], center: Point, heading: Point) -> List<Point3> {
   points.map(at => at_height(center + at.rotate(heading), ribbons.least_height))
 }
 
-// A tiny whorl, the last of the big one.
+// A tiny whorl, the last of the big one. It has this many turns at full size.
 data Pad { center: Point, radius: F64, turns: Int }
 
 // A heel and four toes, pointing along x.
@@ -73,9 +73,10 @@ fn paw_print() -> List<Pad> {
   pads
 }
 
-fn Pad.coil(self) -> List<Point> {
-  List.filled_by(12 * @turns + 1, i => {
-    @center + direction(tau * fraction(i, 12)) * (@radius * min(fraction(i, 12 * @turns - 9), 1.0))
+fn Pad.coil(self, scale: F64) -> List<Point> {
+  turns = (F64(@turns) * scale).round().to_int_clamped()
+  List.filled_by(12 * turns + 1, i => {
+    @center + direction(tau * fraction(i, 12)) * (@radius * min(fraction(i, 12 * turns - 9), 1.0))
   })
 }
 

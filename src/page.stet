@@ -46,7 +46,7 @@ pub fn draw(day: Day, seed: Int, scale: F64 = 1.0) -> Sheet {
     wanted.append(model.labels.map(label => Label { ..label, at: label.at + centers[i] }))
     if model.pressing.ring.is_split {
       paths = trails.unwind(model.pressing, centers[i], field, edit rng)
-      scene.add(hunt.model(paths, day.pack.dogs))
+      scene.add(hunt.model(paths, day.pack.dogs, scale))
       wanted.append(hunt.names(paths, day.pack.dogs))
     }
   }

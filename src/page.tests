@@ -155,7 +155,7 @@ fn Drawing.expect_hunt(self, rally: Rally, pressing: Pressing, center: Point, se
   paths = trails.unwind(pressing, center, Field { left: 24.0, top: 222.0, bottom: 388.0 }, edit rng)
   expect paths.map(trail => trail.sneezer).sorted() == rally.sneezers.sorted()
 
-  chase = hunt.model(paths, @day.pack.dogs)
+  chase = hunt.model(paths, @day.pack.dogs, @sheet.scale)
   bands = Sight(chase.ribbons.filter_map(ribbon => ribbon.backing))
   for i, ribbon in chase.ribbons {
     points = ribbon.threads.flat_map(thread => thread.map(at => eye.flatten(at)))

@@ -20,11 +20,13 @@ const same_turn = 16
 data Section { threads: List<Point?>, edges: [Point; 2], height: F64 }
 
 // Returns a ribbon for each trail, in order, so a later one passes over an earlier one.
-pub fn weave(all: [Trail]) -> List<Ribbon> {
-  // The fewer the trails, the broader each can be.
-  thread_count = if all.size > 6 { 7 } else { 11 }
+pub fn weave(all: [Trail], scale: F64 = 1.0) -> List<Ribbon> {
+  // The fewer the trails, the broader each can be. Threads keep their spacing on paper, so their
+  // count goes by the scale. It's odd, so that there's a middle one.
+  breadth = if all.size > 6 { 7.0 } else { 11.0 }
+  thread_count = 2 * (breadth * scale / 2.0).to_int_clamped() + 1
   List.filled_by(all.size, i => {
-    band = sections(all[i], thread_count, F64(i))
+    band = sections(all[i], thread_count, F64(i), scale)
     edges = band.flat_map(cut => cut.edges.map(at => at_height(at, cut.height)))
     Ribbon { threads: threads_of(band), backing: Mesh.wrapped(edges, 2) }
   })
@@ -58,23 +60,26 @@ fn threads_of(band: [Section]) -> List<List<Point3>> {
   threads
 }
 
-fn sections(trail: Trail, thread_count: Size, variety: F64) -> List<Section> {
+fn sections(trail: Trail, thread_count: Size, variety: F64, scale: F64) -> List<Section> {
   end = step * F64(trail.path.size) - bare_length
   spread_at = trail.inside_length + 8.0 * noise(xy(variety, 0.5), 0.7)
   outermost = F64(thread_count / 2)
+
+  // On a small sheet, a band of three threads would cover too much of the whorls.
+  outermost_inside = if scale < 0.75 { 0.0 } else { 1.0 }
   List.filled_by(trail.path.size, i => {
     run = step * F64(i)
     freed = ramp(run, spread_at - 14.0, spread_at + 70.0)
     worn = ramp(run, end - 130.0, end)
     swell = 1.0 + 0.5 * noise(xy(run, 99.0 * variety), 45.0)
     spacing = 0.6 + 0.4 * (1.0 - ramp(run, 8.0, 20.0)) + 0.45 * freed * swell
-    across = tangent(trail.path, i).perpendicular() * spacing
+    across = tangent(trail.path, i).perpendicular() * (spacing / scale)
+    spread = outermost_inside + (outermost - outermost_inside + 0.4) * freed
 
     var reach = 0.0
     threads: List<Point?> = List.filled_by(thread_count, k => {
       offset = F64(k) - outermost
-      has_begun =
-        run > 2.0 * F64(k % 3) and (offset + 0.2 * freed).abs() <= 1.0 + (outermost - 0.6) * freed
+      has_begun = run > 2.0 * F64(k % 3) and (offset + 0.2 * freed).abs() <= spread
       strength = 0.5 + 0.5 * noise(xy(run, 31.0 * F64(k) + 217.0 * variety), 9.0)
       if not has_begun or run > end or strength < worn * (0.7 + 0.45 * offset.abs() / outermost) {
         return none

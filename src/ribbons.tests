@@ -56,3 +56,19 @@ test "no thread doubles back or crosses another, however tightly its trail turns
 
   expect Ink(sheet).crossings(:sanguine) == []
 }
+
+// Where the first trail's threads cross an upright line, from top to bottom.
+fn levels_at(x: F64, trail_count: Size, scale: F64) -> List<F64> {
+  woven = weave(List.filled(trail_count, straight(xy(10, 120), xy(390, 120))), scale)
+  points = woven[0].threads.flat_map(thread => thread.map(at => engraving.eye.flatten(at)))
+  points.filter(at => at.x.is_near(x, 0.01)).map(at => at.y).sorted_by(y => y)
+}
+
+test "at any scale, threads are as far apart on paper, and their band is about as broad" {
+  (trail_count, scale) = (each(5, 11), each(0.5, 0.58, 0.74, 0.95, 1.5))
+  (full_size, scaled) = (levels_at(150.0, trail_count, 1.0), levels_at(150.0, trail_count, scale))
+  expect scaled.size >= 3 and F64(scaled.size).is_near(F64(full_size.size) * scale, 1.0)
+  for i in 1..scaled.size {
+    expect ((scaled[i] - scaled[i - 1]) * scale).is_near(full_size[1] - full_size[0], 1e-6)
+  }
+}

@@ -37,16 +37,17 @@ fn distance_to_runner(at: Point, end: Point) -> F64 {
   (at - at.max(end - xy(35, 34)).min(end + xy(19, 7))).length()
 }
 
-// A trail used to run behind a neighbor's head on days 5, 6 and 10. Day 3 has broad trails.
+// A trail used to run behind a neighbor's head on days 5, 6 and 10. Day 3 has broad trails, and
+// these scales make them broadest.
 test "trails and paw prints keep clear of every runner but their own" {
   set_time_limit(120s)
-  seed = each(5, 6, 10, 3)
+  (seed, scale) = each((5, 1.0), (6, 1.0), (10, 1.0), (3, 1.0), (6, 0.58), (3, 0.55))
   (day, center) = (votes.invent_day(seed), xy(515, 122))
   rally = day.rallies[day.rallies.size - 1]
   var rng = random.stream(seed, 1)
   pressing = clay.press_rally(rally, study.seats(day.pack.dogs.size, rally))
   all = unwind(pressing, center, page_field, edit rng)
-  chase = hunt.model(all, day.pack.dogs)
+  chase = hunt.model(all, day.pack.dogs, scale)
 
   // The trails' ribbons are followed by each runner's paw prints, and a runner has two solids.
   runners = Set.of(rally.sneezers).keys().sorted()
