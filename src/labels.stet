@@ -9,24 +9,32 @@ pub data Label { name: Text, sneezes: Text, at: Point }
 
 const name_height = 2.3
 const number_height = 3.0
-const line_gap = 1.3
-const padding = 1.0
 
 // How far from its dog a label may go.
 const search_radius = 45
 
+// The spacing grows along with the name, where a small sheet makes that taller.
+data Sizes { name: F64, numbers: F64, line_gap: F64, padding: F64 }
+
+fn Sizes.new(scale: F64) -> Sizes {
+  (name, numbers) = (lettering.legible(name_height, scale), lettering.legible(number_height, scale))
+  Sizes { name, numbers, line_gap: 1.3 * name / name_height, padding: name / name_height }
+}
+
 // Half the width and half the height of the space that a label needs.
-pub fn Label.extent(self) -> Point {
-  width = max(lettering.width(@name, name_height), lettering.width(@sneezes, number_height))
-  height = name_height + if @sneezes.is_empty() { 0.0 } else { line_gap + number_height }
-  xy(width / 2.0 + padding, height / 2.0 + padding)
+pub fn Label.extent(self, scale: F64) -> Point {
+  sizes = Sizes(scale)
+  width = max(lettering.width(@name, sizes.name), lettering.width(@sneezes, sizes.numbers))
+  height = sizes.name + if @sneezes.is_empty() { 0.0 } else { sizes.line_gap + sizes.numbers }
+  xy(width / 2.0 + sizes.padding, height / 2.0 + sizes.padding)
 }
 
 pub fn Label.write(self, edit sheet: Sheet) {
-  top = @at - xy(0, @extent().y - padding)
-  lettering.write_centered(edit sheet, :black, @name, top + xy(0, name_height / 2.0), name_height)
-  below = top + xy(0, name_height + line_gap + number_height / 2.0)
-  lettering.write_centered(edit sheet, :sanguine, @sneezes, below, number_height)
+  sizes = Sizes(sheet.scale)
+  top = @at - xy(0, @extent(sheet.scale).y - sizes.padding)
+  lettering.write_centered(edit sheet, :black, @name, top + xy(0, sizes.name / 2.0), sizes.name)
+  below = top + xy(0, sizes.name + sizes.line_gap + sizes.numbers / 2.0)
+  lettering.write_centered(edit sheet, :sanguine, @sneezes, below, sizes.numbers)
 }
 
 // A square of the sheet, one unit wide.
@@ -36,8 +44,8 @@ fn cell_at(at: Point) -> Cell {
   (at.x.floor().to_int_clamped(), at.y.floor().to_int_clamped())
 }
 
-fn Label.cells(self) -> List<Cell> {
-  (low, high) = (cell_at(@at - @extent()), cell_at(@at + @extent()))
+fn Label.cells(self, scale: F64) -> List<Cell> {
+  (low, high) = (cell_at(@at - @extent(scale)), cell_at(@at + @extent(scale)))
   var cells = List<Cell>()
   for x in low.0..=high.0 {
     for y in low.1..=high.1 { cells.push((x, y)) }
@@ -46,9 +54,11 @@ fn Label.cells(self) -> List<Cell> {
   cells
 }
 
-// Moves each label to the nearest clear space that couldn't be taken for another dog's.
-pub fn place(wanted: [Label], scene: Scene) -> List<Label> {
+// Moves each label to the nearest clear space that couldn't be taken for another dog's. It keeps
+// off the scene, and whatever is on the sheet already.
+pub fn place(wanted: [Label], scene: Scene, sheet: Sheet) -> List<Label> {
   var taken = Set<Cell>()
+  for stroke in sheet.strokes { taken.extend(stroke.points.map(at => cell_at(at))) }
   for solid in scene.solids {
     for spot in solid.mesh.spots { taken.add(cell_at(eye.flatten(spot.at))) }
   }
@@ -68,11 +78,11 @@ pub fn place(wanted: [Label], scene: Scene) -> List<Label> {
 
     candidates.sort_by(at => awkwardness(at, label.at, wanted))
     at = candidates.first_where(
-      at => Label { ..label, at }.cells().all(cell => not taken.has(cell))
+      at => Label { ..label, at }.cells(sheet.scale).all(cell => not taken.has(cell))
     ) else panic("there's bare table near every dog")
 
     moved = Label { ..label, at }
-    taken.extend(moved.cells())
+    taken.extend(moved.cells(sheet.scale))
     placed.push(moved)
   }
 

@@ -51,23 +51,33 @@ table glyph(character: u8) -> Str? {
 const cap_height = 6.0
 const advance = 5.8
 
+// In millimeters. It leaves some room above the 1.5 that's the least allowed.
+const least_height = 1.6
+
+// The height that words are written at, which is more than was asked for on a small sheet.
+pub fn legible(height: F64, scale: F64) -> F64 {
+  max(height, least_height / (plot.millimeters_per_unit * scale))
+}
+
 pub fn width(text: Str, height: F64) -> F64 {
   (F64(text.size - 1) * advance + 4.0) * height / cap_height
 }
 
 // Writes the text in capitals, with its baseline starting at `start`.
 pub fn write(edit sheet: Sheet, pen: Pen, text: Str, start: Point, height: F64) {
+  size = legible(height, sheet.scale) / cap_height
   for i, character in text.upper_ascii().bytes {
     strokes = glyph(character) else panic("the drawing's words use only these glyphs")
     corner = xy(F64(i) * advance, -cap_height)
     for stroke in strokes.words() {
-      sheet.draw(pen, points_of(stroke).map(at => start + (corner + at) * (height / cap_height)))
+      sheet.draw(pen, points_of(stroke).map(at => start + (corner + at) * size))
     }
   }
 }
 
 pub fn write_centered(edit sheet: Sheet, pen: Pen, text: Str, middle: Point, height: F64) {
-  write(edit sheet, pen, text, middle + xy(-width(text, height), height) / 2.0, height)
+  written = legible(height, sheet.scale)
+  write(edit sheet, pen, text, middle + xy(-width(text, written), written) / 2.0, written)
 }
 
 fn points_of(stroke: Str) -> List<Point> {
@@ -91,4 +101,12 @@ test "no two glyphs are alike, apart from O and zero" {
   for character in characters {
     expect characters.count(other => glyph(other) == glyph(character)) == 1
   }
+}
+
+test "no letter or digit is under 1.5 mm tall, however small it's asked to be" {
+  (character, scale) = (each("ABCDEFGHIJKLMNOPQRSTUVWXYZ0123456789".char_list()), each(0.5, 1.5))
+  var sheet = Sheet(100.0, scale)
+  write(edit sheet, :black, "{character}", xy(10, 16), 0.1)
+  levels = sheet.strokes.flat_map(stroke => stroke.points.map(at => at.y)).sorted_by(y => y)
+  expect (levels[levels.size - 1] - levels[0]) * scale * 420.0 / 454.0 > 1.52
 }

@@ -51,12 +51,12 @@ pub fn draw(day: Day, seed: Int, scale: F64 = 1.0) -> Sheet {
     }
   }
 
-  names = labels.place(wanted, scene)
-  clearings = names.map(label => Clearing { middle: label.at, extent: label.extent() })
-  engraving.draw(edit sheet, scene, clearings)
-  for label in names { label.write(edit sheet) }
   write_title(edit sheet, seed)
   draw_key(edit sheet, day.pack.dogs)
+  names = labels.place(wanted, scene, sheet)
+  clearings = names.map(label => Clearing { middle: label.at, extent: label.extent(scale) })
+  engraving.draw(edit sheet, scene, clearings)
+  for label in names { label.write(edit sheet) }
   sheet
 }
 
@@ -70,7 +70,7 @@ fn write_title(edit sheet: Sheet, seed: Int) {
 
   // Going over the title a few times makes it bold.
   for offset in [xy(0, 0), xy(0.22, 0), xy(0, 0.22), xy(0.22, 0.22)] {
-    lettering.write(edit sheet, :black, title, baseline - xy(0, 15) + offset, 8.0)
+    lettering.write(edit sheet, :black, title, baseline - xy(0, 15) + offset / sheet.scale, 8.0)
   }
 
   subtitle = "The votes of a wild dog pack, day {seed}"
@@ -81,6 +81,9 @@ fn write_title(edit sheet: Sheet, seed: Int) {
 
 // Shows each dog's whorl unsquashed, above its name.
 fn draw_key(edit sheet: Sheet, dogs: [Dog]) {
+  name_height = lettering.legible(2.4, sheet.scale)
+  rank_height = lettering.legible(1.8, sheet.scale)
+  line_step = 2.4 + (name_height + rank_height) / 2.0
   for i, dog in dogs {
     x = sheet.width - margin - key_radius - key_spacing * F64(dogs.size - 1 - i)
     name_at = xy(x, sheet_height - margin - 1.2)
@@ -89,9 +92,15 @@ fn draw_key(edit sheet: Sheet, dogs: [Dog]) {
       sheet.draw(:sanguine, ridge.map(point => center + point * key_radius))
     }
 
-    lettering.write_centered(edit sheet, :black, dog.name, name_at, 2.4)
+    lettering.write_centered(edit sheet, :black, dog.name, name_at, name_height)
     if dog.rank == :leader {
-      lettering.write_centered(edit sheet, :sanguine, "leader", name_at + xy(0, 4.5), 1.8)
+      lettering.write_centered(
+        edit sheet,
+        :sanguine,
+        "leader",
+        name_at + xy(0, line_step),
+        rank_height,
+      )
     }
   }
 }

@@ -48,11 +48,13 @@ test "the eye of a tight loop has no knot in it" {
   expect crossings.filter(at => field_top < at.y < 400.0) == []
 }
 
-// Expects the words to be written once in part of the sheet, with nothing drawn over them.
+// Expects the words to be written once in part of the sheet, at least 1.5 mm tall, with nothing
+// drawn over them or touching them.
 fn Drawing.expect_words(self, words: Str, is_in_part: fn(Point) -> Bool) -> Writing {
   found = find_words(@sheet, words).filter(writing => is_in_part(writing.middle()))
   expect (words, found.size) == (words, 1)
-  expect (words, @ink.leaves_clear(found[0])) == (words, true)
+  expect (words, @ink.leaves_clear(found[0].inked(@sheet.scale))) == (words, true)
+  expect (found[0].high.y - found[0].low.y) * @sheet.scale * 420.0 / 454.0 >= 1.5
   found[0]
 }
 
@@ -63,6 +65,10 @@ fn is_just_below(at: Point, above: Writing) -> Bool {
 fn Drawing.expect_title(self, seed: Int) {
   expect not find_words(@sheet, "Carried by a Sneeze").is_empty()
   _ = @expect_words("The votes of a wild dog pack, day {seed}", _ => true)
+  _ = @expect_words(
+    "One lump for each sneeze, marked with its whorl - red numbers give the order",
+    _ => true,
+  )
 }
 
 // Each dog's name has its own whorl above it, and says below it whether the dog leads.
@@ -71,6 +77,7 @@ fn Drawing.expect_key(self) {
   for dog in @day.pack.dogs {
     name = @expect_words(dog.name, at => at.y > key_top)
     expect titles.any(below => is_just_below(below.middle(), name)) == (dog.rank == :leader)
+    if dog.rank == :leader { _ = @expect_words("leader", at => is_just_below(at, name)) }
 
     center = name.middle() - xy(0, 16)
     ridges = whorls.flat_print(dog.whorl, @sheet.scale)

@@ -14,7 +14,7 @@ pub table Pen | color: Str | width: F64 {
 // At full size, every sheet is as high as A2 paper, and as wide as its day needs.
 pub const sheet_height = 454.0
 const paper_height = 420.0
-const millimeters_per_unit = paper_height / sheet_height
+pub const millimeters_per_unit = paper_height / sheet_height
 
 pub data Stroke { pen: Pen, points: List<Point> } where points.size >= 2
 

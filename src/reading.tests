@@ -9,6 +9,12 @@ pub data Writing { pen: Pen, low: Point, high: Point, first_stroke: Int, last_st
 
 pub fn Writing.middle(self) -> Point { @low.mix(@high, 0.5) }
 
+// The box, grown so that the ink of any stroke outside it can't touch the words.
+pub fn Writing.inked(self, scale: F64) -> Writing {
+  pen_width = xy(0.35, 0.35) / (scale * 420.0 / 454.0)
+  Writing { ..self, low: @low - pen_width, high: @high + pen_width }
+}
+
 // Returns every place where these words are written, at any size, and not as part of longer ones.
 pub fn find_words(sheet: Sheet, words: Str) -> List<Writing> {
   var sample = Sheet(1000.0), found = List<Writing>()
