@@ -27,7 +27,7 @@ const settle_steps = 40
 pub data Lump { sneezer: Size, outline: Outline }
 
 // A ring has just enough room for the lumps that would carry its rally.
-fn ring_radius(needed: Size) -> F64 { lump_radius * (F64(needed) / packing).sqrt() }
+pub fn ring_radius(needed: Size) -> F64 { lump_radius * (F64(needed) / packing).sqrt() }
 
 // What a rally leaves on the table.
 pub data Pressing { ring: Ring, lumps: List<Lump> }

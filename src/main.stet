@@ -1,33 +1,55 @@
 import cli
 import io
 import ./page
+import ./paper { Layout, Paper, Sheets }
 import ./plot
+import ./tiles
 import ./votes
 
 // Invents a wild dog pack's day, and draws its sneezed votes as clay studies for a pen plotter.
 data Options {
   seed: Int?,      // which day to draw; a new one if it's left out
   out: cli.File?,  // where to save the SVG; it's printed if this is left out
+  paper: Paper?,   // A4, A3, A2, A1, letter or WIDTHxHEIGHT in mm; full size if it's left out
 }
 
 Options is cli.Cli { seed as "-s --seed", out as "-o --out" }
 
+fn Options.layout(self, page_width: paper.Side) -> Layout {
+  size = @paper else return Layout.full_size(page_width)
+  Layout.fitted(page_width, size, Sheets {})
+}
+
 fn main() -> u8 {
   // The day that's drawn is the seed's, and the file's description is that same day's story.
-  claim before page.draw(drawn_day, drawn_seed) {
+  claim before page.draw(drawn_day, drawn_seed, _) {
     last votes.invent_day(drawn_seed) returned invented and identical(invented, drawn_day)
   }
 
-  claim before plot.Sheet.svg(sheet, _, description) {
-    last page.draw(drawn_day, _) returned drawn
+  // What's laid on the paper is that drawing, and it was drawn for the scale that it's given there.
+  claim before tiles.lay_out(sheet, layout) {
+    last page.draw(_, _, scale) returned drawn
       and identical(drawn, sheet)
+      and identical(scale, layout.scale())
+  }
+
+  claim before plot.Tile.svg(tile, _, description) {
+    last page.draw(drawn_day, _, _) returned _
       and description == drawn_day.story()
+      and last tiles.lay_out returned laid
+      and identical(laid, tile)
   }
 
   options = cli.read<Options>("sneeze") catch e { return cli.report(e) }
   seed = options.seed else Random.below(1_000_000)
   day = votes.invent_day(seed)
-  svg = page.draw(day, seed).svg("{page.title}, day {seed}", day.story())
+  layout = options.layout(page.millimeters_wide(day)) catch e {
+    problem: LogLine = "--paper is too small: day {seed} would only fit at {e.percent}%, and needs {paper.least_percent}%"
+    return cli.report(cli.invalid("sneeze", problem))
+  }
+
+  tile = tiles.lay_out(page.draw(day, seed, layout.scale()), layout)
+  svg = tile.svg("{page.title}, day {seed}", day.story())
   io.save_or_print(options.out?.path(), add => add(svg)) catch e {
     return io.report(1, "sneeze: {e}")
   }

@@ -1,11 +1,13 @@
 // Arranges a day on the sheet.
 import random
+import ./clay
 import ./engraving { Clearing, Scene }
 import ./geometry { Point, xy }
 import ./hunt
 import ./labels { Label }
 import ./lettering
 import ./pack { Dog }
+import ./paper { Side }
 import ./plot { Sheet, sheet_height }
 import ./study
 import ./trails { Field }
@@ -26,16 +28,26 @@ const dog_reach = 61.8
 const row_middle = 122.0
 const field_top = 222.0
 
+// How far a rally's study reaches to either side of its center.
+fn reach(rally: Rally) -> F64 { clay.ring_radius(rally.needed()) + dog_reach }
+
+fn width_for(rallies: [Rally]) -> F64 { 2.0 * (margin + rallies.sum(rally => reach(rally))) }
+
+// The page's width at full size, which is known without modeling anything.
+pub fn millimeters_wide(day: Day) -> Side {
+  width = (width_for(day.rallies) * plot.millimeters_per_unit).round()
+  Side.of(width.to_int_clamped()) else panic("a page is 594 or 760 mm wide")
+}
+
 pub fn draw(day: Day, seed: Int, scale: F64 = 1.0) -> Sheet {
   studies = day.rallies.map(rally => study.model(rally, day.pack.dogs, scale))
   var centers = List<Point>(), right = margin
-  for model in studies {
-    reach = model.pressing.ring.radius + dog_reach
-    centers.push(xy(right + reach, row_middle))
-    right += 2.0 * reach
+  for rally in day.rallies {
+    centers.push(xy(right + reach(rally), row_middle))
+    right += 2.0 * reach(rally)
   }
 
-  var sheet = Sheet(right + margin, scale), scene = Scene {}, rng = random.stream(seed, 1)
+  var sheet = Sheet(width_for(day.rallies), scale), scene = Scene {}, rng = random.stream(seed, 1)
   var wanted = List<Label>()
   field = Field { left: margin, top: field_top, bottom: sheet_height - margin - key_height }
   for i, model in studies {

@@ -41,6 +41,11 @@ test "a finished page shows the day that was invented" {
   }
 }
 
+test "a page is 594 mm wide for three rallies, and 760 for four" (seed: Int) {
+  day = votes.invent_day(seed)
+  expect millimeters_wide(day) == if day.rallies.size == 3 { 594 } else { 760 }
+}
+
 // On day 123, a trail makes a loop that's tighter than its band is wide.
 test "the eye of a tight loop has no knot in it" {
   set_time_limit(120s)

@@ -100,5 +100,7 @@ spec fn fits(page_width: Int, percent: Int, paper: Paper, sheets: Sheets) -> Boo
     and 420 * percent <= 100 * sheets.rows * (paper.height - 20)
 }
 
+pub fn Layout.scale(self) -> F64 { F64(@percent) / 100.0 }
+
 // As in "420x297 mm, 1x1 sheets, 65%".
 pub fn Layout.summary(self) -> Text { "{@paper} mm, {@sheets} sheets, {@percent}%" }

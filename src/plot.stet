@@ -1,6 +1,7 @@
 // Pen strokes on a sheet, and the SVG file that a plotter draws them from.
 import markup
 import ./geometry { Point }
+import ./paper { Paper, page_height }
 import ./travel
 
 // The pens are listed in the order to plot them, from light to dark. Widths are in millimeters.
@@ -13,8 +14,7 @@ pub table Pen | color: Str | width: F64 {
 
 // At full size, every sheet is as high as A2 paper, and as wide as its day needs.
 pub const sheet_height = 454.0
-const paper_height = 420.0
-pub const millimeters_per_unit = paper_height / sheet_height
+pub const millimeters_per_unit = F64(page_height) / sheet_height
 
 pub data Stroke { pen: Pen, points: List<Point> } where points.size >= 2
 
@@ -36,22 +36,23 @@ pub fn Sheet.draw(edit self, pen: Pen, points: [Point]) {
   @strokes.push(Stroke { pen, points: geometry.simplified(points, 0.02) })
 }
 
+// A piece of paper, and what's plotted on it, in millimeters from its corner.
+pub data Tile { paper: Paper, strokes: List<Stroke> }
+
 // Each pen gets a layer, numbered as plotting software expects. The paper's color is a style and
 // not a shape, so that a plotter won't trace it.
-pub fn Sheet.svg(self, title: Str, description: Str) -> Text {
-  paper_width = (@width * millimeters_per_unit).round()
+pub fn Tile.svg(self, title: Str, description: Str) -> Text {
   var layers = List<Html>(), pen_at = Point.zero()
   for pen in Pen.all {
     own = @strokes.filter(stroke => stroke.pen == pen)
-    lines =
-      travel.ordered(own.map(stroke => stroke.points.map(at => at * millimeters_per_unit)), pen_at)
+    lines = travel.ordered(own.map(stroke => stroke.points), pen_at)
     layers.push(layer(pen, lines))
     if lines.last() is some(line) { pen_at = line[line.size - 1] }
   }
 
   document: Html = """
     <svg xmlns="http://www.w3.org/2000/svg" xmlns:inkscape="http://www.inkscape.org/namespaces/inkscape"
-      width="{paper_width}mm" height="{paper_height}mm" viewBox="0 0 {paper_width} {paper_height}"
+      width="{@paper.width}mm" height="{@paper.height}mm" viewBox="0 0 {@paper.width} {@paper.height}"
       style="background:#faf5ea" fill="none" stroke-linecap="round" stroke-linejoin="round">
     <title>{title}</title>
     <desc>{description}</desc>
@@ -77,25 +78,29 @@ fn path(points: [Point]) -> Html {
   "<path d=\"M{pairs.join(" ")}\"/>\n"
 }
 
-test "a stroke is scaled to the paper, in its pen's layer" {
-  var sheet = Sheet(297.0)
-  sheet.draw(:sanguine, [geometry.xy(0, 227), geometry.xy(1, 228), geometry.xy(227, 454)])
-  lines = sheet.svg("Cats & dogs", "").lines()
+fn a3_with(strokes: [Stroke]) -> Tile { Tile { paper: Paper { width: 420, height: 297 }, strokes } }
+
+test "the file has the paper's size, and a stroke is in its pen's layer" {
+  stroke = Stroke { pen: :sanguine, points: [geometry.xy(0, 210), geometry.xy(210, 42.5)] }
+  svg = a3_with([stroke]).svg("Cats & dogs", "")
+  expect svg.contains(`width="420mm" height="297mm" viewBox="0 0 420 297"`)
+
+  lines = svg.lines()
   at = lines.find_where(line => line.contains("3 sanguine")) else panic("no layer")
-  expect lines[at + 1] == `<path d="M0.00,210.00 210.00,420.00"/>`
+  expect lines[at + 1] == `<path d="M0.00,210.00 210.00,42.50"/>`
   expect lines.count(line => line.starts_with("<path")) == 1
   expect lines.has("<title>Cats &amp; dogs</title>")
 }
 
 test "every stroke reaches the file once, in its own pen's layer" (lines: List<(Pen, u8, u8)>) {
-  var sheet = Sheet(297.0), expected = List<Text>()
+  var strokes = List<Stroke>(), expected = List<Text>()
   for (pen, x, y) in lines {
-    sheet.draw(pen, [geometry.xy(F64(x), F64(y)) * (454.0 / 420.0), geometry.xy(0, 0)])
+    strokes.push(Stroke { pen, points: [geometry.xy(F64(x), F64(y)), geometry.xy(0, 0)] })
     expected.push("{pen.name} 0.00,0.00 {x}.00,{y}.00")
   }
 
   var layer: Text = "", found = List<Text>()
-  for line in sheet.svg("", "").lines() {
+  for line in a3_with(strokes).svg("", "").lines() {
     value = line.split('"').get(1) else continue
     if line.starts_with("<g ") { layer = value }
 

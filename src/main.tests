@@ -1,0 +1,18 @@
+// These run the real main on a simulated machine. Whole drawings are left to the scripts in test/.
+import server/scenarios { CommandResult, read_file, run_command }
+
+fn with_tool(scene: fn()) { scenarios.run(main, autostart: false, scene) }
+
+test "a refusal names its option, and writes nothing" with scenarios {
+  (arguments, words) = each(
+    ("--seed 5 --paper A4 --out day.svg", "--paper is too small: day 5 would only fit at 45%"),
+    ("--paper A5 --out day.svg", "--paper"),
+    ("--paper 99x297", "--paper"),
+  )
+
+  with_tool(() => {
+    result = run_command(arguments)
+    expect result.exit_code == 2 and result.stdout == "" and result.stderr.contains(words)
+    expect read_file("day.svg") is none
+  })
+}
