@@ -37,7 +37,7 @@ fn main() -> u8 {
     last page.draw(drawn_day, _, _) returned _
       and description == drawn_day.story()
       and last tiles.lay_out returned laid
-      and identical(laid, tile)
+      and any i in 0..laid.size { identical(laid[i], tile) }
   }
 
   options = cli.read<Options>("sneeze") catch e { return cli.report(e) }
@@ -48,7 +48,7 @@ fn main() -> u8 {
     return cli.report(cli.invalid("sneeze", problem))
   }
 
-  tile = tiles.lay_out(page.draw(day, seed, layout.scale()), layout)
+  tile = tiles.lay_out(page.draw(day, seed, layout.scale()), layout)[0]
   svg = tile.svg("{page.title}, day {seed}", day.story())
   io.save_or_print(options.out?.path(), add => add(svg)) catch e {
     return io.report(1, "sneeze: {e}")

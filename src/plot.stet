@@ -36,8 +36,9 @@ pub fn Sheet.draw(edit self, pen: Pen, points: [Point]) {
   @strokes.push(Stroke { pen, points: geometry.simplified(points, 0.02) })
 }
 
-// A piece of paper, and what's plotted on it, in millimeters from its corner.
-pub data Tile { paper: Paper, strokes: List<Stroke> }
+// A piece of paper, and what's plotted on it, in millimeters from its corner. Rows and columns are
+// counted from 1.
+pub data Tile { paper: Paper, row: Int = 1, column: Int = 1, strokes: List<Stroke> = [] }
 
 // Each pen gets a layer, numbered as plotting software expects. The paper's color is a style and
 // not a shape, so that a plotter won't trace it.

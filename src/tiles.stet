@@ -1,6 +1,6 @@
-// Lays a drawing on the paper that it's plotted on.
+// Lays a drawing on the paper that it's plotted on, and cuts it where sheets meet.
 import ./geometry { Point, xy }
-import ./paper { Layout, border, page_height }
+import ./paper { Layout, Sheets, border, page_height }
 import ./plot { Sheet, Stroke, Tile, millimeters_per_unit }
 
 // Places are worked out in the steps that the file is written in. A whole number of them is exact.
@@ -8,17 +8,26 @@ const steps_per_millimeter = 100.0
 
 fn in_steps(size: (Int, Int)) -> Point { xy(F64(size.0), F64(size.1)) * steps_per_millimeter }
 
-pub fn lay_out(sheet: Sheet, layout: Layout) -> Tile {
-  strokes = sheet.strokes.map(stroke => {
-    points =
-      centered(stroke.points, layout).map(at => at / steps_per_millimeter + xy(1, 1) * F64(border))
-    Stroke { pen: stroke.pen, points }
+// Returns the sheets row by row, from the top left.
+pub fn lay_out(sheet: Sheet, layout: Layout) -> List<Tile> {
+  Sheets { columns, rows } = layout.sheets
+  var tiles = List.filled_by(columns * rows, i => {
+    Tile { paper: layout.paper, row: i / columns + 1, column: i % columns + 1 }
   })
 
-  Tile { paper: layout.paper, strokes }
+  inside = in_steps(paper.joined_area(layout.paper, Sheets {}))
+  for stroke in sheet.strokes {
+    for piece in cut(centered(stroke.points, layout), inside, layout.sheets) {
+      origin = xy(F64(piece.column), F64(piece.row)).times(inside) - in_steps((border, border))
+      points = piece.points.map(at => (at - origin) / steps_per_millimeter)
+      tiles[piece.row * columns + piece.column].strokes.push(Stroke { pen: stroke.pen, points })
+    }
+  }
+
+  tiles
 }
 
-// Where points of the page fall in the area inside the border, in whole steps from its corner.
+// Where points of the page fall in the area inside the borders, in whole steps from its corner.
 fn centered(points: [Point], layout: Layout) -> List<Point> {
   area = in_steps(paper.joined_area(layout.paper, layout.sheets))
   corner = (area - in_steps((layout.page_width, page_height)) * layout.scale()) / 2.0
@@ -29,4 +38,50 @@ fn centered(points: [Point], layout: Layout) -> List<Point> {
   }
 
   placed
+}
+
+// A stretch of a line that lies on one sheet. Its row and column are counted from 0.
+data Piece { row: Int, column: Int, points: List<Point> }
+
+// `inside` is the size of a trimmed sheet. A segment that runs along a seam belongs to the sheet
+// below it, or to its right.
+fn cut(line: [Point], inside: Point, sheets: Sheets) -> List<Piece> {
+  var pieces = List<Piece>()
+  points = with_crossings(line, inside, sheets)
+  for i in 1..points.size {
+    place = points[i - 1].mix(points[i], 0.5).over(inside)
+    row = min(place.y.to_int_clamped(), sheets.rows - 1)
+    column = min(place.x.to_int_clamped(), sheets.columns - 1)
+    carries_on = pieces.last() is some(last) and last.row == row and last.column == column
+    if not carries_on { pieces.push(Piece { row, column, points: [points[i - 1]] }) }
+    pieces[pieces.size - 1].points.push(points[i])
+  }
+
+  pieces
+}
+
+// Adds a point wherever the line crosses a seam. It's rounded here, once, so that the sheets on
+// both sides have the very same one.
+fn with_crossings(line: [Point], inside: Point, sheets: Sheets) -> List<Point> {
+  var points: List<Point> = [line[0]]
+  for i in 1..line.size {
+    (start, end) = (line[i - 1], line[i])
+    var shares = List<F64>()
+    for (axis, count) in [(0, sheets.columns), (1, sheets.rows)] {
+      (from, to) = (start.component(axis), end.component(axis))
+      for n in 1..count {
+        seam = F64(n) * inside.component(axis)
+        if min(from, to) < seam < max(from, to) { shares.push((seam - from) / (to - from)) }
+      }
+    }
+
+    for share in shares.sorted_by(share => share) {
+      points.push(start.mix(end, share).map(F64.round))
+    }
+
+    points.push(end)
+  }
+
+  points.dedup()
+  points
 }

@@ -1,7 +1,8 @@
 import runtime
 import sim
 import tasks
-import ./paper { Paper, Sheets }
+import ./paper { Paper, SheetCount }
+import ./plot { Pen }
 
 // A sheet with one stroke, whose points are given in millimeters on the page at full size.
 fn page_with(points: [Point]) -> Sheet {
@@ -23,7 +24,7 @@ test "the page is centered on the paper, and scaled alike in both directions" {
   )
 
   layout = Layout.fitted(594, Paper.read(size) else panic("valid paper"), Sheets {})
-  tile = lay_out(page_with([xy(0, 0), xy(594, 0), xy(297, 210)]), layout)
+  tile = lay_out(page_with([xy(0, 0), xy(594, 0), xy(297, 210)]), layout)[0]
   expect is_near(tile.strokes[0].points, expected)
 }
 
@@ -39,11 +40,90 @@ test "at full size the page is the paper, and a stroke in its border stops the d
 
   sim.allow_panics(1)
   tile = tasks.isolated(
-    () => lay_out(page_with([xy(99, 99), end]), Layout.full_size(594))
+    () => lay_out(page_with([xy(99, 99), end]), Layout.full_size(594))[0]
   ) catch _ {
     expect not is_inside and runtime.last_stop() is some(stop) and stop.message.contains("border")
     return
   }
 
   expect is_inside and is_near(tile.strokes[0].points, [xy(99, 99), end])
+}
+
+// Seams fall at every sixth of the page's width and every half of its height on many layouts, so a
+// corner often lies on one, or a step or two beside it.
+type Twelfths = Int where 0 <= it <= 12
+type Nudge = Int where 0 <= it <= 4
+data Corner { across: Twelfths, down: Twelfths, nudges: (Nudge, Nudge) }
+type Corners = List<Corner> where 2 <= it.size <= 6
+
+fn Corner.on_page(self) -> Point {
+  nudge = xy(F64(@nudges.0 - 2), F64(@nudges.1 - 2)) / 100.0
+  (xy(49.5 * F64(@across), 35.0 * F64(@down)) + nudge).max(xy(0, 0)).min(xy(594, 420))
+}
+
+data Segment { pen: Pen, start: Point, end: Point }
+
+// What's on the sheets once they're trimmed and joined, in hundredths of a millimeter.
+fn trimmed_and_joined(tiles: [Tile]) -> List<Segment> {
+  var segments = List<Segment>()
+  for tile in tiles {
+    inside = xy(F64(tile.paper.width - 20), F64(tile.paper.height - 20))
+    corner = xy(F64(tile.column - 1), F64(tile.row - 1)).times(inside)
+    for stroke in tile.strokes.filter(stroke => stroke.pen != :black) {
+      trimmed = stroke.points.map(at => at - 10.0)
+      expect trimmed.all(at => 0.0 <= at.x <= inside.x and 0.0 <= at.y <= inside.y)
+      points = trimmed.map(at => ((corner + at) * 100.0).map(F64.round))
+      for i in 1..points.size {
+        segments.push(Segment { pen: stroke.pen, start: points[i - 1], end: points[i] })
+      }
+    }
+  }
+
+  segments
+}
+
+// Whether the pieces, each used once, join up into just these segments. Where a stroke retraces
+// itself, more than one piece can lead onward, so each is tried.
+fn join_into(pieces: [Segment], wholes: [Segment], at: Point) -> Bool {
+  whole = wholes.first() else return pieces.is_empty()
+  if at == whole.end { return join_into(pieces, wholes[1..], at) }
+  for i, piece in pieces {
+    leads_onward = piece.pen == whole.pen
+      and piece.start == at
+      and (whole.end - piece.end).length() < (whole.end - at).length()
+      and geometry.distance_to_segment(piece.end, whole.start, whole.end) <= 0.5
+    if leads_onward and join_into(pieces[..i] + pieces[i + 1..], wholes, piece.end) { return true }
+  }
+
+  false
+}
+
+test "trimmed and joined, the sheets are what one sheet of the same area gets" (
+  corners: Corners,
+  columns: SheetCount,
+  rows: SheetCount,
+) {
+  (width, height) = each((600, 420), (900, 636), (324, 1164))
+  size = Paper { width: width / columns + 20, height: height / rows + 20 }
+  several = Layout.fitted(594, size, Sheets { columns, rows })
+  single = Layout.fitted(594, Paper { width: width + 20, height: height + 20 }, Sheets {})
+  sheet = page_with(corners.map(corner => corner.on_page()))
+  wholes = trimmed_and_joined(lay_out(sheet, single))
+  start = wholes.first()?.start else Point.zero()
+  expect join_into(trimmed_and_joined(lay_out(sheet, several)), wholes, start)
+}
+
+test "a stroke is cut at a seam, and not where it only touches one or runs along it" {
+  layout = Layout.fitted(594, Paper { width: 317, height: 230 }, Sheets { columns: 2, rows: 2 })
+  (line, counts) = each(
+    ([xy(200, 100), xy(400, 100), xy(200, 400)], [1, 1, 1, 1]),
+    ([xy(400, 100), xy(297, 150), xy(400, 200)], [0, 1, 0, 0]),
+    ([xy(200, 100), xy(297, 150), xy(200, 200)], [1, 0, 0, 0]),
+    ([xy(297, 100), xy(297, 150), xy(297, 300)], [0, 1, 0, 1]),
+    ([xy(197, 110), xy(297, 210), xy(397, 310)], [1, 0, 0, 1]),
+  )
+
+  tiles = lay_out(page_with(line), layout)
+  expect tiles.map(tile => (tile.row, tile.column)) == [(1, 1), (1, 2), (2, 1), (2, 2)]
+  expect tiles.map(tile => tile.strokes.count(stroke => stroke.pen == :sanguine)) == counts
 }
