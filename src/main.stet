@@ -1,5 +1,6 @@
 import cli
 import io
+import system
 import ./page
 import ./paper { Layout, Paper, Sheets }
 import ./plot
@@ -8,16 +9,17 @@ import ./votes
 
 // Invents a wild dog pack's day, and draws its sneezed votes as clay studies for a pen plotter.
 data Options {
-  seed: Int?,      // which day to draw; a new one if it's left out
-  out: cli.File?,  // where to save the SVG; it's printed if this is left out
-  paper: Paper?,   // A4, A3, A2, A1, letter or WIDTHxHEIGHT in mm; full size if it's left out
-}
+  seed: Int?,       // which day to draw; a new one if it's left out
+  out: cli.File?,   // where to save the SVG; it's printed if this is left out
+  paper: Paper?,    // A4, A3, A2, A1, letter or WIDTHxHEIGHT in mm; full size if it's left out
+  sheets: Sheets?,  // COLUMNSxROWS to spread it over; several are saved as NAME-r1c1.svg and so on
+} where sheets is none or paper is not none, "--sheets needs --paper"
 
 Options is cli.Cli { seed as "-s --seed", out as "-o --out" }
 
 fn Options.layout(self, page_width: paper.Side) -> Layout {
   size = @paper else return Layout.full_size(page_width)
-  Layout.fitted(page_width, size, Sheets {})
+  Layout.fitted(page_width, size, @sheets else Sheets {})
 }
 
 fn main() -> u8 {
@@ -48,11 +50,21 @@ fn main() -> u8 {
     return cli.report(cli.invalid("sneeze", problem))
   }
 
-  tile = tiles.lay_out(page.draw(day, seed, layout.scale()), layout)[0]
-  svg = tile.svg("{page.title}, day {seed}", day.story())
-  io.save_or_print(options.out?.path(), add => add(svg)) catch e {
-    return io.report(1, "sneeze: {e}")
+  is_spread = layout.sheets != Sheets {}
+  if is_spread and options.out is none {
+    return cli.report(cli.invalid("sneeze", "several sheets need --out"))
+  }
+
+  for tile in tiles.lay_out(page.draw(day, seed, layout.scale()), layout) {
+    svg = tile.svg("{page.title}, day {seed}", day.story())
+    path = options.out.map(out => if is_spread { sheet_path(out, tile) } else { out.path() })
+    io.save_or_print(path, add => add(svg)) catch e { return io.report(1, "sneeze: {e}") }
   }
 
   0
+}
+
+// A Path can't be made from part of a name without opting out. Only the operator chooses this one.
+fn sheet_path(out: cli.File, tile: plot.Tile) -> Path {
+  system.any_path(tile.file_name(out.setting().path_text()))
 }

@@ -40,6 +40,11 @@ pub fn Sheet.draw(edit self, pen: Pen, points: [Point]) {
 // counted from 1.
 pub data Tile { paper: Paper, row: Int = 1, column: Int = 1, strokes: List<Stroke> = [] }
 
+// What one of several sheets is saved as, given the name of the whole drawing.
+pub fn Tile.file_name(self, drawing: Str) -> Text {
+  "{drawing.trim_suffix(".svg")}-r{@row}c{@column}.svg"
+}
+
 // Each pen gets a layer, numbered as plotting software expects. The paper's color is a style and
 // not a shape, so that a plotter won't trace it.
 pub fn Tile.svg(self, title: Str, description: Str) -> Text {
@@ -111,4 +116,16 @@ test "every stroke reaches the file once, in its own pen's layer" (lines: List<(
   }
 
   expect found.sorted() == expected.sorted()
+}
+
+test "a sheet is named for its drawing, less any final .svg, and its row and column" {
+  (drawing, expected) = each(
+    ("day.svg", "day-r1c2.svg"),
+    ("day", "day-r1c2.svg"),
+    ("day.png", "day.png-r1c2.svg"),
+    ("a.svg/b.svg.svg", "a.svg/b.svg-r1c2.svg"),
+    (".svg", "-r1c2.svg"),
+  )
+
+  expect Tile { ..a3_with([]), column: 2 }.file_name(drawing) == expected
 }

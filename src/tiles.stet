@@ -1,7 +1,8 @@
 // Lays a drawing on the paper that it's plotted on, and cuts it where sheets meet.
 import ./geometry { Point, xy }
-import ./paper { Layout, Sheets, border, page_height }
-import ./plot { Sheet, Stroke, Tile, millimeters_per_unit }
+import ./lettering
+import ./paper { Layout, Paper, Sheets, border, page_height }
+import ./plot { Pen, Sheet, Stroke, Tile, millimeters_per_unit }
 
 // Places are worked out in the steps that the file is written in. A whole number of them is exact.
 const steps_per_millimeter = 100.0
@@ -24,7 +25,39 @@ pub fn lay_out(sheet: Sheet, layout: Layout) -> List<Tile> {
     }
   }
 
+  if tiles.size > 1 {
+    for edit tile in tiles {
+      tile.strokes.append(trim_marks(tile.paper) + position_note(tile))
+    }
+  }
+
   tiles
+}
+
+// How far the trim marks keep from the paper's edge.
+const edge_gap = 3.5
+
+// A line along each side, just outside where to cut, so that it comes off with the border. Marks at
+// the corners alone would send the pen farther in the air than it draws.
+fn trim_marks(size: Paper) -> List<Stroke> {
+  (width, height, inset) = (F64(size.width), F64(size.height), F64(border) - Pen.black.width)
+  var marks = List<Stroke>()
+  for x in [inset, width - inset] {
+    marks.push(Stroke { pen: :black, points: [xy(x, edge_gap), xy(x, height - edge_gap)] })
+  }
+
+  for y in [inset, height - inset] {
+    marks.push(Stroke { pen: :black, points: [xy(edge_gap, y), xy(width - edge_gap, y)] })
+  }
+
+  marks
+}
+
+// It's written in the top border, on a sheet of its own whose units are taken as millimeters.
+fn position_note(tile: Tile) -> List<Stroke> {
+  var note = Sheet(F64(tile.paper.width))
+  lettering.write(edit note, :black, "row {tile.row}, column {tile.column}", xy(14, 7.5), 3.0)
+  note.strokes
 }
 
 // Where points of the page fall in the area inside the borders, in whole steps from its corner.

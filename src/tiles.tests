@@ -1,8 +1,9 @@
 import runtime
 import sim
 import tasks
-import ./paper { Paper, SheetCount }
-import ./plot { Pen }
+import ./paper { SheetCount }
+import ./reading { find_words }
+import ./sight
 
 // A sheet with one stroke, whose points are given in millimeters on the page at full size.
 fn page_with(points: [Point]) -> Sheet {
@@ -126,4 +127,37 @@ test "a stroke is cut at a seam, and not where it only touches one or runs along
   tiles = lay_out(page_with(line), layout)
   expect tiles.map(tile => (tile.row, tile.column)) == [(1, 1), (1, 2), (2, 1), (2, 2)]
   expect tiles.map(tile => tile.strokes.count(stroke => stroke.pen == :sanguine)) == counts
+}
+
+test "each of several sheets has trim marks and its row and column in its border, and one has neither" {
+  (size, sheets) = each(
+    (Paper { width: 100, height: 100 }, Sheets { columns: 4, rows: 4 }),
+    (Paper { width: 1200, height: 130 }, Sheets { columns: 1, rows: 2 }),
+    (Paper { width: 420, height: 297 }, Sheets { columns: 3, rows: 1 }),
+  )
+
+  expect lay_out(
+    Sheet(642.1),
+    Layout.fitted(594, Paper { width: 420, height: 297 }, Sheets {}),
+  )[0].strokes == []
+  for tile in lay_out(Sheet(642.1), Layout.fitted(594, size, sheets)) {
+    (far, half_pen) = (xy(F64(size.width), F64(size.height)), 0.125)
+    var seen = Sheet(far.x)
+    for stroke in tile.strokes {
+      expect stroke.pen == :black
+      seen.draw(stroke.pen, stroke.points)
+    }
+
+    ink = sight.ink_of(seen, :black)
+    for at in ink {
+      from_edges = at.min(far - at)
+      expect 3.0 + half_pen <= min(from_edges.x, from_edges.y) <= 10.0 - half_pen
+    }
+
+    for corner in [xy(10, 10), xy(far.x - 10.0, 10), xy(10, far.y - 10.0), far - 10.0] {
+      expect ink.any(at => (at - corner).length() < 0.3)
+    }
+
+    expect find_words(seen, "row {tile.row}, column {tile.column}").size == 1
+  }
 }
