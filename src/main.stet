@@ -13,6 +13,7 @@ data Options {
   out: cli.File?,   // where to save the SVG; it's printed if this is left out
   paper: Paper?,    // A4, A3, A2, A1, letter or WIDTHxHEIGHT in mm; full size if it's left out
   sheets: Sheets?,  // COLUMNSxROWS to spread it over; several are saved as NAME-r1c1.svg and so on
+  plan: Bool,       // print the day and its scale, and draw nothing
 } where sheets is none or paper is not none, "--sheets needs --paper"
 
 Options is cli.Cli { seed as "-s --seed", out as "-o --out" }
@@ -42,12 +43,22 @@ fn main() -> u8 {
       and any i in 0..laid.size { identical(laid[i], tile) }
   }
 
+  // A plan draws and saves nothing, and a refusal writes nothing.
+  claim before page.draw(_, _, _) { last cli.read<Options> returned given and not given.plan }
+  claim before write(path, _) { path is none or page.draw returned _ }
+  claim if result == 2 { write never called }
+  claim never uses files except [write]
+
   options = cli.read<Options>("sneeze") catch e { return cli.report(e) }
   seed = options.seed else Random.below(1_000_000)
   day = votes.invent_day(seed)
   layout = options.layout(page.millimeters_wide(day)) catch e {
-    problem: LogLine = "--paper is too small: day {seed} would only fit at {e.percent}%, and needs {paper.least_percent}%"
+    problem: LogLine = "--paper is too small: day {seed} would only fit at {e.percent}%"
     return cli.report(cli.invalid("sneeze", problem))
+  }
+
+  if options.plan {
+    return write(none, "Day {seed}\n{day.story()}\n{layout.summary()}\n")
   }
 
   is_spread = layout.sheets != Sheets {}
@@ -58,9 +69,15 @@ fn main() -> u8 {
   for tile in tiles.lay_out(page.draw(day, seed, layout.scale()), layout) {
     svg = tile.svg("{page.title}, day {seed}", day.story())
     path = options.out.map(out => if is_spread { sheet_path(out, tile) } else { out.path() })
-    io.save_or_print(path, add => add(svg)) catch e { return io.report(1, "sneeze: {e}") }
+    if write(path, svg) != 0 { return 1 }
   }
 
+  0
+}
+
+// Prints the text if there's no path, and returns the exit code.
+fn write(path: Path?, text: Str) -> u8 {
+  io.save_or_print(path, add => add(text)) catch e { return io.report(1, "sneeze: {e}") }
   0
 }
 

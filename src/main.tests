@@ -15,6 +15,8 @@ test "a refusal names its option, and writes nothing" with scenarios {
     ("--seed 5 --paper A4 --sheets 2x2", "--out"),
     ("--seed 5 --sheets 2x1 --out day.svg", "--paper"),
     ("--sheets 1x1", "--paper"),
+    ("--sheets 2x1 --plan", "--paper"),
+    ("--seed 6 --paper 209x297 --sheets 2x1 --plan", "too small"),
     ("--paper A3 --sheets 5x1 --out day.svg", "--sheets"),
   )
 
@@ -22,5 +24,42 @@ test "a refusal names its option, and writes nothing" with scenarios {
     result = run_command(arguments)
     expect result.exit_code == 2 and result.stdout == "" and result.stderr.contains(words)
     expect read_file("day.svg") is none and read_file("day-r1c1.svg") is none
+  })
+}
+
+const day_6 = """
+  Day 6
+  05:47 Vlei, a leader, proposes. Vlei, Wick. 2 of 5 sneezes: the pack dozes on.
+  09:20 Ember proposes. Ember, Cinder, Wick, Vlei, Gourd. 5 of 11 sneezes: the pack dozes on.
+  12:47 Umber, a leader, proposes. Umber, Ember. 2 of 5 sneezes: the pack dozes on.
+  15:32 Ember proposes. Ember, Tansy, Ember, Wick, Cinder, Umber, Fig, Tansy, Gourd, Fig, Vlei. 11 of 11 sneezes: the hunt begins.
+  """
+
+const day_5 = """
+  Day 5
+  06:52 Pula, a leader, proposes. Pula, Slip. 2 of 5 sneezes: the pack dozes on.
+  09:46 Tansy proposes. Tansy, Ash, Pula, Slip, Tansy, Ochre. 6 of 11 sneezes: the pack dozes on.
+  13:24 Tansy proposes. Tansy, Ochre, Ash, Pula, Slip, Nettle, Ochre, Tansy, Slip, Nettle, Pula. 11 of 11 sneezes: the hunt begins.
+  """
+
+const day_10 = """
+  Day 10
+  07:29 Tansy proposes. Tansy, Umber, Loam, Burr, Ibis. 5 of 11 sneezes: the pack dozes on.
+  11:05 Jinx, a leader, proposes. Jinx, Loam, Ibis. 3 of 5 sneezes: the pack dozes on.
+  14:27 Umber proposes. Umber, Dusk, Jinx, Tansy, Ibis, Ember, Dusk, Loam, Ibis, Umber, Burr. 11 of 11 sneezes: the hunt begins.
+  """
+
+test "a plan tells the day and its scale, and saves nothing" with scenarios {
+  (arguments, day, summary) = each(
+    ("--seed 6 --plan", day_6, "760x420 mm, 1x1 sheets, 100%"),
+    ("--seed 5 --paper a3 --plan", day_5, "420x297 mm, 1x1 sheets, 65%"),
+    ("--seed 6 --paper 210x297 --sheets 2x1 --plan", day_6, "210x297 mm, 2x1 sheets, 50%"),
+    ("--seed 10 --paper letter --sheets 4x4 --plan", day_10, "279x216 mm, 4x4 sheets, 150%"),
+    ("--seed 5 --plan --out day.svg", day_5, "594x420 mm, 1x1 sheets, 100%"),
+  )
+
+  with_tool(() => {
+    expect run_command(arguments) == CommandResult { stdout: "{day}\n{summary}\n" }
+    expect read_file("day.svg") is none
   })
 }

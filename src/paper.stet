@@ -5,7 +5,7 @@ pub const border = 10
 // The page has this height at 100%.
 pub const page_height = 420
 
-pub const least_percent = 50
+const least_percent = 50
 const greatest_percent = 150
 
 pub type Side = Int where 100 <= it <= 1200
