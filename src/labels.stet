@@ -2,6 +2,7 @@
 import ./engraving { Scene, eye }
 import ./geometry { Point, xy }
 import ./lettering
+import ./paper
 import ./plot { Sheet }
 
 // `at` is on the sheet: the middle of the dog at first, and of the writing once it's placed.
@@ -12,6 +13,9 @@ const number_height = 3.0
 
 // How far from its dog a label may go.
 const search_radius = 45
+
+// At full size, this much of each side of the page is the paper's border.
+const side_border = F64(paper.border) / plot.millimeters_per_unit
 
 // The spacing grows along with the name, where a small sheet makes that taller.
 data Sizes { name: F64, numbers: F64, line_gap: F64, padding: F64 }
@@ -77,9 +81,10 @@ pub fn place(wanted: [Label], scene: Scene, sheet: Sheet) -> List<Label> {
     }
 
     candidates.sort_by(at => awkwardness(at, label.at, wanted))
-    at = candidates.first_where(
-      at => Label { ..label, at }.cells(sheet.scale).all(cell => not taken.has(cell))
-    ) else panic("there's bare table near every dog")
+    at = candidates.first_where(at => {
+      min(at.x, sheet.width - at.x) >= side_border + label.extent(sheet.scale).x
+        and Label { ..label, at }.cells(sheet.scale).all(cell => not taken.has(cell))
+    }) else panic("there's bare table near every dog")
 
     moved = Label { ..label, at }
     taken.extend(moved.cells(sheet.scale))

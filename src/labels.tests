@@ -26,3 +26,9 @@ test "a label keeps off a caption, and the tail of a Q keeps off the numbers" {
     expect Ink(sheet).leaves_clear(found.inked(sheet.scale))
   }
 }
+
+test "a label stays out of the paper's border, though it's bare there" {
+  wanted = Label { name: "Marula", sneezes: "", at: xy(each(14.0, 186.0), 50) }
+  placed = place([wanted], Scene {}, Sheet(200.0))[0]
+  expect (placed.at.x - 100.0).abs() + placed.extent(1.0).x <= 100.0 - 10.0 * 454.0 / 420.0
+}
