@@ -23,6 +23,7 @@
 - Pens keep their widths at every scale, and hatching and the trails' threads keep about the same spacing on paper. Whorls gain or lose ridges, but stay distinct and match the key.
 - No lettering is under 1.5 mm tall, or touches other lettering.
 - With several sheets, a border holds only black trim marks and the sheet's row and column, at least 3 mm from the paper's edge. A single sheet's border is bare.
-- The pen travels at most half as far in the air, between strokes, as it draws.
+- Trim marks are whole lines, a pen's width outside the cut. With marks at the corners alone, nearly empty sheets would break the limit on travel.
+- The pen travels at most half as far in the air, between strokes, as it draws. That's a total over all of a drawing's sheets, so one very small sheet with little on it may go over.
 - A refusal exits with 2, names the option that's wrong or missing, and writes nothing. `--plan` refuses the same paper and sheets as drawing does.
-- Output that can't be written exits with 1, and a sheet that can't be saved is named. A closed pipe ends it quietly with 141.
+- Output that can't be written exits with 1, and a sheet that can't be saved is named. The sheets before it stay saved, and those after it aren't tried. A closed pipe ends it quietly with 141.

@@ -5,16 +5,23 @@ African wild dogs seem to vote on a hunt by sneezing, and need fewer sneezes whe
     stet build
     tmp/main --seed 5 --out day.svg
     tmp/main > surprise.svg
+    tmp/main --seed 6 --paper A3 --plan
+    tmp/main --seed 6 --paper A4 --sheets 2x2 --out day.svg
 
 A drawing takes about five seconds. Its seed is written under its title, and gives the same drawing again.
 
 ## Reading a drawing
 - Each ring is one rally, in order from left to right. A leader's ring is small and needs 5 sneezes, and anyone else's is wide and needs 11.
 - Each sneeze presses in one lump, which squashes the earlier ones. The key at the bottom says whose whorl it carries, and the red numbers beside each dog give its turns. Dogs that didn't sneeze are asleep.
-- The last ring splits. Each lump's whorl unwinds through the gap into a trail, which frays into paw prints behind the dog that sneezed it.
+- The last ring splits. Each lump's whorl unwinds through the gap into a trail, which frays into paw prints behind the dog that sneezed it. Each runner has its name beside it.
 
 ## Plotting it
-The SVG has only unfilled strokes, in four numbered layers from light to dark: ochre (0.3 mm), slate (0.25), sanguine (0.35) and black (0.25). The cream background is a style, and isn't plotted. A day of three rallies fills A2 (594 × 420 mm), and one of four is 760 × 420 mm.
+The SVG has only unfilled strokes, in four numbered layers from light to dark: ochre (0.3 mm), slate (0.25), sanguine (0.35) and black (0.25). The cream background is a style, and isn't plotted. The strokes are already in an order that keeps the pen's travel short.
+
+At full size, a day of three rallies fills A2 (594 × 420 mm), and one of four is 760 × 420 mm.
+- `--paper` takes A4, A3, A2, A1 or letter, which are all wider than they're high, or `WIDTHxHEIGHT` in millimeters, each from 100 to 1200. The page is centered inside a 10 mm border, at the largest whole percent that fits, up to 150. Under 50 it's refused. The pens stay the same, so a smaller drawing has fewer lines, and no lettering is under 1.5 mm tall.
+- `--sheets COLUMNSxROWS`, each from 1 to 4, spreads the page over several sheets of that paper. With `--out day.svg`, row 1, column 2 is saved as day-r1c2.svg. Cut along the inner side of each sheet's four trim lines, and join the sheets edge to edge.
+- `--plan` prints the day's story, the paper and the percent, and draws nothing.
 
 ## What's checked
 **Proved,** for every day that's invented:
@@ -23,28 +30,34 @@ The SVG has only unfilled strokes, in four numbered layers from light to dark: o
 - The count goes by the proposer's rank, and a leader's is lower.
 - Pressing a rally gives one lump for each sneeze, in order, marked with the dog that sneezed, and a ring that's marked as split exactly when the count is reached.
 - No two dogs have the same kind of whorl, or the same name.
-- The drawing and the description that go into the SVG are made from the same day.
+- The drawing and the description that go into each sheet's SVG are made from the same day, which is the seed's on any paper.
+- Given a page's width, the percent is the largest that fits inside the borders, up to 150, and the paper is too small exactly when 50 doesn't fit. The drawing is made for the scale that it's laid out at.
+- `--plan` draws and saves nothing. A run that returns 2 has written no drawing or plan.
 
-The proofs stop at counts and marks. They say nothing of shapes, strokes or words, or that a run finishes. That the counts are 5 and 11, and that the SVG is what's printed or saved, are only tested.
+The proofs stop at counts, marks and the percent. They say nothing of shapes, strokes or words, or that a run finishes. That the counts are 5 and 11, that a page is 594 or 760 mm wide, how options are read, and that the SVG is what's printed or saved, are only tested.
 
 **Checked on every run,** which stops before it writes anything if one fails:
 - The coil's ends meet until the needed count, and are then far enough apart for a lump.
 - Every lump's outline covers the same area, to a thousandth of a square millimeter.
 - No outline crosses itself or another, enters the coil, leaves the ring, or has a neck under a third of a round lump's width.
 - At least half of the middle of each whorl is in view, with the trails and all the clay in place.
-- Every stroke is on the paper.
+- Every stroke is on the page, and the drawing stays out of the outer border.
 
 **Only tested:**
 - The words. On generated days, the times, proposers, ranks, voters and counts are read back from the captions' text and the description. Every stroke reaches its pen's layer of the SVG.
-- The page, on two whole days. The words of the captions, labels and key are read from the strokes, with nothing drawn over them. Each study is under its own caption, each lump shows its sneezer's whorl, the key has each whorl over its dog's name, and the hunt has every trail and just the dogs that sneezed.
-- Hidden lines, against exact rays, on two real studies and a running dog. They're found on a grid, so a stroke can overshoot an edge by about 0.2 mm, or run 0.4 mm deep where two surfaces meet.
+- The page, on two whole days at full size, and again at 50% or 150%. The words of the captions, labels and key are read from the strokes, at least 1.5 mm tall and with nothing touching them. Each study is under its own caption, each lump shows its sneezer's whorl, the key has each whorl over its dog's name, and the hunt has every trail and just the dogs that sneezed, each beside its name.
+- The sheets. Generated strokes, trimmed and joined, are what one sheet gets, with each cut rounded to 0.01 mm, and stay out of the borders at the seams. Centering, the borders' marks and the files' names are tested on examples.
+- That hatching, shadows, whorls and threads keep their spacing on paper, at a few scales, and that the kinds of whorl differ at every one.
+- That the pen travels at most half as far as it draws, on five days at full size, and on one at 50% and 150%. It's about 0.22 at full size, and 0.36 at 50%.
+- That trails and paw prints keep clear of other runners, on four hunts and on generated courses.
+- Hidden lines, against exact rays, on two real studies and a running dog. They're found on a grid, so a stroke can overshoot an edge by about 0.2 mm at full size, or run 0.4 mm deep where two surfaces meet.
 - What should show, against exact rays: the clay's outlines on two hunts, and each trail's middle thread on three, until it frays.
-- That red strokes don't cross, on the open ground of four hunts and in generated turns.
+- That red strokes don't cross, on the open ground of five hunts and in generated turns.
 - On chosen examples: the gap in the coil as it's drawn, the rings' sizes, a lump coming from its dog's nose and covering its outline, who's awake, the kinds of whorl differing, the trails' paths, and a seed repeating its drawing.
 
 That letters, dogs and whorls are recognizable has only been judged by eye.
 
-Run `stet prove --thorough` and `stet test --thorough --scripts`. After a change to the geometry, also run `slow/many_days.sh`, which takes about five minutes to look for a day that the checks would stop.
+Run `stet prove --thorough` and `stet test --thorough --scripts`. After a change to the geometry, also run `slow/many_days.sh`, which takes about seven minutes to look for a day that the checks would stop, at four scales in turn.
 
 ## The code
-`votes` and `pack` invent the day. `clay` squeezes `outline`s in a `ring`, `inspection` checks them, and `pillow` raises them into lumps with `whorls`. `figure` poses dogs for `sculpture` to join up, and `study` puts a rally together. `trails`, `creases`, `ribbons` and `hunt` make the chase. `page` arranges it all with `labels` and `lettering`, `engraving` turns `mesh`es into strokes with the help of `depth`, and `plot` writes the SVG. The tests judge a drawing with `sight.tests`, which follows exact rays, and `reading.tests`, which finds words and lines among the strokes.
+`votes` and `pack` invent the day. `clay` squeezes `outline`s in a `ring`, `inspection` checks them, and `pillow` raises them into lumps with `whorls`. `figure` poses dogs for `sculpture` to join up, and `study` puts a rally together. `trails`, `creases`, `ribbons` and `hunt` make the chase. `page` arranges it all with `labels` and `lettering`, `engraving` turns `mesh`es into strokes with the help of `depth`, `paper` works out the scale, `tiles` cuts the drawing into sheets, and `plot` writes each one's SVG in the order that `travel` finds. The tests judge a drawing with `sight.tests`, which follows exact rays, and `reading.tests`, which finds words and lines among the strokes.

@@ -5,6 +5,12 @@
 set -eu
 
 seq "${1:-0}" "${2:-199}" | xargs -n 1 -P 4 sh -c '
-  test "$("$0" --seed="$1" | tail -n 1)" = "</svg>" || { echo "day $1 failed"; exit 1; }
+  case $(($1 % 4)) in
+    1) paper=--paper=1200x230 ;;   # 50%
+    2) paper=--paper=1200x335 ;;   # 75%, where trails cover the most of the lumps
+    3) paper=--paper=1200x1200 ;;  # 150%
+    *) paper= ;;
+  esac
+  test "$("$0" --seed="$1" $paper | tail -n 1)" = "</svg>" || { echo "day $1 $paper failed"; exit 1; }
 ' "${PROGRAM:-tmp/main}"
 echo "every day was drawn"
