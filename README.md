@@ -33,8 +33,9 @@ At full size, a day of three rallies fills A2 (594 × 420 mm), and one of four i
 - The drawing and the description that go into each sheet's SVG are made from the same day, which is the seed's on any paper.
 - Given a page's width, the percent is the largest that fits inside the borders, up to 150, and the paper is too small exactly when 50 doesn't fit. The drawing is made for the scale that it's laid out at.
 - `--plan` draws and saves nothing. A run that returns 2 has written no drawing or plan.
+- The only files written are the one that `--out` names or, with several sheets, NAME-rRcC.svg for the rows and columns of `--sheets`.
 
-The proofs stop at counts, marks and the percent. They say nothing of shapes, strokes or words, or that a run finishes. That the counts are 5 and 11, that a page is 594 or 760 mm wide, how options are read, and that the SVG is what's printed or saved, are only tested.
+The proofs stop at counts, marks, the percent and the files' names. They say nothing of shapes, strokes or words, or that a run finishes. That the counts are 5 and 11, that a page is 594 or 760 mm wide, how options are read, and that the SVG is what's printed or saved, are only tested.
 
 **Checked on every run,** which stops before it writes anything if one fails:
 - The coil's ends meet until the needed count, and are then far enough apart for a lump.
@@ -58,6 +59,14 @@ The proofs stop at counts, marks and the percent. They say nothing of shapes, st
 That letters, dogs and whorls are recognizable has only been judged by eye.
 
 Run `stet prove --thorough` and `stet test --thorough --scripts`. After a change to the geometry, also run `slow/many_days.sh`, which takes about seven minutes to look for a day that the checks would stop, at four scales in turn.
+
+## Which files it writes
+package.stet lets the program edit any file, because a limit can't name the sheets beside `--out`. So nothing stops a stray write as it runs, but a change that adds one is caught before it lands:
+- `stet check` fails if any code touches a file other than by `io.save_or_print`, or runs another program.
+- `stet prove` fails unless every path that's given to that call is `--out` or one of its sheets. This claim and the one before are above `main` in src/main.stet, and cover the whole program.
+- `stet test --scripts` fails if the built program leaves any other file in the folders that test/run.sh and test/sheets.sh run it in.
+
+The claims go by names, and trust Stet's library with the saving itself. That goes through a temporary file, so that a drawing is saved whole or not at all, and follows a link that's already at the name.
 
 ## The code
 `votes` and `pack` invent the day. `clay` squeezes `outline`s in a `ring`, `inspection` checks them, and `pillow` raises them into lumps with `whorls`. `figure` poses dogs for `sculpture` to join up, and `study` puts a rally together. `trails`, `creases`, `ribbons` and `hunt` make the chase. `page` arranges it all with `labels` and `lettering`, `engraving` turns `mesh`es into strokes with the help of `depth`, `paper` works out the scale, `tiles` cuts the drawing into sheets, and `plot` writes each one's SVG in the order that `travel` finds. The tests judge a drawing with `sight.tests`, which follows exact rays, and `reading.tests`, which finds words and lines among the strokes.

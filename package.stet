@@ -3,5 +3,6 @@ stet 55 sha384:26ddffcae810c9e652173bd82c143449b901fbec22662ef3d37be99e9c436ea6b
 // All that this program may access. If its code needs more, stet check says what to add.
 limits src/main.stet
   // Several sheets are saved beside --out, and a limit can't name the folder of an option's file.
+  // The claims above main narrow this to --out and its sheets.
   may edit anything
   only src/main may use files, system.any_path

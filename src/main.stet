@@ -23,6 +23,29 @@ fn Options.layout(self, page_width: paper.Side) -> Layout {
   Layout.fitted(page_width, size, @sheets else Sheets {})
 }
 
+// The limits can't say which files may be written, so these claims do.
+claim never uses files except [io.save_or_print]
+
+claim before io.save_or_print(path, _) {
+  last cli.read<Options> returned given
+    and (path is none or (path is some(file) and is_asked_for(file, given)))
+}
+
+// Whether this is the file that --out names or, if there are several sheets, one of those. It
+// spells out their names again, so that a slip in the code that saves them can't change it too.
+spec fn is_asked_for(file: Path, given: Options) -> Bool {
+  out = given.out else return false
+  Sheets { columns, rows } = (given.sheets else Sheets {})
+  if columns == 1 and rows == 1 { return identical(file, out.path()) }
+
+  stem = out.setting().path_text().trim_suffix(".svg")
+  any row in 1..=rows {
+    any column in 1..=columns {
+      identical(file, system.any_path("{stem}-r{row}c{column}.svg"))
+    }
+  }
+}
+
 fn main() -> u8 {
   // The day that's drawn is the seed's, and the file's description is that same day's story.
   claim before page.draw(drawn_day, drawn_seed, _) {

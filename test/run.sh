@@ -35,3 +35,6 @@ expect_failure() {
 
 expect_failure 2 --seed --seed many
 expect_failure 1 'no such file or folder' --seed 1 --out missing/day.svg
+
+# Apart from this script's own files, only the one that --out named was written.
+test "$(LC_ALL=C ls -A | xargs)" = "err fresh.svg other.svg out printed.svg saved.svg"

@@ -30,7 +30,7 @@ measure() {
 mkdir plots
 "$PROGRAM" --seed 6 --paper 210x297 --sheets 2x1 --out "$PWD/plots/day.svg" > printed
 test ! -s printed
-test "$(ls plots | xargs)" = "day-r1c1.svg day-r1c2.svg"
+test "$(ls -A plots | xargs)" = "day-r1c1.svg day-r1c2.svg"
 "$PROGRAM" --seed 6 --paper 400x297 --sheets 1x1 > single.svg
 cut=$(measure 210 297 plots/*)
 whole=$(measure 400 297 single.svg)
@@ -56,3 +56,7 @@ code=0
 "$PROGRAM" --seed 5 --paper A4 --sheets 2x2 --out blocked.svg 2> err || code=$?
 test "$code" = 1
 grep -qF blocked-r2c1.svg err
+
+# Apart from this script's own files, only sheets were written, and none after the blocked one.
+test "$(LC_ALL=C ls -A | grep -vx 'large-r[1-4]c[1-4]\.svg' | xargs)" = \
+  "blocked-r1c1.svg blocked-r1c2.svg blocked-r2c1.svg err plots printed single.svg words"
