@@ -14,9 +14,10 @@ pub type Pack { pub readonly dogs: List<Dog> }
   claim every i in 0..@dogs.size {
     every j in 0..i { @dogs[i].whorl != @dogs[j].whorl }
   }
-  // No two have the same name, which is all that the captions and the key know them by.
+  // No two have the same name, even in capitals, which is all that the captions and the key know
+  // them by.
   claim every i in 0..@dogs.size {
-    every j in 0..i { @dogs[i].name != @dogs[j].name }
+    every j in 0..i { @dogs[i].name.upper_ascii() != @dogs[j].name.upper_ascii() }
   }
 
 pub const leader_count = 2
@@ -31,7 +32,9 @@ pub fn invent(edit rng: random.Rng) -> Pack {
   chosen_names = rng.sample(names, size)
   var dogs = List<Dog>()
   prove every i in 0..size {
-    every j in 0..i { chosen_names[i] != chosen_names[j] }
+    every j in 0..i {
+      chosen_names[i].upper_ascii() != chosen_names[j].upper_ascii()
+    }
   }
 
   for i in 0..size {
@@ -46,9 +49,55 @@ pub fn invent(edit rng: random.Rng) -> Pack {
   Pack { dogs }
 }
 
+// A dog that has this name already takes the one that's given up, so that no two share one.
+pub fn Pack.rename(edit self, dog: Size, name: Str) {
+  require dog < @dogs.size
+  claim is_same_but_for_names(self, old self)
+  claim every i in 0..@dogs.size {
+    before = (old @dogs)[i].name
+    if i == dog {
+      @dogs[i].name == name
+    } else if before.upper_ascii() == name.upper_ascii() {
+      @dogs[i].name == (old @dogs)[dog].name
+    } else {
+      @dogs[i].name == before
+    }
+  }
+
+  if @dogs.find_where(other => other.name.upper_ascii() == name.upper_ascii()) is some(namesake) {
+    @dogs[namesake].name = @dogs[dog].name
+  }
+
+  @dogs[dog].name = name
+}
+
+pub spec fn is_same_but_for_names(first: Pack, second: Pack) -> Bool {
+  first.dogs.size == second.dogs.size and every i in 0..first.dogs.size {
+    first.dogs[i].rank == second.dogs[i].rank and first.dogs[i].whorl == second.dogs[i].whorl
+  }
+}
+
 test "every dog has a name and a whorl of its own" (seed: u32) {
   var rng = random.new(seed)
   dogs = invent(edit rng).dogs
   expect Set.of(dogs.map(dog => dog.name)).size == dogs.size
   expect Set.of(dogs.map(dog => dog.whorl)).size == dogs.size
+}
+
+test "a renamed dog's namesake takes its old name, and nothing else changes" {
+  (dog, name, expected) = each(
+    (0, "Bella", "Bella Umber Ember"),
+    (0, "eMBER", "eMBER Umber Vlei"),
+    (0, "Umber", "Umber Vlei Ember"),
+    (1, "UMBER", "Vlei UMBER Ember"),
+    (1, "Em", "Vlei Em Ember"),
+  )
+
+  var rng = random.new(6)
+  before = invent(edit rng)
+  var after = copy before
+  after.rename(dog, name)
+  expect after.dogs[..3].map(each_dog => each_dog.name).join(" ") == expected
+  expect after.dogs[3..] == before.dogs[3..]
+  for i, was in before.dogs { expect Dog { ..after.dogs[i], name: was.name } == was }
 }
