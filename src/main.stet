@@ -1,6 +1,7 @@
 import cli
 import io
 import system
+import ./pack { Leaders }
 import ./page
 import ./paper { Layout, Paper, Sheets }
 import ./plot
@@ -9,11 +10,12 @@ import ./votes
 
 // Invents a wild dog pack's day, and draws its sneezed votes as clay studies for a pen plotter.
 data Options {
-  seed: Int?,       // which day to draw; a new one if it's left out
-  out: cli.File?,   // where to save the SVG; it's printed if this is left out
-  paper: Paper?,    // A4, A3, A2, A1, letter or WIDTHxHEIGHT in mm; full size if it's left out
+  seed: Int?,  // which day to draw; a new one if it's left out
+  leaders: Leaders?,  // NAME or NAME,NAME for the pack's leaders, each of 2 to 8 letters
+  out: cli.File?,  // where to save the SVG; it's printed if this is left out
+  paper: Paper?,  // A4, A3, A2, A1, letter or WIDTHxHEIGHT in mm; full size if it's left out
   sheets: Sheets?,  // COLUMNSxROWS to spread it over; several are saved as NAME-r1c1.svg and so on
-  plan: Bool,       // print the day and its scale, and draw nothing
+  plan: Bool,  // print the day and its scale, and draw nothing
 } where sheets is none or paper is not none, "--sheets needs --paper"
 
 Options is cli.Cli { seed as "-s --seed", out as "-o --out" }
@@ -47,9 +49,13 @@ spec fn is_asked_for(file: Path, given: Options) -> Bool {
 }
 
 fn main() -> u8 {
-  // The day that's drawn is the seed's, and the file's description is that same day's story.
+  // The day that's drawn is the seed's, with the names that were given, and the file's description
+  // is that same day's story.
   claim before page.draw(drawn_day, drawn_seed, _) {
-    last votes.invent_day(drawn_seed) returned invented and identical(invented, drawn_day)
+    last cli.read<Options> returned given
+      and last votes.invent_day(drawn_seed) returned invented
+      and last votes.Day.with_leaders(invented, given.leaders) returned named
+      and identical(named, drawn_day)
   }
 
   // What's laid on the paper is that drawing, and it was drawn for the scale that it's given there.
@@ -74,7 +80,7 @@ fn main() -> u8 {
 
   options = cli.read<Options>("sneeze") catch e { return cli.report(e) }
   seed = options.seed else Random.below(1_000_000)
-  day = votes.invent_day(seed)
+  day = votes.invent_day(seed).with_leaders(options.leaders)
   layout = options.layout(page.millimeters_wide(day)) catch e {
     problem: LogLine = "--paper is too small: day {seed} would only fit at {e.percent}%"
     return cli.report(cli.invalid("sneeze", problem))

@@ -18,6 +18,13 @@ test "a refusal names its option, and writes nothing" with scenarios {
     ("--sheets 2x1 --plan", "--paper"),
     ("--seed 6 --paper 209x297 --sheets 2x1 --plan", "too small"),
     ("--paper A3 --sheets 5x1 --out day.svg", "--sheets"),
+    ("--seed 5 --leaders Bella,Max,Rex --plan", "--leaders"),
+    ("--seed 5 --leaders Bella, --plan", "--leaders"),
+    ("--seed 5 --leaders Butterfly --out day.svg", "--leaders"),
+    ("--seed 5 --leaders 'Bella, Max' --plan", "--leaders"),
+    ("--seed 5 --leaders Zoë", "--leaders"),
+    ("--leaders= --out day.svg", "--leaders"),
+    ("--leaders Max,MAX --paper A4 --sheets 2x2 --out day.svg", "--leaders"),
   )
 
   with_tool(() => {
@@ -61,5 +68,35 @@ test "a plan tells the day and its scale, and saves nothing" with scenarios {
   with_tool(() => {
     expect run_command(arguments) == CommandResult { stdout: "{day}\n{summary}\n" }
     expect read_file("day.svg") is none
+  })
+}
+
+test "a plan spells the leaders' names as they were typed" with scenarios {
+  (arguments, day, summary) = each(
+    (
+      "--seed 6 --leaders Bella,Max --plan",
+      day_6.replace("Vlei", "Bella").replace("Umber", "Max"),
+      "760x420 mm, 1x1 sheets, 100%",
+    ),
+    (
+      "--seed 5 --leaders Rex --plan",
+      day_5.replace("Nettle", "Rex"),
+      "594x420 mm, 1x1 sheets, 100%",
+    ),
+    (
+      "--seed 10 --leaders bo,McTavish --paper A4 --sheets 2x2 --plan",
+      day_10.replace("Jinx", "bo").replace("Dusk", "McTavish"),
+      "297x210 mm, 2x2 sheets, 90%",
+    ),
+    // Tansy, who doesn't lead, takes the name that the first leader gave up.
+    (
+      "--seed 5 --leaders TANSY --plan",
+      day_5.replace("Nettle", "TANSY").replace("Tansy", "Nettle"),
+      "594x420 mm, 1x1 sheets, 100%",
+    ),
+  )
+
+  with_tool(() => {
+    expect run_command(arguments) == CommandResult { stdout: "{day}\n{summary}\n" }
   })
 }

@@ -22,6 +22,35 @@ pub type Pack { pub readonly dogs: List<Dog> }
 
 pub const leader_count = 2
 
+// Names for the first leader, or for both, spelled as they were typed.
+pub type Leaders { pub readonly names: List<Text> }
+  claim 1 <= @names.size <= leader_count
+  claim if @names.size == 2 { @names[0].upper_ascii() != @names[1].upper_ascii() }
+  // A name has 2 to 8 letters, all of which can be lettered.
+  claim every name in @names {
+    2 <= name.size <= 8 and every byte in name.bytes { byte is 'A'..='Z' | 'a'..='z' }
+  }
+
+Leaders is Shown {
+  fn text(self) -> Text { @names.join(",") }
+}
+
+pub Leaders is FromText {
+  misfit = "must be NAME or two different names as NAME,NAME, each of 2 to 8 letters from A to Z"
+
+  fn read(text: Str) -> Leaders? {
+    (first, rest) = text.cut(',')
+    if not is_name(first) { return none }
+    second = rest else return Leaders { names: [first] }
+    if not is_name(second) or second.upper_ascii() == first.upper_ascii() { return none }
+    Leaders { names: [first, second] }
+  }
+}
+
+fn is_name(text: Str) -> Bool {
+  2 <= text.size <= 8 and text.bytes.all(byte => byte.is_letter())
+}
+
 const names: List<Text> = [
   "Ash", "Burr", "Cinder", "Dusk", "Ember", "Fig", "Gourd", "Husk", "Ibis", "Jinx", "Kiln", "Loam",
   "Marula", "Nettle", "Ochre", "Pula", "Quill", "Reed", "Slip", "Tansy", "Umber", "Vlei", "Wick",
@@ -100,4 +129,33 @@ test "a renamed dog's namesake takes its old name, and nothing else changes" {
   expect after.dogs[..3].map(each_dog => each_dog.name).join(" ") == expected
   expect after.dogs[3..] == before.dogs[3..]
   for i, was in before.dogs { expect Dog { ..after.dogs[i], name: was.name } == was }
+}
+
+test "one or two names are read as they were typed" {
+  typed = each("Bo", "McTavish", "bo,McTavish", "AZaz,zaZA", "Max,Maxi")
+  expect Leaders.read(typed)?.names == typed.split(',').map(name => "{name}")
+}
+
+test "an empty, third, repeated, short or long name is refused" {
+  typed = each(
+    "",
+    ",",
+    "Bella,",
+    ",Max",
+    "Bo,,Max",
+    "Bo,Max,",
+    "Bo,Max,Rex",
+    "Max,Max",
+    "Max,mAX",
+    "B",
+    "Bo,M",
+    "Butterfly",
+    "Bo,Butterfly",
+  )
+  expect Leaders.read(typed) is none
+}
+
+test "a name with anything but the letters from A to Z is refused" {
+  other = each(" ", "\t", "\n", "-", "'", "0", "@", "[", "`", "\{", "<", "ë", "ı")
+  expect Leaders.read(each("{other}Bo", "B{other}o", "Bo,{other}Max", "Bo,Max{other}")) is none
 }

@@ -1,6 +1,6 @@
 // A pack's day: the rallies that fizzle out, and the one that starts the hunt.
 import random
-import ./pack { Pack, Rank }
+import ./pack { Leaders, Pack, Rank }
 
 pub table sneezes_needed(proposer: Rank) -> Size {
   :leader   => 5
@@ -109,6 +109,29 @@ fn next_sneezer(so_far: [Size], pack_size: Size, edit rng: random.Rng) -> Size {
     dog = rng.below(pack_size)
     if rng.chance(0.15.powi(so_far.count(earlier => earlier == dog))) { return dog }
   }
+}
+
+pub fn Day.with_leaders(self, leaders: Leaders?) -> Day {
+  // It's the same day, and with no names it's the very same.
+  claim identical(result.rallies, @rallies) and pack.is_same_but_for_names(result.pack, @pack)
+  claim if leaders is none { identical(result, self) }
+
+  // The names go to the first dogs, and any other keeps its own unless a leader was given that.
+  claim if leaders is some(given) {
+    every i, dog in @pack.dogs {
+      if i < given.names.size {
+        result.pack.dogs[i].name == given.names[i]
+      } else {
+        result.pack.dogs[i].name == dog.name
+          or any name in given.names { name.upper_ascii() == dog.name.upper_ascii() }
+      }
+    }
+  }
+
+  chosen = leaders else return self
+  var renamed = @pack
+  for dog, name in chosen.names { renamed.rename(dog, name) }
+  Day { pack: renamed, rallies: @rallies }
 }
 
 // Says who proposed a rally and when, as in "07:05 Ash, a leader, proposes".

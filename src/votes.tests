@@ -31,7 +31,10 @@ fn dog_named(day: Day, name: Str) -> Size {
 fn number(digits: Str) -> Int { digits.to_int() else panic("not a number") }
 
 test "the whole day can be read back from its story" (seed: Int) {
-  day = invent_day(seed)
+  expect_read_back(invent_day(seed))
+}
+
+fn expect_read_back(day: Day) {
   story = day.story()
   expect story.lines().size == day.rallies.size
   for i, line in story.lines() {
@@ -52,4 +55,21 @@ test "the whole day can be read back from its story" (seed: Int) {
     ending = if i == day.rallies.size - 1 { "the hunt begins" } else { "the pack dozes on" }
     expect outcome == "{sneezers.size} of {needed} sneezes: {ending}."
   }
+}
+
+test "a day keeps its votes and a name for each dog, even if leaders take others' names" (
+  seed: Int,
+  first: u8,
+  second: u8,
+) {
+  day = invent_day(seed)
+  choices = day.pack.dogs.map(dog => dog.name.lower_ascii()) + ["Bo", "McTavish"]
+  var typed: List<Text> = [choices[first % choices.size]]
+  typed.push_unique(choices[second % choices.size])
+  named = day.with_leaders(Leaders.read(typed.join(",")) else panic("good names"))
+
+  names = named.pack.dogs.map(dog => dog.name)
+  expect names[..typed.size] == typed and named.rallies == day.rallies
+  expect Set.of(names.map(name => name.upper_ascii())).size == day.pack.dogs.size
+  expect_read_back(named)
 }
