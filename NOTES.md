@@ -21,7 +21,7 @@
 - A pack has 6 to 8 dogs, of which two lead. A day has 3 or 4 rallies, and always shows both sizes of ring.
 - `--leaders` takes one or two names of 2 to 8 letters from A to Z, for the leaders in the key's order. The description and the plan spell them as typed. Every other dog keeps the seed's name for it, unless a leader was given that.
 - The proposer sneezes first. A dog may sneeze more than once, and then its trails run together.
-- A lying dog may hide a neighbor's paw or tail. A label may sit over its own dog's tail.
+- A lying dog may hide a neighbor's paw or tail. A label may sit over its own dog's tail. Chosen names can move other dogs' labels, to make room.
 - Only the dogs that sneezed in the last rally are drawn running. Each has its name beside it, with nothing drawn over that, and no other dog's trail or paw prints touch it.
 - A trail hides the clay, the shadows and the trails that it passes over. A paw print hides any trail or shadow that it meets.
 - A sneeze's spray and a lump's skid marks are loose lines, which hide nothing.

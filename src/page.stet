@@ -65,6 +65,12 @@ pub fn draw(day: Day, seed: Int, scale: F64 = 1.0) -> Sheet {
 
   write_title(edit sheet, seed)
   draw_key(edit sheet, day.pack.dogs)
+
+  // The second leader lies hemmed in, where a long name only fits if it has first pick of the
+  // space. A pack with its own names keeps the usual order, so that a seed's drawing stays as it
+  // was.
+  if day.pack.has_chosen_names() { wanted.sort_by(label => label.name != day.pack.dogs[1].name) }
+
   names = labels.place(wanted, scene, sheet)
   clearings = names.map(label => Clearing { middle: label.at, extent: label.extent(scale) })
   engraving.draw(edit sheet, scene, clearings)

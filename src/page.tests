@@ -1,5 +1,6 @@
 import ./clay { Pressing }
 import ./engraving { Solid, eye }
+import ./pack { Leaders }
 import ./pillow
 import ./reading { Ink, Writing, find_words }
 import ./ring { Ring }
@@ -12,11 +13,19 @@ const key_top = 400.0
 
 // Day 6 has four rallies and eight dogs, and ends in a wide ring. Day 1461 has three rallies, and
 // ends in a small one, where trails cover more of a whorl than on most days. Drawing is slow, so
-// one test looks at all of a page.
+// one test looks at all of a page. The longest names are tried where lettering is most crowded.
 test "a finished page shows the day that was invented" {
   set_time_limit(300s)
-  (seed, scale) = each((6, 1.0), (1461, 1.0), (6, 0.5), (1461, 1.5))
-  day = votes.invent_day(seed)
+  (seed, scale, leaders) = each(
+    (6, 1.0, none),
+    (1461, 1.0, none),
+    (6, 0.5, none),
+    (1461, 1.5, none),
+    (6, 0.5, Leaders.read("snowball,McTavish")),
+  )
+
+  invented = votes.invent_day(seed)
+  day = invented.with_leaders(leaders)
   sheet = draw(day, seed, scale)
   drawing = Drawing { day, sheet, ink: Ink(sheet) }
   drawing.expect_title(seed)
@@ -24,9 +33,10 @@ test "a finished page shows the day that was invented" {
 
   var left = 0.0
   for rally in day.rallies {
-    // A study is looked for under its own caption, wherever that was found.
+    // A study is looked for under its own caption, wherever that was found. It has to have the clay
+    // that it would have had with the seed's own names.
     center = xy(drawing.expect_caption(rally), row_middle)
-    model = study.model(rally, day.pack.dogs, scale)
+    model = study.model(rally, invented.pack.dogs, scale)
     drawing.expect_coil(model.pressing.ring, center, rally.is_carried)
     drawing.expect_whorls(rally, model.pressing, center)
     drawing.expect_labels(rally, model.labels.map(label => center + label.at))
@@ -44,6 +54,32 @@ test "a finished page shows the day that was invented" {
 test "a page is 594 mm wide for three rallies, and 760 for four" (seed: Int) {
   day = votes.invent_day(seed)
   expect millimeters_wide(day) == if day.rallies.size == 3 { 594 } else { 760 }
+}
+
+// On day 87, there's just one space beside the second leader that its name fits in, at the small
+// ring.
+test "a long name is written nearer to its own dog than to any other" {
+  set_time_limit(120s)
+  day = votes.invent_day(87).with_leaders(Leaders.read("Snowball,McTavish"))
+  sheet = draw(day, 87, 0.5)
+  drawing = Drawing { day, sheet, ink: Ink(sheet) }
+  dogs = day.rallies.flat_map(rally => {
+    center = xy(drawing.expect_caption(rally), row_middle)
+    bodies(study.model(rally, day.pack.dogs, 0.5).scene)
+      .map(body => body.mesh.spots.map(spot => center + eye.flatten(spot.at)))
+  })
+
+  for i, dog in day.pack.dogs {
+    names = find_words(sheet, dog.name).filter(name => name.middle().y < 195.0)
+    nearest = names.filter_map(name => dogs.find_min_by(body => gap(name, body)))
+    expected = List.filled_by(day.rallies.size, n => n * day.pack.dogs.size + i)
+    expect (dog.name, nearest.sorted()) == (dog.name, expected)
+  }
+}
+
+fn gap(words: Writing, points: [Point]) -> F64 {
+  distances = points.map(at => (at.max(words.low).min(words.high) - at).length())
+  distances.min() else panic("a dog has clay")
 }
 
 // On day 123, a trail makes a loop that's tighter than its band is wide.
