@@ -1,6 +1,7 @@
 #!/bin/sh
-# Draws a run of days, to find any that the program's own checks would stop. The gate doesn't run
-# this, so run it after a change to the clay, the trails or the layout:
+# Draws a run of days, to find any that the program's own checks would stop. Each is drawn with
+# its own names and with the longest that can be given. The gate doesn't run this, so run it after a
+# change to the clay, the trails or the layout:
 #     stet build && slow/many_days.sh [FIRST LAST]
 set -eu
 
@@ -11,6 +12,9 @@ seq "${1:-0}" "${2:-199}" | xargs -n 1 -P 4 sh -c '
     3) paper=--paper=1200x1200 ;;  # 150%
     *) paper= ;;
   esac
-  test "$("$0" --seed="$1" $paper | tail -n 1)" = "</svg>" || { echo "day $1 $paper failed"; exit 1; }
+  for names in "" --leaders=Snowball,McTavish; do
+    test "$("$0" --seed="$1" $paper $names | tail -n 1)" = "</svg>" ||
+      { echo "day $1 $paper $names failed"; exit 1; }
+  done
 ' "${PROGRAM:-tmp/main}"
 echo "every day was drawn"
