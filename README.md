@@ -5,10 +5,16 @@ African wild dogs seem to vote on a hunt by sneezing, and need fewer sneezes whe
     stet build
     tmp/main --seed 5 --out day.svg
     tmp/main > surprise.svg
+    tmp/main --seed 6 --leaders Bella,Max --out gift.svg
     tmp/main --seed 6 --paper A3 --plan
     tmp/main --seed 6 --paper A4 --sheets 2x2 --out day.svg
 
-A drawing takes about five seconds. Its seed is written under its title, and gives the same drawing again.
+A drawing takes about five seconds. Its seed is written under its title, and gives the same drawing again. If you named the leaders, it takes the same names as well as the seed.
+
+## Naming the leaders
+`--leaders Bella,Max` names the two leaders, in the order of the key, and `--leaders Bella` names just the first. It's the same day, at the same scale.
+- A name has 2 to 8 letters from A to Z, with no spaces. The drawing letters it in capitals, and the description and `--plan` spell it as you typed it.
+- No two dogs share a name, even in capitals. So the two names have to differ, and if another dog has one of them already, it takes the name that the leader gave up.
 
 ## Reading a drawing
 - Each ring is one rally, in order from left to right. A leader's ring is small and needs 5 sneezes, and anyone else's is wide and needs 11.
@@ -29,13 +35,15 @@ At full size, a day of three rallies fills A2 (594 × 420 mm), and one of four i
 - Only the last rally is carried, and it has exactly the needed count. The others stop as near to half of theirs as can be.
 - The count goes by the proposer's rank, and a leader's is lower.
 - Pressing a rally gives one lump for each sneeze, in order, marked with the dog that sneezed, and a ring that's marked as split exactly when the count is reached.
-- No two dogs have the same kind of whorl, or the same name.
-- The drawing and the description that go into each sheet's SVG are made from the same day, which is the seed's on any paper.
+- No two dogs have the same kind of whorl, or the same name in capitals, whatever the leaders are named.
+- Naming the leaders changes no rally, rank or whorl, and without `--leaders` it changes nothing. The names go to the leaders in order, and every other dog keeps its own unless a leader was given that.
+- Only one or two different names, of 2 to 8 letters from A to Z, are accepted.
+- The drawing and the description that go into each sheet's SVG are made from the same day, which is the seed's on any paper, with the names that were given.
 - Given a page's width, the percent is the largest that fits inside the borders, up to 150, and the paper is too small exactly when 50 doesn't fit. The drawing is made for the scale that it's laid out at.
 - `--plan` draws and saves nothing. A run that returns 2 has written no drawing or plan.
 - The only files written are the one that `--out` names or, with several sheets, NAME-rRcC.svg for the rows and columns of `--sheets`.
 
-The proofs stop at counts, marks, the percent and the files' names. They say nothing of shapes, strokes or words, or that a run finishes. That the counts are 5 and 11, that a page is 594 or 760 mm wide, how options are read, and that the SVG is what's printed or saved, are only tested.
+The proofs stop at counts, marks, the percent and the names of dogs and files. They say nothing of shapes, strokes or sentences, or that a run finishes. That the counts are 5 and 11, that a page is 594 or 760 mm wide, how options are read, that good names are accepted as typed, and that the SVG is what's printed or saved, are only tested.
 
 **Checked on every run,** which stops before it writes anything if one fails:
 - The coil's ends meet until the needed count, and are then far enough apart for a lump.
@@ -46,7 +54,8 @@ The proofs stop at counts, marks, the percent and the files' names. They say not
 
 **Only tested:**
 - The words. On generated days, the times, proposers, ranks, voters and counts are read back from the captions' text and the description. Every stroke reaches its pen's layer of the SVG.
-- The page, on two whole days at full size, and again at 50% or 150%. The words of the captions, labels and key are read from the strokes, at least 1.5 mm tall and with nothing touching them. Each study is under its own caption, each lump shows its sneezer's whorl, the key has each whorl over its dog's name, and the hunt has every trail and just the dogs that sneezed, each beside its name.
+- The page, on two whole days at full size, and again at 50% or 150%, and on one at 50% with two names of 8 letters, whose lumps have to be the same as without them. The words of the captions, labels and key are read from the strokes, at least 1.5 mm tall and with nothing touching them. Each study is under its own caption, each lump shows its sneezer's whorl, the key has each whorl over its dog's name, and the hunt has every trail and just the dogs that sneezed, each beside its name.
+- That each lying dog's name is nearer to it than to any other, on one more crowded day with such names. At 50%, a long one may be squeezed in at the tip of its dog's tail, between two neighbors.
 - The sheets. Generated strokes, trimmed and joined, are what one sheet gets, with each cut rounded to 0.01 mm, and stay out of the borders at the seams. Centering, the borders' marks and the files' names are tested on examples.
 - That hatching, shadows, whorls and threads keep their spacing on paper, at a few scales, and that the kinds of whorl differ at every one.
 - That the pen travels at most half as far as it draws, on five days at full size, and on one at 50% and 150%. It's about 0.22 at full size, and 0.36 at 50%.
@@ -58,13 +67,13 @@ The proofs stop at counts, marks, the percent and the files' names. They say not
 
 That letters, dogs and whorls are recognizable has only been judged by eye.
 
-Run `stet prove --thorough` and `stet test --thorough --scripts`. After a change to the geometry, also run `slow/many_days.sh`, which takes about seven minutes to look for a day that the checks would stop, at four scales in turn.
+Run `stet prove --thorough` and `stet test --thorough --scripts`. After a change to the geometry, also run `slow/many_days.sh`, which takes about twelve minutes to look for a day that the checks would stop, at four scales in turn, with and without long names.
 
 ## Which files it writes
 package.stet lets the program edit any file, because a limit can't name the sheets beside `--out`. So nothing stops a stray write as it runs, but a change that adds one is caught before it lands:
 - `stet check` fails if any code touches a file other than by `io.save_or_print`, or runs another program.
 - `stet prove` fails unless every path that's given to that call is `--out` or one of its sheets. This claim and the one before are above `main` in src/main.stet, and cover the whole program.
-- `stet test --scripts` fails if the built program leaves any other file in the folders that test/run.sh and test/sheets.sh run it in.
+- `stet test --scripts` fails if the built program leaves any other file in the folders that test/run.sh, test/sheets.sh and test/leaders.sh run it in.
 
 The claims go by names, and trust Stet's library with the saving itself. That goes through a temporary file, so that a drawing is saved whole or not at all, and follows a link that's already at the name.
 
