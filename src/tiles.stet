@@ -11,6 +11,11 @@ fn in_steps(size: (Int, Int)) -> Point { xy(F64(size.0), F64(size.1)) * steps_pe
 
 // Returns the sheets row by row, from the top left.
 pub fn lay_out(sheet: Sheet, layout: Layout) -> List<Tile> {
+  // A sheet's file is named for its row and column, so there's none but those that were asked for.
+  claim every tile in result {
+    1 <= tile.row <= layout.sheets.rows and 1 <= tile.column <= layout.sheets.columns
+  }
+
   Sheets { columns, rows } = layout.sheets
   var tiles = List.filled_by(columns * rows, i => {
     Tile { paper: layout.paper, row: i / columns + 1, column: i % columns + 1 }
