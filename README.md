@@ -35,15 +35,20 @@ At full size, a day of three rallies fills A2 (594 × 420 mm), and one of four i
 - Only the last rally is carried, and it has exactly the needed count. The others stop as near to half of theirs as can be.
 - The count goes by the proposer's rank, and a leader's is lower.
 - Pressing a rally gives one lump for each sneeze, in order, marked with the dog that sneezed, and a ring that's marked as split exactly when the count is reached.
-- No two dogs have the same kind of whorl, or the same name in capitals, whatever the leaders are named.
+- No two dogs have the same kind of whorl or the same name, whatever the leaders are named. Max and MAX count as the same name.
 - Naming the leaders changes no rally, rank or whorl, and without `--leaders` it changes nothing. The names go to the leaders in order, and every other dog keeps its own unless a leader was given that.
-- Only one or two different names, of 2 to 8 letters from A to Z, are accepted.
-- The drawing and the description that go into each sheet's SVG are made from the same day, which is the seed's on any paper, with the names that were given.
-- Given a page's width, the percent is the largest that fits inside the borders, up to 150, and the paper is too small exactly when 50 doesn't fit. The drawing is made for the scale that it's laid out at.
-- `--plan` draws and saves nothing. A run that returns 2 has written no drawing or plan.
-- The only files written are the one that `--out` names or, with several sheets, NAME-rRcC.svg for the rows and columns of `--sheets`.
+- The leaders are only ever given one or two different names, of 2 to 8 letters from A to Z.
+- Each sheet's drawing and description are made from the same day, with the names that were given.
+- Given a page's width and the paper, the percent is the largest that fits inside the borders, up to 150. The paper is too small exactly when 50 doesn't fit.
+- `--plan` draws and saves nothing. A run that exits with 2 has written no drawing or plan.
+- The only files written are the one that `--out` names or, with several sheets, NAME-rRcC.svg for the rows and columns of `--sheets`. A link at one of those names is followed.
 
-The proofs stop at counts, marks, the percent and the names of dogs and files. They say nothing of shapes, strokes or sentences, or that a run finishes. That the counts are 5 and 11, that a page is 594 or 760 mm wide, how options are read, that good names are accepted as typed, and that the SVG is what's printed or saved, are only tested.
+The proofs stop at counts, marks, the percent and the names of dogs and files. They say nothing of shapes, strokes, sentences or where a label goes, or that a run finishes. These steps around them are only tested:
+- Reading the options, which includes refusing a bad name and keeping a good one as it was typed.
+- That the day is the one that `--seed` asks for, on any paper, and that `--plan` tells that same day.
+- That the percent is worked out for the paper and sheets that you asked for, and the drawing comes out at that size.
+- That the counts are 5 and 11, and that a page is 594 or 760 mm wide.
+- That the SVG is what's printed or saved, and that no sheet is left out.
 
 **Checked on every run,** which stops before it writes anything if one fails:
 - The coil's ends meet until the needed count, and are then far enough apart for a lump.
