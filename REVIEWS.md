@@ -31,3 +31,35 @@ It's rare, and all of these are packs of eight. At 50%, it was 3 of 314 days wit
 
 ### What the claims permit
 In a scratch copy, `stet prove` still passed when `--paper` changed the seed, the plan ignored `--leaders`, the paper was turned, the scale was half the percent, a bad second name was dropped and not refused, or only the first row of sheets was saved. The committed program does none of these. A stray write failed `stet prove`, and a save by another call failed `stet check`, as README.md says.
+
+## 2027-01-07, again, at f7e9a17
+
+This one looked at the clay, the whorls, the hunt and hidden lines. The code hasn't changed, so the bug and the questions above still stand. Each run below exits with 0 and no warning. Places are in millimeters from the sheet's top left.
+
+### Bug 1: from about 125%, whorls have bald patches, on the lumps and in the key
+A whorl should cover its lump, as it does at full size. NOTES.md lets whorls gain or lose ridges with the scale, and README.md says that they keep their spacing on paper. But here the ridges stop at the ragged edge of a bare patch, with nothing in front of it. Every three-rally day on A1 is at 136%.
+- `--seed 5 --paper A1`: three lumps in the last ring have holes. One at (638, 201) is over 4 mm across, and one at (678, 143) nearly that. Without `--paper`, those lumps are whole.
+- `--seed 6 --paper 1200x650`, at 150%: five of the last ring's eleven lumps have holes, and the one in Fig's at (1018, 182) is 7 mm across. In the key, Vlei's, Gourd's, Fig's and Wick's prints have bites out of their rims.
+
+On day 6, the lumps are whole at 120%, and the first hole shows at 125%. The whorls' middles can still be told apart.
+
+### Bug 2: at 50 to 52%, trails break off on bare paper just below the ring
+Each trail should be unbroken from its lump until it frays, except where something in view passes over it (rule 6 of NOTES.md, and "Reading a drawing" in README.md). Every four-rally day on A3 is at 52%.
+- `--seed 6 --paper A3`: three of the eleven trails stop, and start again 5 to 7 mm farther on. They stop at (343.1, 139.7), (347.1, 143.1) and (348.9, 143.4), and start again at about (344.5, 147), (349.2, 147.4) and (351.0, 147.9). No line is drawn across those gaps, and two stray dashes are left above them. Without `--paper`, there's no such bare patch. `--paper 400x230` has the same gaps.
+- `--seed 0 --paper A3` has a hole like it at about (349, 144).
+
+Those are the only two days with eleven trails that I looked at closely at 52%, so it's probably common.
+
+### Bug 3: one leader's ear can hide the other's face
+NOTES.md allows a lying dog to hide a neighbor's paw or tail, and that's all that the owner was asked about and agreed to. A face should stay in view.
+- `--seed 214`: at the second ring, at about (256, 114), Gourd's ear covers Nettle's whole snout and nose, and part of its eye. The two look like one animal with four ears. With `--leaders Bella,Max --paper A3`, it's Max who has no face.
+- `--seed 714`: the same happens to Dusk at the first ring, at about (65, 113).
+
+On days 0 to 1999, a neighbor hid some of a face on 94, and about 40% or more of the line from brow to nose on 22. It was always a sleeper, in a pack of eight at a small ring.
+
+### Tried, with nothing else found
+The sweeps ran in scratch copies that printed measurements. The cases listed under each bug were seen in the committed program's drawings.
+- The checks that stop a day. None failed on the clay of 5,291 whole days, or of 10,219 more small split rings. On those days the thinnest neck was 8.8, against a limit of 8. In those rings, at 75%, the most covered whorl had 60% of its middle in view, against a limit of half. That's day 104749, which the committed program drew at seven scales.
+- The trails of those 5,291 days. Each starts on its sneezer's lump, leaves by the gap and stays above the key.
+- 661 whole pages at eight scales from 50 to 150%, a third of them with two names of 8 letters. None stopped, no drawn line touched any lettering at the pens' real widths, and every label was beside its own dog, running or lying. So the misplaced labels of the review above are rare, as it says.
+- `--out` as `-`, empty, a named pipe, /dev/stdout, a private file and a file in a missing folder, and signed, padded, malformed and overlarge seeds.
