@@ -25,6 +25,9 @@ test "a refusal names its option, and writes nothing" with scenarios {
     ("--seed 5 --leaders Zoë", "--leaders"),
     ("--leaders= --out day.svg", "--leaders"),
     ("--leaders Max,MAX --paper A4 --sheets 2x2 --out day.svg", "--leaders"),
+    ("--seed 6 --leaders Max,MAX --plan", "--leaders"),
+    ("--seed 6 --leaders Bella --leaders Max --plan", "--leaders"),
+    ("--seed 6 --leaders Bella,Max --paper A3 --leaders Bella,Max --out day.svg", "NAME,NAME"),
   )
 
   with_tool(() => {
@@ -63,6 +66,7 @@ test "a plan tells the day and its scale, and saves nothing" with scenarios {
     ("--seed 6 --paper 210x297 --sheets 2x1 --plan", day_6, "210x297 mm, 2x1 sheets, 50%"),
     ("--seed 10 --paper letter --sheets 4x4 --plan", day_10, "279x216 mm, 4x4 sheets, 150%"),
     ("--seed 5 --plan --out day.svg", day_5, "594x420 mm, 1x1 sheets, 100%"),
+    ("--seed 5 --seed 6 --paper A1 --paper A3 --plan", day_6, "420x297 mm, 1x1 sheets, 52%"),
   )
 
   with_tool(() => {
@@ -87,6 +91,11 @@ test "a plan spells the leaders' names as they were typed" with scenarios {
       "--seed 10 --leaders bo,McTavish --paper A4 --sheets 2x2 --plan",
       day_10.replace("Jinx", "bo").replace("Dusk", "McTavish"),
       "297x210 mm, 2x2 sheets, 90%",
+    ),
+    (
+      "--seed 6 --leaders Ember --plan",
+      day_6.replace("Ember", "?").replace("Vlei", "Ember").replace("?", "Vlei"),
+      "760x420 mm, 1x1 sheets, 100%",
     ),
     // Tansy, who doesn't lead, takes the name that the first leader gave up.
     (
