@@ -109,3 +109,38 @@ test "a plan spells the leaders' names as they were typed" with scenarios {
     expect run_command(arguments) == CommandResult { stdout: "{day}\n{summary}\n" }
   })
 }
+
+type OtherOption = seed | paper | sheets | out
+type Argument = leaders(first: Size, second: Size?, is_joined: Bool) | other(OtherOption)
+
+// Each leader proposes a rally on day 6, so a plan tells both of their names.
+test "a name that's given is used or refused, and never dropped" (arguments: List<Argument>)
+    with scenarios {
+  pets = ["Bella", "Max", "Rex"]
+  var line = "--plan --seed 6 --paper A3", given = List<Text>(), uses = 0
+  for argument in arguments.first_items(4) {
+    line += match argument {
+      :leaders(first, second, is_joined) => {
+        names = [some(first), second].filter_map(pet => pet.map(i => "{pets[i % 3]}"))
+        given.extend(names)
+        uses += 1
+        " --leaders{if is_joined { "=" } else { " " }}{names.join(",")}"
+      }
+      :other(:seed) => " -s 6"
+      :other(:paper) => " --paper A1"
+      :other(:sheets) => " --sheets 2x2"
+      :other(:out) => " --out day.svg"
+    }
+  }
+
+  with_tool(() => {
+    result = run_command(line)
+    if uses <= 1 and Set.of(given).size == given.size {
+      expect result.exit_code == 0
+      expect given.all(name => result.stdout.contains("{name}, a leader"))
+    } else {
+      expect result.exit_code == 2 and result.stdout == ""
+      expect result.stderr.contains("--leaders") and result.stderr.contains("NAME,NAME")
+    }
+  })
+}
