@@ -1,8 +1,7 @@
 # Notes
 
 ## Open questions
-- Is it right to refuse one name for both leaders, as in `--leaders Max,MAX`? The ticket doesn't list that among its refusals, but the two would be lettered alike, against rule 5.
-- What should another dog be called when a leader is given its name, as with `--seed 6 --leaders Ember`? Rule 5 won't let it keep that, so for now it takes the name that the leader gave up.
+None.
 
 ## Rules that must always hold
 1. There's one lump for each sneeze, in the order of the sneezes, and it carries its sneezer's whorl, whose middle stays at least half in view.
@@ -20,6 +19,7 @@
 ## Other rules
 - A pack has 6 to 8 dogs, of which two lead. A day has 3 or 4 rallies, and always shows both sizes of ring.
 - `--leaders` takes one or two names of 2 to 8 letters from A to Z, for the leaders in the key's order. The description and the plan spell them as typed. Every other dog keeps the seed's name for it, unless a leader was given that.
+- `--leaders` is refused if it's given more than once, even with the same names, and the refusal shows the form NAME,NAME. Any other option takes its last value.
 - The proposer sneezes first. A dog may sneeze more than once, and then its trails run together.
 - A lying dog may hide a neighbor's paw or tail. A label may sit over its own dog's tail. Chosen names can move other dogs' labels, to make room.
 - Only the dogs that sneezed in the last rally are drawn running. Each has its name beside it, with nothing drawn over that, and no other dog's trail or paw prints touch it.

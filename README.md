@@ -15,6 +15,7 @@ A drawing takes about five seconds. Its seed is written under its title, and giv
 `--leaders Bella,Max` names the two leaders, in the order of the key, and `--leaders Bella` names just the first. It's the same day, at the same scale.
 - A name has 2 to 8 letters from A to Z, with no spaces. The drawing letters it in capitals, and the description and `--plan` spell it as you typed it.
 - No two dogs share a name, even in capitals. So the two names have to differ, and if another dog has one of them already, it takes the name that the leader gave up.
+- Give both names in one `--leaders`, since a second is refused.
 
 ## Reading a drawing
 - Each ring is one rally, in order from left to right. A leader's ring is small and needs 5 sneezes, and anyone else's is wide and needs 11.
@@ -44,7 +45,7 @@ At full size, a day of three rallies fills A2 (594 × 420 mm), and one of four i
 - The only files written are the one that `--out` names or, with several sheets, NAME-rRcC.svg for the rows and columns of `--sheets`. A link at one of those names is followed.
 
 The proofs stop at counts, marks, the percent and the names of dogs and files. They say nothing of shapes, strokes, sentences or where a label goes, or that a run finishes. These steps around them are only tested:
-- Reading the options, which includes refusing a bad name and keeping a good one as it was typed.
+- Reading the options, which includes refusing a bad name or a second `--leaders`, and keeping a good one as it was typed.
 - That the day is the one that `--seed` asks for, on any paper, and that `--plan` tells that same day.
 - That the percent is worked out for the paper and sheets that you asked for, and the drawing comes out at that size.
 - That the counts are 5 and 11, and that a page is 594 or 760 mm wide.

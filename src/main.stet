@@ -79,6 +79,12 @@ fn main() -> u8 {
   claim never uses files except [write]
 
   options = cli.read<Options>("sneeze") catch e { return cli.report(e) }
+  if repeats_leaders() {
+    return cli.report(
+      cli.invalid("sneeze", "--leaders can only be given once, as NAME or NAME,NAME")
+    )
+  }
+
   seed = options.seed else Random.below(1_000_000)
   day = votes.invent_day(seed).with_leaders(options.leaders)
   layout = options.layout(page.millimeters_wide(day)) catch e {
@@ -103,6 +109,10 @@ fn main() -> u8 {
 
   0
 }
+
+// A repeated option takes its last value, which here would drop a name. Reading it as a List would
+// make --help say that it can be repeated. No option's value or operand can look like this.
+fn repeats_leaders() -> Bool { Env.args().count(word => word.cut('=').0 == "--leaders") > 1 }
 
 // Prints the text if there's no path, and returns the exit code.
 fn write(path: Path?, text: Str) -> u8 {
