@@ -236,3 +236,26 @@ fn Drawing.expect_names(self, sneezers: [Size], runners: [Solid]) {
 }
 
 fn is_in_field(at: Point) -> Bool { 195.0 < at.y < key_top }
+
+// Each of these places is on a lump of the last ring.
+test "on large paper, the lumps and the key's prints have no bald patches" {
+  set_time_limit(120s)
+  (seed, scale, patch) = each((5, 1.36, xy(494, 151)), (6, 1.5, xy(712, 124)))
+  day = votes.invent_day(seed)
+  sheet = draw(day, seed, scale)
+  drawing = Drawing { day, sheet, ink: Ink(sheet) }
+  drawing.expect_ridges(geometry.disc(4, 12).map(at => patch + at * 1.5))
+
+  // A print's core is left out, since some kinds have a moat there, or a plateau between eyes.
+  rim = geometry.disc(20, 90).filter(at => at.length() > 0.6)
+  for dog in day.pack.dogs {
+    center = drawing.expect_words(dog.name, at => at.y > key_top).middle() - xy(0, 16)
+    drawing.expect_ridges(rim.map(at => center + at * (key_radius - 0.5)))
+  }
+}
+
+// Each place is within 1.2 mm of red ink.
+fn Drawing.expect_ridges(self, places: [Point]) {
+  reach = 1.2 / (@sheet.scale * 420.0 / 454.0)
+  expect places.filter(at => not @ink.is_near(:sanguine, at, reach)) == []
+}

@@ -118,6 +118,14 @@ pub fn Ink.share(self, pen: Pen, points: [Point]) -> F64 {
   fraction(inked, points.size)
 }
 
+// Whether a pen passes within this reach of a point.
+pub fn Ink.is_near(self, pen: Pen, at: Point, reach: F64) -> Bool {
+  squares_in(at - xy(reach, reach), at + xy(reach, reach)).any(square => {
+    near = @squares.get(square) else return false
+    near.any(line => line.pen == pen and distance_to_segment(at, line.start, line.end) <= reach)
+  })
+}
+
 // Whether nothing else is drawn in the box around some words.
 pub fn Ink.leaves_clear(self, writing: Writing) -> Bool {
   squares_in(writing.low, writing.high).all(square => {
