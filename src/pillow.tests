@@ -28,3 +28,36 @@ test "the core of a whorl stays well inside a crescent" {
   core = squashed([Point.zero()], crescent())[0]
   expect crescent().nearest_edge(core).distance < -5.0
 }
+
+// The places where lines stop, each counted once. A bald patch has them all around it.
+fn loose_ends(lines: [List<Point>], is_counted: fn(Point) -> Bool) -> List<Point> {
+  var places = List<Point>()
+  for line in lines.filter(line => (line[0] - line[line.size - 1]).length() > 1e-9) {
+    for end in [line[0], line[line.size - 1]] {
+      if is_counted(end) and places.all(at => (at - end).length() > 1.0) { places.push(end) }
+    }
+  }
+
+  places
+}
+
+test "a print's ridges only end at its rim, its core and its two forks, at every scale" {
+  (whorl, scale) = (each(Whorl.all), fraction(each(50..=150), 100))
+  ridges = whorls.flat_print(whorl, scale).map(ridge => ridge.map(at => at * lump_radius))
+  expect loose_ends(ridges, at => 1.0 < at.length() < lump_radius - 0.1).size == 2
+}
+
+// The second hatching runs between the ridges, in ochre.
+test "a lump's ridges only end under the table, at its core and at its two forks, at any scale" {
+  set_time_limit(120s)
+  (whorl, scale, outline) = (each(Whorl.all), fraction(each(10..=30), 20), crescent())
+  (lump, core) = (solid(outline, whorl, [], scale), squashed([thumb], outline)[0])
+  for hatching in lump.hatchings[..2] {
+    // What's under the table is moved to the core, so that it isn't counted.
+    lines = hatching.lines(lump.mesh, scale).map(line => {
+      line.map(spot => if spot.at.z > 0.0 { spot.at.xy() } else { core })
+    })
+
+    expect loose_ends(lines, at => (at - core).length() > 1.2).size == 2
+  }
+}
