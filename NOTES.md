@@ -26,7 +26,7 @@ None.
 - A trail hides the clay, the shadows and the trails that it passes over. A paw print hides any trail or shadow that it meets.
 - A sneeze's spray and a lump's skid marks are loose lines, which hide nothing.
 - The page is centered in the area inside the sheets' borders, at the largest whole percent that fits, from 50 to 150. Paper is never turned.
-- Pens keep their widths at every scale, and hatching and the trails' threads keep about the same spacing on paper. Whorls gain or lose ridges, but stay distinct and match the key.
+- Pens keep their widths at every scale, and hatching and the trails' threads keep about the same spacing on paper. Whorls gain or lose ridges, but stay distinct and match the key. A whorl covers all of its lump, and of its print in the key.
 - No lettering is under 1.5 mm tall, or touches other lettering.
 - With several sheets, a border holds only black trim marks and the sheet's row and column, at least 3 mm from the paper's edge. A single sheet's border is bare.
 - Trim marks are whole lines, a pen's width outside the cut. With marks at the corners alone, nearly empty sheets would break the limit on travel.

@@ -2,7 +2,7 @@
 import math { pi, tau }
 import ./depth { DepthMap, View }
 import ./geometry { Point, Point3, fraction, noise, raised, xy, xyz }
-import ./mesh { Mesh, Spot }
+import ./mesh { Mesh, Spot, Swirl }
 import ./plot { Pen, Sheet }
 
 // A family of lines along the contours of `values`, inked where the darkness is at least `from`.
@@ -11,15 +11,15 @@ pub data Hatching {
   pen: Pen,
   values: List<F64>,
   offset: F64 = 0.0,
-  is_phase: Bool = false,
+  swirls: List<Swirl> = [],
   from: F64,
 }
 
-// The lines keep their spacing on paper at any scale. A phase would tear if it were multiplied, so
-// it has to be made for the scale.
+// The lines keep their spacing on paper at any scale. Values with swirls in them would tear if they
+// were multiplied, so they have to be made for the scale.
 pub fn Hatching.lines(self, surface: Mesh, scale: F64) -> List<List<Spot>> {
-  density = if @is_phase { 1.0 } else { scale }
-  surface.contours(@values.map(value => value * density + @offset), @is_phase)
+  density = if @swirls.is_empty() { scale } else { 1.0 }
+  surface.contours(@values.map(value => value * density + @offset), @swirls)
 }
 
 // `mark` lists spots that are spread evenly over a part that has to stay in view, if it has one.

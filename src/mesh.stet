@@ -62,28 +62,38 @@ type Crossing = (Int, Int, Int)
 
 data Link { start: Spot, end: Spot, next: Crossing }
 
-// Returns the lines along which a value, given for each spot, is a whole number. With `is_phase`
-// only the values' fractions count, as for an angle in turns, so lines may spiral, fork and end.
-pub fn Mesh.contours(self, values: [F64], is_phase: Bool = false) -> List<List<Spot>> {
+// A place that a value winds around, gaining `arms` with each turn, so that this many lines end
+// there. `turns` has each spot's bearing from it, which jumps by a whole turn somewhere.
+pub data Swirl { arms: Int, turns: List<F64> }
+
+// Returns what to add to the values at a triangle's corners to undo the swirls' jumps, or none if
+// it has the middle of a swirl in it. The values themselves can't tell a jump from a steep slope.
+fn unwound(swirls: [Swirl], corners: [Int; 3]) -> [Int; 3]? {
+  var shifts = [0; 3]
+  for swirl in swirls {
+    (a, b, c) = (swirl.turns[corners[0]], swirl.turns[corners[1]], swirl.turns[corners[2]])
+    (to_b, to_c) = (whole((a - b).round()), whole((a - c).round()))
+    if to_c - to_b != whole((b - c).round()) { return none }
+    shifts[1] += swirl.arms * to_b
+    shifts[2] += swirl.arms * to_c
+  }
+
+  shifts
+}
+
+// Returns the lines along which a value, given for each spot, is a whole number. They spiral, fork
+// and end at any swirls that the values have in them.
+pub fn Mesh.contours(self, values: [F64], swirls: [Swirl] = []) -> List<List<Spot>> {
   require values.size == @spots.size
 
   var links = Map<Crossing, Link>()
   for corners in @triangles {
-    var shifts = [0; 3]
-    if is_phase {
-      for i in 1..3 {
-        shifts[i] = whole((values[corners[0]] - values[corners[i]]).round())
-      }
-    }
-
+    shifts = unwound(swirls, corners) else continue
     levels = [
       values[corners[0]] + F64(shifts[0]),
       values[corners[1]] + F64(shifts[1]),
       values[corners[2]] + F64(shifts[2]),
     ]
-
-    // The phase makes a full turn around this triangle, so a line ends here.
-    if is_phase and (levels[1] - levels[2]).abs() > 0.5 { continue }
 
     lowest = min(levels[0], min(levels[1], levels[2]))
     highest = max(levels[0], max(levels[1], levels[2]))

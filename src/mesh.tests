@@ -18,9 +18,9 @@ test "the contours of a cone are closed circles" {
 
 test "a phase that grows with the angle gives one unbroken spiral" {
   disc = flat_disc()
-  phases = disc.spots.map(spot => 3.7 * spot.at.length() + geometry.angle_of(spot.at.xy()) / tau)
-  turns = disc.contours(phases, is_phase: true).filter(line => line.size > 20)
-  expect turns.size == 1
+  swirl = Swirl { arms: 1, turns: disc.spots.map(spot => geometry.angle_of(spot.at.xy()) / tau) }
+  phases = List.filled_by(disc.spots.size, i => 3.7 * disc.spots[i].at.length() + swirl.turns[i])
+  expect disc.contours(phases, [swirl]).count(line => line.size > 20) == 1
 }
 
 test "a steep value crosses one triangle many times" {

@@ -40,23 +40,25 @@ pub fn solid(outline: Outline, whorl: Whorl, dents: [Outline], scale: F64 = 1.0)
     raised(places[i], waist_height + plumpness * rise)
   })
 
-  var phases = unsquashed.map(at => whorl.phase(at - thumb, scale))
+  // The underside carries on the ridges that reach the waist.
+  var printed = unsquashed.map(at => at - thumb)
+  var phases = printed.map(at => whorl.phase(at, scale))
   for circle in 1..=underside_circles {
     above = (top_circles - 1 - 3 * circle) * spokes
     z = waist_height * (1.0 - fraction(circle, underside_circles - 1))
     for i in above..above + spokes {
       points.push(raised(places[i], z))
-
-      // A step of half a ridge or more would be taken for one backward.
-      phases.push(phases[phases.size - spokes] + 0.45 * min(scale, 1.0))
+      printed.push(printed[printed.size - spokes])
+      phases.push(phases[phases.size - spokes] + 0.45 * scale)
     }
   }
 
+  swirls = whorl.swirls(printed, scale)
   Solid {
     mesh: Mesh.wrapped(points, spokes),
     hatchings: [
-      Hatching { pen: :sanguine, values: phases, is_phase: true, from: -9.0 },
-      Hatching { pen: :ochre, values: phases, offset: 0.5, is_phase: true, from: 0.16 },
+      Hatching { pen: :sanguine, values: phases, swirls, from: -9.0 },
+      Hatching { pen: :ochre, values: phases, offset: 0.5, swirls, from: 0.16 },
       Hatching { pen: :black, values: points.map(at => (at.x + 0.6 * at.y) / 0.66), from: 0.44 },
       Hatching { pen: :black, values: points.map(at => at.z / 0.6 + 0.1), from: 0.7 },
     ],

@@ -1,7 +1,7 @@
 // Thumbprints. Each is a pattern of ridges on the unit disc.
 import math { pi, tau }
 import ./geometry { Point, angle_of, direction, distance_to_segment, fraction, smooth_min, xy }
-import ./mesh { Mesh }
+import ./mesh { Mesh, Swirl }
 
 // The kinds differ in their cores and their turning, so they can be told apart when squashed.
 pub type Whorl =
@@ -24,24 +24,50 @@ const skeleton_gap = 0.06
 // A ridge runs wherever this is a whole number. A print that's plotted at another scale gains or
 // loses ridges, so that they stay as far apart on paper.
 pub fn Whorl.phase(self, at: Point, scale: F64) -> F64 {
-  // No thumb was drawn with compasses, so the ridges wander a little, and two of them fork.
-  quirk = F64(Int(self)) * 2.4
-  point = at + xy((4.1 * at.y + quirk).sin(), (3.7 * at.x - quirk).sin()) * 0.03
-  forks = turns(point - direction(quirk) * 0.66) - turns(point - direction(quirk + 1.1) * 0.8)
-  @core_phase(point, scale) + forks
+  point = @wandered(at)
+  @core_phase(point, scale)
+    + @ends(scale).sum(((center, arms)) => F64(arms) * turns(point - center))
 }
 
+// How the phase winds at each of these points, which it takes to find the ridges between them.
+pub fn Whorl.swirls(self, points: [Point], scale: F64) -> List<Swirl> {
+  moved = points.map(at => @wandered(at))
+  @ends(scale).map(((center, arms)) => Swirl { arms, turns: moved.map(at => turns(at - center)) })
+}
+
+fn Whorl.quirk(self) -> F64 { F64(Int(self)) * 2.4 }
+
+// No thumb was drawn with compasses, so the ridges wander a little.
+fn Whorl.wandered(self, at: Point) -> Point {
+  at + xy((4.1 * at.y + @quirk()).sin(), (3.7 * at.x - @quirk()).sin()) * 0.03
+}
+
+// Where ridges end, and how many, with a sign for the way that they wind. Two ridges of every print
+// fork, and some kinds have arms that meet at the core.
+fn Whorl.ends(self, scale: F64) -> List<(Point, Int)> {
+  forks: List<(Point, Int)> = [
+    (direction(@quirk()) * 0.66, 1),
+    (direction(@quirk() + 1.1) * 0.8, -1),
+  ]
+  match self {
+    :spiral => forks + [(Point.zero(), 2)]
+    :pinwheel => forks + [(Point.zero(), -(11.0 * scale).round().to_int_clamped())]
+    else => forks
+  }
+}
+
+// The part of the phase that doesn't wind.
 fn Whorl.core_phase(self, at: Point, scale: F64) -> F64 {
   (ridges, gap) = (full_ridges * scale, skeleton_gap / scale)
   match self {
     // A dark pupil in a bare moat keeps this one from passing for a spiral. The moat's phase has to
-    // fall between two ridges, and a lump's mesh is too coarse for more of them in the pupil.
+    // fall between two ridges.
     :bullseye => {
-      moat = (3.0 * min(scale, 1.0) - 0.25).round() + 0.65
+      moat = (3.0 * scale - 0.25).round() + 0.65
       moat * min(at.length() / 0.25, 1.0) + ridges * max(at.length() - 0.4, 0.0)
     }
-    :spiral => ridges * at.length() + 2.0 * turns(at)
-    :pinwheel => ridges * at.length().pow(0.75) - (11.0 * scale).round() * turns(at)
+    :spiral => ridges * at.length()
+    :pinwheel => ridges * at.length().pow(0.75)
     :twin_eyes => ridges * distance_to_eyes(at, 2, 0.36)
     :three_eyes => ridges * distance_to_eyes(at, 3, 0.42)
     :double_loop => ridges * (gap + min(distance_to_hook(at), distance_to_hook(-at)))
@@ -84,7 +110,7 @@ fn distance_to_hook(at: Point) -> F64 {
 pub fn flat_print(whorl: Whorl, scale: F64) -> List<List<Point>> {
   points = geometry.disc(50, 160)
   disc = Mesh.wrapped(points.map(at => geometry.raised(at, 0)), 160)
-  lines = disc.contours(points.map(at => whorl.phase(at, scale)), is_phase: true)
+  lines = disc.contours(points.map(at => whorl.phase(at, scale)), whorl.swirls(points, scale))
   lines.map(line => line.map(spot => spot.at.xy()))
 }
 
