@@ -197,10 +197,14 @@ fn Drawing.expect_dog(self, body: Solid, center: Point) {
   expect @ink.share(:ochre, @hatched_points(body, center)) > 0.6
 }
 
+fn paths_from(pressing: Pressing, center: Point, seed: Int) -> List<trails.Trail> {
+  var rng = random.stream(seed, 1)
+  trails.unwind(pressing, center, Field { left: 24.0, top: 222.0, bottom: 388.0 }, edit rng)
+}
+
 // Every trail is drawn, and the field has a dog for each sneezer and no others, beside its name.
 fn Drawing.expect_hunt(self, rally: Rally, pressing: Pressing, center: Point, seed: Int) {
-  var rng = random.stream(seed, 1)
-  paths = trails.unwind(pressing, center, Field { left: 24.0, top: 222.0, bottom: 388.0 }, edit rng)
+  paths = paths_from(pressing, center, seed)
   expect paths.map(trail => trail.sneezer).sorted() == rally.sneezers.sorted()
 
   chase = hunt.model(paths, @day.pack.dogs, @sheet.scale)
@@ -258,4 +262,19 @@ test "on large paper, the lumps and the key's prints have no bald patches" {
 fn Drawing.expect_ridges(self, places: [Point]) {
   reach = 1.2 / (@sheet.scale * 420.0 / 454.0)
   expect places.filter(at => not @ink.is_near(:sanguine, at, reach)) == []
+}
+
+// Just below the ring, these days' eleven trails run side by side as they begin to spread.
+test "on small paper, no trail breaks off on bare paper below the ring" {
+  set_time_limit(120s)
+  (seed, scale) = (each(6, 0), 0.52)
+  day = votes.invent_day(seed)
+  (sheet, rally) = (draw(day, seed, scale), day.rallies[day.rallies.size - 1])
+  drawing = Drawing { day, sheet, ink: Ink(sheet) }
+  pressing = clay.press_rally(rally, study.seats(day.pack.dogs.size, rally))
+  for trail in paths_from(pressing, xy(drawing.expect_caption(rally), row_middle), seed) {
+    below = trail.path.filter(at => 170.0 < at.y < 220.0 and at.x > 500.0)
+    expect below.size > 50
+    expect below.filter(at => not drawing.ink.is_near(:sanguine, at, reading.passing(scale))) == []
+  }
 }

@@ -126,6 +126,10 @@ pub fn Ink.is_near(self, pen: Pen, at: Point, reach: F64) -> Bool {
   })
 }
 
+// A trail that passes under another is at most this far from one of its threads, which is 0.75 mm.
+// They're up to 1.2 mm apart, and a stroke may stop a little short of an edge.
+pub fn passing(scale: F64) -> F64 { 0.75 / (scale * 420.0 / 454.0) }
+
 // Whether nothing else is drawn in the box around some words.
 pub fn Ink.leaves_clear(self, writing: Writing) -> Bool {
   squares_in(writing.low, writing.high).all(square => {
