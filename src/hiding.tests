@@ -12,6 +12,7 @@ import ./pillow
 import ./plot { Sheet }
 import ./reading { Ink }
 import ./ribbons
+import ./ring { Ring }
 import ./sight { Sight, holds_around, ink_of, overshoot }
 import ./study
 import ./trails { Field, Trail }
@@ -208,6 +209,56 @@ test "a trail's middle thread is drawn wherever nothing that's in view covers it
     expect in_view.filter(at => ink.share(:sanguine, [at]) == 0.0) == []
     expect in_view.size > 100
   }
+}
+
+// Places on a trail, up to where it frays, with neither clay there nor red ink close by. This knows
+// nothing of the backings, which aren't drawn.
+fn breaks(trail: Trail, ink: Ink, clay: Sight, scale: F64) -> List<Point> {
+  trail.path[9..trail.path.size - 364].filter(at => {
+    not ink.is_near(:sanguine, at, reading.passing(scale))
+      and holds_around(at, near => clay.front(near) is none)
+  })
+}
+
+test "a real trail is unbroken until it frays, except under something that's drawn" {
+  set_time_limit(120s)
+  (seed, rally, scale) =
+    each((0, 3, 0.5), (10, 2, 0.58), (3, 3, 0.74), (32, 3, 0.75), (59, 2, 1.0), (6, 3, 1.5))
+  (ring, paths) = real_study(seed, rally)
+  var scene = hunt.model(paths, votes.invent_day(seed).pack.dogs, scale)
+  scene.solids.extend(ring.solids)
+  for edit solid in scene.solids { solid.hatchings = [] }
+  (ink, clay) = (Ink(drawn(scene, scale)), Sight(scene.solids.map(solid => solid.mesh)))
+  expect paths.flat_map(trail => breaks(trail, ink, clay, scale)) == []
+}
+
+type Percent = Int where 50 <= it <= 150
+type Tenths = Int where -120 <= it <= 120
+
+// The lower trail stays narrow, where it's easiest to lose. The upper one spreads and frays beside
+// it, or across it.
+test "a trail is unbroken beside another, however that spreads or frays" (
+  percent: Percent,
+  start: Tenths,
+  end: Tenths,
+) {
+  set_time_limit(120s)
+  (scale, aside) = (fraction(percent, 100), [start, end].map(tenths => fraction(tenths, 10)))
+  lower = geometry.resampled([xy(20, 100), xy(480, 100)], trails.step)
+  upper = geometry.resampled([xy(20, 100.0 + aside[0]), xy(340, 100.0 + aside[1])], trails.step)
+  both = [
+    Trail { sneezer: 0, path: lower, inside_length: 300.0 },
+    Trail { sneezer: 1, path: upper, inside_length: 20.0 },
+  ]
+
+  // A scene has to have some clay.
+  crumb = Ring.whole(28.0).split().crumbs()[0]
+  var scene = Scene { solids: [crumb] }
+  scene.shift(xy(100, 100))
+  scene.ribbons = ribbons.weave(both, scale)
+  ink = Ink(drawn(scene, scale))
+  expect breaks(both[0], ink, Sight([]), scale) == []
+  expect ink.crossings(:sanguine) == []
 }
 
 // One dog runs at (300, 100), and another's trail goes past it along a level line.
