@@ -23,7 +23,8 @@ None.
 - The proposer sneezes first. A dog may sneeze more than once, and then its trails run together.
 - A lying dog may hide a neighbor's paw or tail. A label may sit over its own dog's tail. Chosen names can move other dogs' labels, to make room.
 - Only the dogs that sneezed in the last rally are drawn running. Each has its name beside it, with nothing drawn over that, and no other dog's trail or paw prints touch it.
-- A trail hides the clay, the shadows and the trails that it passes over. A paw print hides any trail or shadow that it meets.
+- A trail is unbroken until it frays, except where something that's drawn passes over it. It stays narrow below the ring until it has room to spread, or for at most 74 mm at full size.
+- A trail hides the clay, the shadows and the trails that it passes over, but only under its threads and half their spacing to either side. A paw print hides any trail or shadow that it meets.
 - A sneeze's spray and a lump's skid marks are loose lines, which hide nothing.
 - The page is centered in the area inside the sheets' borders, at the largest whole percent that fits, from 50 to 150. Paper is never turned.
 - Pens keep their widths at every scale, and hatching and the trails' threads keep about the same spacing on paper. Whorls gain or lose ridges, but stay distinct and match the key. A whorl covers all of its lump, and of its print in the key.

@@ -16,8 +16,15 @@ pub const least_height = 0.4
 // Sections that are further apart than this can only meet by looping.
 const same_turn = 16
 
-// A cut across a band. Threads that are absent there are none.
-data Section { threads: List<Point?>, edges: [Point; 2], height: F64 }
+// How much farther than the gap a trail may stay narrow.
+const longest_wait = 80.0
+
+// A cut across a band. Threads that are absent there are none. Each of the others keeps a strip to
+// itself, which reaches `margin` to either side of it, and that's all that the band hides.
+data Section { threads: List<Point?>, margin: Point, height: F64 }
+
+// Where a thread crosses a section, which is given by its position in the band.
+data Stitch { at: Point, section: Size }
 
 // Returns a ribbon for each trail, in order, so a later one passes over an earlier one.
 pub fn weave(all: [Trail], scale: F64 = 1.0) -> List<Ribbon> {
@@ -26,31 +33,36 @@ pub fn weave(all: [Trail], scale: F64 = 1.0) -> List<Ribbon> {
   breadth = if all.size > 6 { 7.0 } else { 11.0 }
   thread_count = 2 * (breadth * scale / 2.0).to_int_clamped() + 1
   List.filled_by(all.size, i => {
-    band = sections(all[i], thread_count, F64(i), scale)
-    edges = band.flat_map(cut => cut.edges.map(at => at_height(at, cut.height)))
-    Ribbon { threads: threads_of(band), backing: Mesh.wrapped(edges, 2) }
+    band = sections(all[i], narrow_length(all, i, 0.75 * breadth), thread_count, F64(i), scale)
+    threads = threads_of(band)
+    Ribbon {
+      threads: uppermost(band, threads),
+      backing: strips(band, threads, (at, section) => at_height(at, band[section].height)),
+    }
   })
 }
 
-// The band seen from above, with each section raised by its position.
-fn stacked(band: [Section]) -> DepthMap {
-  edges = List.filled_by(2 * band.size, i => raised(band[i / 2].edges[i % 2], F64(i / 2)))
-  var low = edges[0], high = low
-  for at in edges { (low, high) = (low.min(at), high.max(at)) }
-  var stack = DepthMap(View.from(pi / 2.0, pi / 2.0), low, high, 0.2)
-  stack.add(Mesh.wrapped(edges, 2))
-  stack
+// The trails leave the ring side by side, and would merge if they spread before they had this much
+// room. Those of one dog may never part, so none waits for long.
+fn narrow_length(all: [Trail], own: Size, room: F64) -> F64 {
+  var run = all[own].inside_length
+  others = all[..own] + all[own + 1..]
+  while run < all[own].inside_length + longest_wait {
+    at = all[own].path[(run / step).to_int_clamped()]
+    if others.all(other => other.path.all(near => (near - at).length() > room)) { break }
+    run += 2.0
+  }
+
+  run
 }
 
-// Where a band loops, it passes over its own past.
-fn threads_of(band: [Section]) -> List<List<Point3>> {
-  stack = stacked(band)
-  var threads = List<List<Point3>>()
+fn threads_of(band: [Section]) -> List<List<Stitch>> {
+  var threads = List<List<Stitch>>()
   for k in 0..band[0].threads.size {
-    var thread = List<Point3>()
-    for i, cut in band {
-      if cut.threads[k] is some(at) and stack.exposure(raised(at, F64(i)), F64(same_turn)) > 0.5 {
-        thread.push(at_height(at, cut.height))
+    var thread = List<Stitch>()
+    for section, cut in band {
+      if cut.threads[k] is some(at) {
+        thread.push(Stitch { at, section })
       } else if not thread.is_empty() {
         threads.push(replace(edit thread, []))
       }
@@ -60,9 +72,58 @@ fn threads_of(band: [Section]) -> List<List<Point3>> {
   threads
 }
 
-fn sections(trail: Trail, thread_count: Size, variety: F64, scale: F64) -> List<Section> {
+// A strip runs on a little past the ends of its thread, or another could slip across the tip.
+// `lift` raises a point of one of the sections off the sheet.
+fn strips(band: [Section], threads: [List<Stitch>], lift: fn(Point, Size) -> Point3) -> Mesh {
+  var all = Mesh { spots: [], triangles: [] }
+  for thread in threads.filter(thread => thread.size > 1) {
+    var edges = List<Point3>()
+    for i, stitch in thread {
+      inward = if i == 0 { 1 } else if i == thread.size - 1 { i - 1 } else { i }
+      middle = stitch.at + (stitch.at - thread[inward].at).normalize_or_zero() * 0.3
+      margin = band[stitch.section].margin
+      for at in [middle - margin, middle + margin] { edges.push(lift(at, stitch.section)) }
+    }
+
+    all.add(Mesh.wrapped(edges, 2))
+  }
+
+  all
+}
+
+// The band seen from above, with each section raised by its position.
+fn stacked(band: [Section], threads: [List<Stitch>]) -> DepthMap {
+  surface = strips(band, threads, (at, section) => raised(at, F64(section)))
+  var low = surface.spots[0].at, high = low
+  for spot in surface.spots { (low, high) = (low.min(spot.at), high.max(spot.at)) }
+  var stack = DepthMap(View.from(pi / 2.0, pi / 2.0), low, high, 0.2)
+  stack.add(surface)
+  stack
+}
+
+// Where a band loops, it passes over its own past.
+fn uppermost(band: [Section], threads: [List<Stitch>]) -> List<List<Point3>> {
+  stack = stacked(band, threads)
+  threads.flat_map(thread => {
+    stretches = thread.split_where(stitch => {
+      stack.exposure(raised(stitch.at, F64(stitch.section)), F64(same_turn)) <= 0.5
+    })
+
+    stretches.filter(stretch => not stretch.is_empty()).map(stretch => {
+      stretch.map(stitch => at_height(stitch.at, band[stitch.section].height))
+    })
+  })
+}
+
+fn sections(
+  trail: Trail,
+  narrow: F64,
+  thread_count: Size,
+  variety: F64,
+  scale: F64,
+) -> List<Section> {
   end = step * F64(trail.path.size) - bare_length
-  spread_at = trail.inside_length + 8.0 * noise(xy(variety, 0.5), 0.7)
+  spread_at = narrow + 8.0 * noise(xy(variety, 0.5), 0.7)
   outermost = F64(thread_count / 2)
 
   // On a small sheet, a band of three threads would cover too much of the whorls.
@@ -76,7 +137,6 @@ fn sections(trail: Trail, thread_count: Size, variety: F64, scale: F64) -> List<
     across = tangent(trail.path, i).perpendicular() * (spacing / scale)
     spread = outermost_inside + (outermost - outermost_inside + 0.4) * freed
 
-    var reach = 0.0
     threads: List<Point?> = List.filled_by(thread_count, k => {
       offset = F64(k) - outermost
       has_begun = run > 2.0 * F64(k % 3) and (offset + 0.2 * freed).abs() <= spread
@@ -85,7 +145,6 @@ fn sections(trail: Trail, thread_count: Size, variety: F64, scale: F64) -> List<
         return none
       }
 
-      reach = max(reach, offset.abs() + 0.5 + 0.4 * freed)
       at = trail.path[i] + across * offset
       if is_folded_under(at, trail.path, i) { none } else { at }
     })
@@ -94,8 +153,7 @@ fn sections(trail: Trail, thread_count: Size, variety: F64, scale: F64) -> List<
     sunk = ramp(run, 9.0, 21.0)
     landed = ramp(run, trail.inside_length - 5.0, trail.inside_length + 15.0)
     height = max(0.1 + (crease_height + 5.5 * (1.0 - sunk)) * (1.0 - landed), least_height)
-    edge = across * (reach * ramp(run, 0.0, 4.0))
-    Section { threads, edges: [trail.path[i] - edge, trail.path[i] + edge], height }
+    Section { threads, margin: across * (0.5 * ramp(run, 0.0, 4.0)), height }
   })
 }
 

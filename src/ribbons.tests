@@ -59,7 +59,8 @@ test "no thread doubles back or crosses another, however tightly its trail turns
 
 // Where the first trail's threads cross an upright line, from top to bottom.
 fn levels_at(x: F64, trail_count: Size, scale: F64) -> List<F64> {
-  woven = weave(List.filled(trail_count, straight(xy(10, 120), xy(390, 120))), scale)
+  levels = List.filled_by(trail_count, i => 120.0 + 20.0 * F64(i))
+  woven = weave(levels.map(y => straight(xy(10, y), xy(390, y))), scale)
   points = woven[0].threads.flat_map(thread => thread.map(at => engraving.eye.flatten(at)))
   points.filter(at => at.x.is_near(x, 0.01)).map(at => at.y).sorted_by(y => y)
 }
