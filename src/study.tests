@@ -1,4 +1,5 @@
 import ./sculpture
+import ./sight { Sight }
 import ./whorls { Whorl }
 
 test "every dog lies outside the ring with its nose toward it, and clear of its neighbors" {
@@ -69,4 +70,30 @@ test "a study's clay has the same shape at any scale" {
   studies = [1.0, each(0.5, 1.5)].map(scale => model(day.rallies[0], day.pack.dogs, scale))
   meshes = studies.map(study => study.scene.solids.map(solid => solid.mesh))
   expect meshes[0] == meshes[1]
+}
+
+// The places on a study's eyes, snouts and noses that have another dog in front of them.
+fn hidden_faces(study: Study) -> List<Point3> {
+  // Each dog has a body and a face, and they come last. Only a snout has this pigment.
+  dogs = study.scene.solids.last_items(2 * study.labels.size).map(solid => solid.mesh)
+  view = Sight(dogs)
+  var hidden = List<Point3>()
+  for dog, parts in dogs.chunks(2) {
+    snout = parts[0].spots.filter(spot => spot.pigment == 0.25)
+    expect snout.size > 100
+    for spot in snout + parts[1].spots {
+      in_front =
+        view.hits(eye.flatten(spot.at)).filter(hit => hit.nearness > spot.at.dot(eye.toward))
+      if in_front.any(hit => hit.surface / 2 != dog) { hidden.push(spot.at) }
+    }
+  }
+
+  hidden
+}
+
+test "the first leader's ear doesn't hide the second's face, in a pack of eight at a small ring" {
+  set_time_limit(120s)
+  (seed, rally) = each((214, 1), (714, 0))
+  day = votes.invent_day(seed)
+  expect hidden_faces(model(day.rallies[rally], day.pack.dogs)) == []
 }
