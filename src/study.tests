@@ -1,3 +1,4 @@
+import ./pack { Rank }
 import ./sculpture
 import ./sight { Sight }
 import ./whorls { Whorl }
@@ -96,4 +97,21 @@ test "the first leader's ear doesn't hide the second's face, in a pack of eight 
   (seed, rally) = each((214, 1), (714, 0))
   day = votes.invent_day(seed)
   expect hidden_faces(model(day.rallies[rally], day.pack.dogs)) == []
+}
+
+// The first rally of a day is from 05:30, and the last is by 19:00.
+type Minute = Int where 330 <= it <= 1140
+type PackSize = Int where 6 <= it <= 8
+
+// How the dogs lie goes by the minute, the ring, the size of the pack and who's awake.
+test "no dog hides any of another's eyes, snout or nose" (
+  minute: Minute,
+  rank: Rank,
+  count: PackSize,
+  sneezers: [Size; 3],
+) {
+  set_time_limit(300s)
+  var rally = Rally(minute, 0, rank)
+  for dog in sneezers { rally.sneeze(dog % count) }
+  expect hidden_faces(model(rally, votes.invent_day(6).pack.dogs[..count])) == []
 }
