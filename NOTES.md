@@ -21,7 +21,8 @@ None.
 - `--leaders` takes one or two names of 2 to 8 letters from A to Z, for the leaders in the key's order. The description and the plan spell them as typed. Every other dog keeps the seed's name for it, unless a leader was given that.
 - `--leaders` is refused if it's given more than once, even with the same names, and the refusal shows the form NAME,NAME. Any other option takes its last value.
 - The proposer sneezes first. A dog may sneeze more than once, and then its trails run together.
-- A lying dog may hide a neighbor's paw or tail. A label may sit over its own dog's tail. Chosen names can move other dogs' labels, to make room.
+- A lying dog may hide a neighbor's paw or tail, but no part of its eyes, snout or nose. One that would lays its ears back and lowers its head, no more than it has to.
+- A label may sit over its own dog's tail. Chosen names can move other dogs' labels, to make room.
 - Only the dogs that sneezed in the last rally are drawn running. Each has its name beside it, with nothing drawn over that, and no other dog's trail or paw prints touch it.
 - A trail is unbroken until it frays, except where something that's drawn passes over it. It stays narrow below the ring until it has room to spread, or for at most 74 mm at full size.
 - A trail hides the clay, the shadows and the trails that it passes over, but only under its threads and half their spacing to either side. A paw print hides any trail or shadow that it meets.

@@ -56,12 +56,14 @@ The proofs stop at counts, marks, the percent and the names of dogs and files. T
 - Every lump's outline covers the same area, to a thousandth of a square millimeter.
 - No outline crosses itself or another, enters the coil, leaves the ring, or has a neck under a third of a round lump's width.
 - At least half of the middle of each whorl is in view, with the trails and all the clay in place.
+- No lying dog is in front of the face of one that lies farther back. It ducks until it isn't.
 - Every stroke is on the page, and the drawing stays out of the outer border.
 
 **Only tested:**
 - The words. On generated days, the times, proposers, ranks, voters and counts are read back from the captions' text and the description. Every stroke reaches its pen's layer of the SVG.
 - The page, on two whole days at full size, and again at 50% or 150%, and on one at 50% with two names of 8 letters, whose lumps have to be the same as without them. The words of the captions, labels and key are read from the strokes, at least 1.5 mm tall and with nothing touching them. Each study is under its own caption, each lump shows its sneezer's whorl, the key has each whorl over its dog's name, and the hunt has every trail and just the dogs that sneezed, each beside its name.
 - That each lying dog's name is nearer to it than to any other, on one more crowded day with such names. At 50%, a long one may be squeezed in at the tip of its dog's tail, between two neighbors.
+- That no dog hides any of another's eyes, snout or nose, against exact rays, on two days and on generated rallies. That ducking is always enough is tried at every minute, whoever is awake, for eight dogs at a small ring.
 - The sheets. Generated strokes, trimmed and joined, are what one sheet gets, with each cut rounded to 0.01 mm, and stay out of the borders at the seams. Centering, the borders' marks and the files' names are tested on examples.
 - That hatching, shadows, whorls and threads keep their spacing on paper, at a few scales, and that the kinds of whorl differ at every one.
 - That a whorl has no bald patch. The ridges of every kind end only at its rim, its core and its two forks: in the key at every percent, and on one squashed lump at every fifth.

@@ -25,8 +25,16 @@ fn Figure.add(
 const snout_length = 10.0
 
 // A dog that lies with its nose at `nose`, pointing along `facing`, and its body stretched out
-// along `back` and bent by `curl`. One that's awake holds its head up, and a sleeper rests it.
-pub fn lying(nose: Point, facing: Point, back: Point, curl: F64, is_awake: Bool) -> Figure {
+// along `back` and bent by `curl`. One that's awake holds its head up, and a sleeper rests it. As
+// `duck` goes from 0 to 1, it lays its ears back and lowers its head.
+pub fn lying(
+  nose: Point,
+  facing: Point,
+  back: Point,
+  curl: F64,
+  is_awake: Bool,
+  duck: F64,
+) -> Figure {
   head = nose - facing * snout_length
   chest = head + (back - facing).normalize_or_zero() * (if is_awake { 5.5 } else { 8.0 })
 
@@ -38,9 +46,10 @@ pub fn lying(nose: Point, facing: Point, back: Point, curl: F64, is_awake: Bool)
 
   var dog = Figure.new(
     raised(chest.mix(waist, 0.5), 7.0),
-    raised(head, if is_awake { 14.0 } else { 5.6 }),
+    raised(head, if is_awake { 14.0 - 3.6 * duck } else { 5.6 }),
     raised(facing, if is_awake { -0.22 } else { -0.25 }),
     is_awake,
+    duck,
   )
 
   dog.add(dog.head, raised(chest, 5.2), (3.0, 4.4))
@@ -127,7 +136,13 @@ fn Figure.add_leg(edit self, top: Point3, ahead: Point3, up: Point3, girth: F64,
 }
 
 // Starts a figure with its head and ears.
-fn Figure.new(middle: Point3, head: Point3, aim: Point3, is_awake: Bool) -> Figure {
+fn Figure.new(
+  middle: Point3,
+  head: Point3,
+  aim: Point3,
+  is_awake: Bool,
+  duck: F64 = 0.0,
+) -> Figure {
   snout = aim.normalize_or_zero()
   var dog = Figure { pieces: [], middle, head, snout, is_awake }
   dog.add(head - snout * 0.6, head + snout * 0.8, (4.3, 3.9), pigment: -0.14)
@@ -138,7 +153,7 @@ fn Figure.new(middle: Point3, head: Point3, aim: Point3, is_awake: Bool) -> Figu
   lean = if is_awake { 0.48 } else { 0.66 }
 
   // They sweep back from the snout, and further if the dog looks away, so as not to hide its face.
-  sweep = snout.x * (0.4 + 1.1 * max(-snout.y, 0.0))
+  sweep = snout.x * (0.4 + 1.1 * max(-snout.y, 0.0) + duck)
   for side in [-1.0, 1.0] {
     tilt = direction(side * lean - sweep)
     rise = eye.right * tilt.y - eye.down * tilt.x
@@ -191,6 +206,22 @@ fn coat(from_head: Point3, dog: Dog) -> F64 {
 }
 
 pub fn Figure.nose(self) -> Point3 { @head + @snout * (snout_length - 1.1) + xyz(0, 0, 0.4) }
+
+// Whether any of this dog is in front of another's eyes, snout or nose, or close enough to blur
+// their outline. They're all well inside a row of balls that tapers from the head to the nose.
+pub fn Figure.hides_face_of(self, other: Figure) -> Bool {
+  for (ahead, radius) in [(2.6, 4.4), (4.5, 3.4), (6.5, 2.8), (8.6, 2.3)] {
+    // The ball moves toward the eye until it's above any ear, in longer steps where nothing's near.
+    var ball = other.head + other.snout * ahead
+    while ball.z < 36.0 {
+      gap = sculpture.distance(@pieces, ball) - radius
+      if gap < 0.0 { return true }
+      ball += eye.toward * max(gap / 2.0, 0.5)
+    }
+  }
+
+  false
+}
 
 // A bead of black clay for the nose and for each open eye, or a thin roll for each shut one.
 fn Figure.face(self) -> Solid {

@@ -19,9 +19,10 @@ pub fn model(rally: Rally, dogs: [Dog], scale: F64 = 1.0) -> Study {
   var scene = Scene { solids: lumps_in_the_round(pressing, dogs, scale) }, labels = List<Label>()
   scene.solids.push(pressing.ring.solid())
   scene.solids.append(pressing.ring.crumbs())
+  figures = gathered(pressing.ring, angles, rally.sneezers)
   for i, dog in dogs {
     turns = List.filled_by(rally.sneezers.size, n => n).filter(n => rally.sneezers[n] == i)
-    posed = seated(pressing.ring, angles[i], not turns.is_empty())
+    posed = figures[i]
     scene.solids.append(posed.solids(dog))
     if not turns.is_empty() { scene.ribbons.push(sneeze(posed, pressing, angles[i])) }
     sneezes = turns.map(n => "{n + 1}").join(",")
@@ -75,8 +76,26 @@ pub fn seats(count: Size, rally: Rally) -> List<F64> {
   })
 }
 
+// Poses the dogs from the back of the ring to the front. Each ducks as little as it can, to keep
+// out of the faces of those behind it. Moving one would take its nose away from where its lumps
+// came in.
+fn gathered(ring: Ring, angles: [F64], sneezers: [Size]) -> List<Figure> {
+  var figures = List.filled_by(angles.size, i => seated(ring, angles[i], sneezers.has(i)))
+  order = List.filled_by(angles.size, i => i).sorted_by(i => angles[i].sin())
+  for n, i in order {
+    var tenths = 0
+    while order[..n].any(behind => figures[i].hides_face_of(figures[behind])) {
+      tenths += 1
+      if tenths > 10 { panic("a dog that ducks all the way hides no face") }
+      figures[i] = seated(ring, angles[i], sneezers.has(i), geometry.fraction(tenths, 10))
+    }
+  }
+
+  figures
+}
+
 // Bodies swing toward the left or the right, where they're seen from the side.
-fn seated(ring: Ring, angle: F64, is_awake: Bool) -> Figure {
+fn seated(ring: Ring, angle: F64, is_awake: Bool, duck: F64 = 0.0) -> Figure {
   outward = direction(angle)
   nose = outward * (ring.radius + 2.0 * coil_radius + 4.0)
   sideways = xy(outward.x.sign(), 0.35 * noise(nose, 3.0))
@@ -85,5 +104,5 @@ fn seated(ring: Ring, angle: F64, is_awake: Bool) -> Figure {
 
   // A dog with its back to the viewer turns its head aside, or its face couldn't be seen.
   facing = -xy(outward.x, min(outward.y, 0.4 * outward.y)).normalize_or_zero()
-  figure.lying(nose, facing, back, curl, is_awake)
+  figure.lying(nose, facing, back, curl, is_awake, duck)
 }

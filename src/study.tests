@@ -115,3 +115,18 @@ test "no dog hides any of another's eyes, snout or nose" (
   for dog in sneezers { rally.sneeze(dog % count) }
   expect hidden_faces(model(rally, votes.invent_day(6).pack.dogs[..count])) == []
 }
+
+// A dog only ducks for those behind it on its own side of the ring. So these are all the cases for
+// the largest pack at the smallest ring, where they lie closest.
+test "at every minute, and whoever is awake, the dogs can duck far enough" {
+  set_time_limit(300s)
+  whole = Ring.whole(clay.ring_radius(5))
+  pack_of_eight: [Size; 8] = [0, 1, 2, 3, 4, 5, 6, 7]
+  for minute in 330..=1140 {
+    angles = seats(8, Rally(minute, 0, :leader))
+    for bits in 0..16 {
+      awake = pack_of_eight.filter(dog => (bits >> min(dog, 7 - dog)) % 2 == 1)
+      expect gathered(whole, angles, awake).size == 8
+    }
+  }
+}
