@@ -1,5 +1,6 @@
 import ./clay { Pressing }
 import ./engraving { Solid, eye }
+import ./naming { Bearer }
 import ./pack { Leaders }
 import ./pillow
 import ./reading { Ink, Writing, find_words }
@@ -56,30 +57,37 @@ test "a page is 594 mm wide for three rallies, and 760 for four" (seed: Int) {
   expect millimeters_wide(day) == if day.rallies.size == 3 { 594 } else { 760 }
 }
 
-// On day 87, there's just one space beside the second leader that its name fits in, at the small
-// ring.
-test "a long name is written nearer to its own dog than to any other" {
-  set_time_limit(120s)
-  day = votes.invent_day(87).with_leaders(Leaders.read("Snowball,McTavish"))
-  sheet = draw(day, 87, 0.5)
+// All of these are packs of eight, whose second leader lies hemmed in at a small ring.
+test "on crowded pages, every label is plainly its own dog's" {
+  set_time_limit(300s)
+  (seed, leaders, scale) = each(
+    (10645, "", 0.5),
+    (10003, "", 0.52),
+    (73, "Ash,Cinder", 0.5),
+    (73, "Ash,Cinder", 0.52),
+    (232, "Charlie,Cooper", 0.52),
+    (46, "Snowball,McTavish", 1.0),
+    (87, "Snowball,McTavish", 0.5),
+  )
+
+  day = votes.invent_day(seed).with_leaders(Leaders.read(leaders))
+  sheet = draw(day, seed, scale)
   drawing = Drawing { day, sheet, ink: Ink(sheet) }
-  dogs = day.rallies.flat_map(rally => {
+  var dogs = List<Bearer>()
+  for rally in day.rallies {
     center = xy(drawing.expect_caption(rally), row_middle)
-    bodies(study.model(rally, day.pack.dogs, 0.5).scene)
-      .map(body => body.mesh.spots.map(spot => center + eye.flatten(spot.at)))
-  })
-
-  for i, dog in day.pack.dogs {
-    names = find_words(sheet, dog.name).filter(name => name.middle().y < 195.0)
-    nearest = names.filter_map(name => dogs.find_min_by(body => gap(name, body)))
-    expected = List.filled_by(day.rallies.size, n => n * day.pack.dogs.size + i)
-    expect (dog.name, nearest.sorted()) == (dog.name, expected)
+    model = study.model(rally, day.pack.dogs, scale)
+    dogs.append(naming.bearers(rally, day.pack.dogs, model.scene, center))
+    if rally.is_carried {
+      chase = hunt.model(paths_from(model.pressing, center, seed), day.pack.dogs, scale)
+      runners = Set.of(rally.sneezers).keys().sorted()
+      for i, body in naming.clay_of_dogs(chase, Point.zero()) {
+        dogs.push(Bearer { name: day.pack.dogs[runners[i]].name, sneezes: "", clay: body })
+      }
+    }
   }
-}
 
-fn gap(words: Writing, points: [Point]) -> F64 {
-  distances = points.map(at => (at.max(words.low).min(words.high) - at).length())
-  distances.min() else panic("a dog has clay")
+  expect naming.unnamed(sheet, dogs) == []
 }
 
 // On day 123, a trail makes a loop that's tighter than its band is wide.

@@ -1,0 +1,103 @@
+// Judges whose each label is, as a reader would, from the strokes and the dogs' clay.
+import ./engraving { Scene, eye }
+import ./geometry { Point, distance_to_segment, xy }
+import ./pack { Dog }
+import ./plot { Sheet, Stroke }
+import ./reading { Writing, find_words }
+import ./votes { Rally }
+
+// What a dog's label has to say, and where all of its clay is on the sheet.
+pub data Bearer { name: Text, sneezes: Text, clay: List<Point> }
+
+// A dog's body is hatched in ochre first, and its face comes next.
+pub fn clay_of_dogs(scene: Scene, center: Point) -> List<List<Point>> {
+  var dogs = List<List<Point>>()
+  for i, solid in scene.solids {
+    if solid.hatchings[0].pen != :ochre { continue }
+    spots = solid.mesh.spots + scene.solids[i + 1].mesh.spots
+    dogs.push(spots.map(spot => center + eye.flatten(spot.at)))
+  }
+
+  dogs
+}
+
+// The dogs of one study, which is centered here on the sheet.
+pub fn bearers(rally: Rally, dogs: [Dog], scene: Scene, center: Point) -> List<Bearer> {
+  clay = clay_of_dogs(scene, center)
+  List.filled_by(dogs.size, dog => {
+    turns = List.filled_by(rally.sneezers.size, n => n).filter(n => rally.sneezers[n] == dog)
+    Bearer { name: dogs[dog].name, sneezes: turns.map(n => "{n + 1}").join(","), clay: clay[dog] }
+  })
+}
+
+// Lists the dogs that don't have exactly one label that's plainly theirs. It's either twice as far
+// from every other dog, or joined to its own by a line.
+pub fn unnamed(sheet: Sheet, dogs: [Bearer]) -> List<Text> {
+  found = dogs.map(dog => labels_for(dog, sheet))
+  all_words = found.flat_map(labels => labels.flat_map(label => label))
+  var wrong = List<Text>()
+  for i, dog in dogs {
+    others = (dogs[..i] + dogs[i + 1..]).flat_map(other => other.clay)
+    count = found[i].count(label => {
+      2.0 * gap(label, dog.clay, sheet) <= gap(label, others, sheet)
+        or sheet.strokes.any(line => {
+          joins(line, label, dog.clay, sheet.scale) and crosses_nothing(line, others, all_words)
+        })
+    })
+
+    if count != 1 { wrong.push("{dog.name} {dog.sneezes}") }
+  }
+
+  wrong
+}
+
+// Each place where the dog's name is written, with its numbers just below if it has any.
+fn labels_for(dog: Bearer, sheet: Sheet) -> List<List<Writing>> {
+  names = find_words(sheet, dog.name).filter(name => name.middle().y < 400.0)
+  if dog.sneezes.is_empty() { return names.map(name => [name]) }
+  numbers = find_words(sheet, dog.sneezes)
+  names.filter_map(name => {
+    below = try numbers.first_where(words => {
+      (words.middle().x - name.middle().x).abs() < 0.1 and 0.0 < words.low.y - name.high.y < 3.0
+    })
+
+    [name, below]
+  })
+}
+
+fn to_box(words: Writing, at: Point) -> F64 { (at.max(words.low).min(words.high) - at).length() }
+
+// From the label's nearest stroke to the nearest of these points.
+fn gap(label: [Writing], clay: [Point], sheet: Sheet) -> F64 {
+  var least = F64.infinity()
+  for words in label {
+    for at in clay {
+      // The tail of a comma or a Q hangs below the box.
+      if to_box(words, at) - 1.0 > least { continue }
+      for stroke in sheet.strokes[words.first_stroke..words.last_stroke + 1] {
+        for i in 1..stroke.points.size {
+          least = min(least, distance_to_segment(at, stroke.points[i - 1], stroke.points[i]))
+        }
+      }
+    }
+  }
+
+  least
+}
+
+// Whether a stroke is a straight black line of 1.5 to 15 mm, from beside the label to the dog.
+fn joins(line: Stroke, label: [Writing], dog: [Point], scale: F64) -> Bool {
+  [start, end] = line.points else return false
+  millimeter = 454.0 / (420.0 * scale)
+  line.pen == :black
+    and 1.5 < (end - start).length() / millimeter < 15.0
+    and label.any(words => to_box(words, start) < 1.5 * millimeter)
+    and dog.any(at => (at - end).length() < 0.5)
+    and dog.all(at => (at - start).length() > millimeter)
+}
+
+fn crosses_nothing(line: Stroke, other_dogs: [Point], all_words: [Writing]) -> Bool {
+  other_dogs.all(at => distance_to_segment(at, line.points[0], line.points[1]) > 0.5)
+    and geometry.resampled(line.points, 0.1)
+      .all(at => all_words.all(words => to_box(words, at) > 0.5))
+}
