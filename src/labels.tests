@@ -1,5 +1,9 @@
 import ./mesh { Mesh }
+import ./naming { Bearer }
+import ./pack { Leaders }
 import ./reading { Ink, find_words }
+import ./study
+import ./votes { Rally }
 
 test "labels keep off the clay and each other, and stay near their dogs" {
   slab = geometry.disc(30, 160).map(at => engraving.at_height(xy(50, 50) + at * 12.0, 0))
@@ -31,4 +35,34 @@ test "a label stays out of the paper's border, though it's bare there" {
   wanted = Label { name: "Marula", sneezes: "", at: xy(each(14.0, 186.0), 50) }
   placed = place([wanted], Scene {}, Sheet(200.0))[0]
   expect (placed.at.x - 100.0).abs() + placed.extent(1.0).x <= 100.0 - 10.0 * 454.0 / 420.0
+}
+
+type Minute = Int where 330 <= it <= 1140
+type Letters = Int where 2 <= it <= 8
+type Percent = Int where 50 <= it <= 150
+
+// Two small rings with eight dogs each, as far apart as on a page, are as crowded as one gets.
+test "at any scale and with any names, every label is plainly its own dog's" (
+  rallies: [(Minute, [Size; 3]); 2],
+  letters: [Letters; 2],
+  percent: Percent,
+) {
+  set_time_limit(300s)
+  leaders = Leaders.read("{"Snowball"[..letters[0]]},{"McTavish"[..letters[1]]}")
+  (dogs, scale) = (votes.invent_day(6).with_leaders(leaders).pack.dogs, F64(percent) / 100.0)
+  var scene = Scene {}, wanted = List<Label>(), bearers = List<Bearer>()
+  for i, (minute, sneezers) in rallies {
+    var rally = Rally(minute, 0, :leader)
+    for dog in sneezers { rally.sneeze(dog % 8) }
+    (model, center) = (study.model(rally, dogs, scale), xy(114.0 + 179.8 * F64(i), 122))
+    var placed = copy model.scene
+    placed.shift(engraving.on_table(center))
+    scene.add(placed)
+    wanted.append(model.labels.map(label => Label { ..label, at: label.at + center }))
+    bearers.append(naming.bearers(rally, dogs, model.scene, center))
+  }
+
+  var sheet = Sheet(408.0, scale)
+  for label in place(wanted, scene, sheet) { label.write(edit sheet) }
+  expect naming.unnamed(sheet, bearers) == []
 }
