@@ -15,6 +15,7 @@ None.
 9. Trimmed and joined, the sheets are the drawing that one sheet with the same area inside its border would get, with no line lost, doubled or moved.
 10. The drawing never enters a sheet's 10 mm border, and is never stretched.
 11. The only files written are the one that `--out` names, or its sheets.
+12. At every scale, and with any names, a reader can tell whose each label, face, whorl and trail is. Edge to edge, a label is at least twice as far from every other dog as from its own. Only where there's no room for that, a short black line joins it to its dog, and crosses no other dog and no lettering.
 
 ## Other rules
 - A pack has 6 to 8 dogs, of which two lead. A day has 3 or 4 rallies, and always shows both sizes of ring.
@@ -22,7 +23,7 @@ None.
 - `--leaders` is refused if it's given more than once, even with the same names, and the refusal shows the form NAME,NAME. Any other option takes its last value.
 - The proposer sneezes first. A dog may sneeze more than once, and then its trails run together.
 - A lying dog may hide a neighbor's paw or tail, but no part of its eyes, snout or nose. One that would lays its ears back and lowers its head, no more than it has to.
-- A label may sit over its own dog's tail. Chosen names can move other dogs' labels, to make room.
+- A label's line is straight, at least 2.5 mm long, and crosses only bare table and shadows. A runner's label keeps the same rule as a lying dog's. A label may sit over its own dog's tail. Chosen names can move other dogs' labels, to make room.
 - Only the dogs that sneezed in the last rally are drawn running. Each has its name beside it, with nothing drawn over that, and no other dog's trail or paw prints touch it.
 - A trail is unbroken until it frays, except where something that's drawn passes over it. It stays narrow below the ring until it has room to spread, or for at most 74 mm at full size.
 - A trail hides the clay, the shadows and the trails that it passes over, but only under its threads and half their spacing to either side. A paw print hides any trail or shadow that it meets.

@@ -20,6 +20,7 @@ A drawing takes about five seconds. Its seed is written under its title, and giv
 ## Reading a drawing
 - Each ring is one rally, in order from left to right. A leader's ring is small and needs 5 sneezes, and anyone else's is wide and needs 11.
 - Each sneeze presses in one lump, which squashes the earlier ones. The key at the bottom says whose whorl it carries, and the red numbers beside each dog give its turns. Dogs that didn't sneeze are asleep.
+- Measured edge to edge, a lying dog's label is at least twice as far from every other dog on the page as from its own. Where there's no room for that, a short black line joins it to its dog, crossing no other dog and no lettering.
 - The last ring splits. Each lump's whorl unwinds through the gap into a trail, which frays into paw prints behind the dog that sneezed it. Each runner has its name beside it.
 
 ## Plotting it
@@ -57,12 +58,13 @@ The proofs stop at counts, marks, the percent and the names of dogs and files. T
 - No outline crosses itself or another, enters the coil, leaves the ring, or has a neck under a third of a round lump's width.
 - At least half of the middle of each whorl is in view, with the trails and all the clay in place.
 - No lying dog is in front of the face of one that lies farther back. It ducks until it isn't.
+- Each label is twice as far from every other dog's outline as from its own dog's, or has a line that's clear of them and of all lettering.
 - Every stroke is on the page, and the drawing stays out of the outer border.
 
 **Only tested:**
 - The words. On generated days, the times, proposers, ranks, voters and counts are read back from the captions' text and the description. Every stroke reaches its pen's layer of the SVG.
 - The page, on two whole days at full size, and again at 50% or 150%, and on one at 50% with two names of 8 letters, whose lumps have to be the same as without them. The words of the captions, labels and key are read from the strokes, at least 1.5 mm tall and with nothing touching them. Each study is under its own caption, each lump shows its sneezer's whorl, the key has each whorl over its dog's name, and the hunt has every trail and just the dogs that sneezed, each beside its name.
-- That each lying dog's name is nearer to it than to any other, on one more crowded day with such names. At 50%, a long one may be squeezed in at the tip of its dog's tail, between two neighbors.
+- That rule for labels again, read from the strokes and all of the dogs' clay, on seven crowded pages and on generated pairs of small rings, at any scale and with names of any length. That a line is only drawn where there's no room is tested on examples.
 - That no dog hides any of another's eyes, snout or nose, against exact rays, on two days and on generated rallies. That ducking is always enough is tried at every minute, whoever is awake, for eight dogs at a small ring.
 - The sheets. Generated strokes, trimmed and joined, are what one sheet gets, with each cut rounded to 0.01 mm, and stay out of the borders at the seams. Centering, the borders' marks and the files' names are tested on examples.
 - That hatching, shadows, whorls and threads keep their spacing on paper, at a few scales, and that the kinds of whorl differ at every one.

@@ -25,6 +25,11 @@ pub fn Hatching.lines(self, surface: Mesh, scale: F64) -> List<List<Spot>> {
 // `mark` lists spots that are spread evenly over a part that has to stay in view, if it has one.
 pub data Solid { mesh: Mesh, hatchings: List<Hatching>, mark: List<Size> = [] }
 
+// The lines along which the clay turns away from the eye, whether or not they're in view.
+pub fn Solid.outlines(self) -> List<List<Spot>> {
+  @mesh.contours(@mesh.spots.map(spot => 0.4 * spot.normal.dot(eye.toward)))
+}
+
 // Loose lines in the sanguine pen. The backing isn't drawn and casts no shadow. Wherever no clay is
 // in front of it, it hides the clay, the table and the scene's earlier ribbons.
 pub data Ribbon { threads: List<List<Point3>>, backing: Mesh? = none }
@@ -147,9 +152,7 @@ pub fn draw(edit sheet: Sheet, scene: Scene, clearings: [Clearing] = []) {
   for backing in backings { stage.seen.add(backing) }
   for solid in scene.solids {
     if not stage.shows_mark(solid) { panic("the middle of every whorl is at least half in view") }
-    for line in solid.mesh.contours(
-      solid.mesh.spots.map(spot => 0.4 * spot.normal.dot(eye.toward))
-    ) {
+    for line in solid.outlines() {
       trace_line(edit sheet, :black, line, spot => stage.is_visible(spot))
     }
 

@@ -3,7 +3,7 @@ import math { tau }
 import ./engraving { Ribbon, Scene, at_height, eye, on_table }
 import ./figure { Figure }
 import ./geometry { Point, Point3, direction, fraction, noise, tangent, xy }
-import ./labels { Label }
+import ./labels { Subject }
 import ./mesh { Mesh }
 import ./pack { Dog }
 import ./ribbons
@@ -20,13 +20,14 @@ pub fn model(all: [Trail], dogs: [Dog], scale: F64 = 1.0) -> Scene {
   scene
 }
 
-// A label for each running dog, which goes over its back, out of the thick of its shadow.
-pub fn names(all: [Trail], dogs: [Dog]) -> List<Label> {
-  var wanted = List<Label>()
+// The running dogs of `model`'s scene. A label goes over the back, out of the thick of the shadow.
+pub fn names(all: [Trail], dogs: [Dog], chase: Scene) -> List<Subject> {
+  var wanted = List<Subject>()
   for i, dog in dogs {
     path = (all.first_where(trail => trail.sneezer == i) else continue).path
     at = eye.flatten(runner(path, i).middle) - xy(0, 5)
-    wanted.push(Label { name: dog.name, sneezes: "", at })
+    body_and_face = chase.solids[2 * wanted.size..2 * wanted.size + 2]
+    wanted.push(Subject(dog.name, "", at, body_and_face))
   }
 
   wanted

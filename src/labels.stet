@@ -1,12 +1,25 @@
 // Names each dog, and numbers its sneezes, on bare table beside it.
-import ./engraving { Scene, eye }
+import ./engraving { Scene, Solid, eye }
 import ./geometry { Point, xy }
 import ./lettering
 import ./paper
-import ./plot { Sheet }
+import ./plot { Pen, Sheet }
 
-// `at` is on the sheet: the middle of the dog at first, and of the writing once it's placed.
-pub data Label { name: Text, sneezes: Text, at: Point }
+// A dog that needs a label. Its middle and the points along its outline are on the sheet.
+pub data Subject { name: Text, sneezes: Text, middle: Point, outline: List<Point> }
+
+pub fn Subject.new(name: Str, sneezes: Str, middle: Point, solids: [Solid]) -> Subject {
+  lines = solids.flat_map(solid => solid.outlines())
+  outline = lines.flat_map(line => line.map(spot => eye.flatten(spot.at)))
+  Subject { name, sneezes, middle, outline }
+}
+
+pub fn Subject.shifted(self, by: Point) -> Subject {
+  Subject { ..self, middle: @middle + by, outline: @outline.map(at => at + by) }
+}
+
+// `at` is the middle of the writing. A pointer is a line from there to the dog.
+pub data Label { name: Text, sneezes: Text, at: Point, pointer: [Point; 2]? = none }
 
 const name_height = 2.3
 const number_height = 3.0
@@ -33,13 +46,40 @@ pub fn Label.extent(self, scale: F64) -> Point {
   xy(width / 2.0 + sizes.padding, height / 2.0 + sizes.padding)
 }
 
-pub fn Label.write(self, edit sheet: Sheet) {
-  sizes = Sizes(sheet.scale)
-  top = @at - xy(0, @extent(sheet.scale).y - sizes.padding)
-  lettering.write_centered(edit sheet, :black, @name, top + xy(0, sizes.name / 2.0), sizes.name)
-  below = top + xy(0, sizes.name + sizes.line_gap + sizes.numbers / 2.0)
-  lettering.write_centered(edit sheet, :sanguine, @sneezes, below, sizes.numbers)
+// The box around the writing, with no padding.
+fn Label.box(self, scale: F64) -> Area {
+  Area { middle: @at, extent: @extent(scale) - xy(1, 1) * Sizes(scale).padding }
 }
+
+// The box around the name, and then the one around the numbers if there are any.
+fn Label.rows(self, scale: F64) -> List<Area> {
+  sizes = Sizes(scale)
+  var rows = List<Area>(), top = @at.y - @box(scale).extent.y
+  for (words, height) in [(@name, sizes.name), (@sneezes, sizes.numbers)] {
+    if words.is_empty() { continue }
+    extent = xy(lettering.width(words, height), height) / 2.0
+    rows.push(Area { middle: xy(@at.x, top + extent.y), extent })
+    top += height + sizes.line_gap
+  }
+
+  rows
+}
+
+pub fn Label.write(self, edit sheet: Sheet) {
+  for i, row in @rows(sheet.scale) {
+    (pen, words) = if i == 0 { (Pen.black, @name) } else { (Pen.sanguine, @sneezes) }
+    lettering.write_centered(edit sheet, pen, words, row.middle, 2.0 * row.extent.y)
+  }
+
+  if @pointer is some(line) { sheet.draw(:black, line) }
+}
+
+// A box on the sheet. `extent` is half of its size.
+data Area { middle: Point, extent: Point }
+
+fn Area.nearest(self, to: Point) -> Point { to.max(@middle - @extent).min(@middle + @extent) }
+
+fn Area.distance(self, to: Point) -> F64 { (to - @nearest(to)).length() }
 
 // A square of the sheet, one unit wide.
 type Cell = (Int, Int)
@@ -48,8 +88,8 @@ fn cell_at(at: Point) -> Cell {
   (at.x.floor().to_int_clamped(), at.y.floor().to_int_clamped())
 }
 
-fn Label.cells(self, scale: F64) -> List<Cell> {
-  (low, high) = (cell_at(@at - @extent(scale)), cell_at(@at + @extent(scale)))
+fn Area.cells(self) -> List<Cell> {
+  (low, high) = (cell_at(@middle - @extent), cell_at(@middle + @extent))
   var cells = List<Cell>()
   for x in low.0..=high.0 {
     for y in low.1..=high.1 { cells.push((x, y)) }
@@ -58,11 +98,17 @@ fn Label.cells(self, scale: F64) -> List<Cell> {
   cells
 }
 
-// Moves each label to the nearest clear space that couldn't be taken for another dog's. It keeps
-// off the scene, and whatever is on the sheet already.
-pub fn place(wanted: [Label], scene: Scene, sheet: Sheet) -> List<Label> {
+// The cells that a line passes through, or within half a unit of.
+fn cells_along(line: [Point]) -> List<Cell> {
+  points = geometry.resampled(line, 0.5) + line.last_items(1)
+  points.flat_map(middle => Area { middle, extent: xy(0.5, 0.5) }.cells())
+}
+
+// Where no label may go: the scene's clay and trails, and the lettering and pointers so far.
+data Ground { sheet_width: F64, scale: F64, scene: Set<Cell>, written: Set<Cell> }
+
+fn Ground.new(scene: Scene, sheet: Sheet) -> Ground {
   var taken = Set<Cell>()
-  for stroke in sheet.strokes { taken.extend(stroke.points.map(at => cell_at(at))) }
   for solid in scene.solids {
     for spot in solid.mesh.spots { taken.add(cell_at(eye.flatten(spot.at))) }
   }
@@ -73,32 +119,83 @@ pub fn place(wanted: [Label], scene: Scene, sheet: Sheet) -> List<Label> {
     }
   }
 
-  var placed = List<Label>()
-  for label in wanted {
-    var candidates = List<Point>()
-    for x in -search_radius..=search_radius {
-      for y in -search_radius..=search_radius { candidates.push(label.at + xy(F64(x), F64(y))) }
+  written = Set.of(sheet.strokes.flat_map(stroke => cells_along(stroke.points)))
+  Ground { sheet_width: sheet.width, scale: sheet.scale, scene: taken, written }
+}
+
+fn Ground.has_room(self, label: Label) -> Bool {
+  space = Area { middle: label.at, extent: label.extent(@scale) }
+  min(label.at.x, @sheet_width - label.at.x) >= side_border + space.extent.x
+    and space.cells().all(cell => not @scene.has(cell) and not @written.has(cell))
+}
+
+// Whether there's bare table from a label to a dog. The last stretch is in the dog's own cells.
+fn Ground.is_open(self, line: [Point; 2]) -> Bool {
+  short = toward(line[1], line[0], own_cells)
+  (line[1] - line[0]).length() <= own_cells
+    or cells_along([line[0], short]).all(cell => not @scene.has(cell))
+}
+
+const own_cells = 2.2
+
+fn toward(start: Point, end: Point, length: F64) -> Point {
+  start + (end - start).normalize_or_zero() * length
+}
+
+fn Ground.add(edit self, label: Label) {
+  @written.extend(Area { middle: label.at, extent: label.extent(@scale) }.cells())
+  if label.pointer is some(line) { @written.extend(cells_along(line)) }
+}
+
+// Gives each dog a label in the nearest clear space that couldn't be taken for another dog's, or
+// else one with a pointer. They keep off the scene, and whatever is on the sheet already.
+pub fn place(dogs: [Subject], scene: Scene, sheet: Sheet) -> List<Label> {
+  var searches = dogs.map(dog => Search(dog, dogs)), ground = Ground(scene, sheet)
+  var placed = List<Label>(), favored = 0
+  unlabeled = copy ground.written
+  while placed.size < searches.size {
+    search = searches[placed.size]
+    beside = search.beside(ground)
+
+    // Another label may have taken this dog's only space, so they start again with it first. Each
+    // gets that favor once.
+    if beside is none and placed.size >= favored {
+      searches.insert(0, searches.remove(placed.size))
+      (placed, ground.written, favored) = ([], unlabeled, favored + 1)
+      continue
     }
 
-    candidates.sort_by(at => awkwardness(at, label.at, wanted))
-    at = candidates.first_where(at => {
-      min(at.x, sheet.width - at.x) >= side_border + label.extent(sheet.scale).x
-        and Label { ..label, at }.cells(sheet.scale).all(cell => not taken.has(cell))
-    }) else panic("there's bare table near every dog")
-
-    moved = Label { ..label, at }
-    taken.extend(moved.cells(sheet.scale))
-    placed.push(moved)
+    label = beside else search.pointing(ground) else panic("there's bare table near every dog")
+    ground.add(label)
+    placed.push(label)
   }
 
   placed
 }
 
-fn awkwardness(at: Point, own_dog: Point, all: [Label]) -> F64 {
+// The places where a dog's label might go, from best to worst, and the outlines of the other dogs,
+// from nearest to farthest.
+data Search { dog: Subject, places: List<Point>, others: List<Point> }
+
+fn Search.new(dog: Subject, all: [Subject]) -> Search {
+  var places = List<Point>()
+  for x in -search_radius..=search_radius {
+    for y in -search_radius..=search_radius { places.push(dog.middle + xy(F64(x), F64(y))) }
+  }
+
+  others = all
+    .filter(other => other.middle != dog.middle)
+    .sorted_by(other => (other.middle - dog.middle).length())
+  middles = others.map(other => other.middle)
+  places.sort_by(at => awkwardness(at, dog.middle, middles))
+  Search { dog, places, others: others.flat_map(other => other.outline) }
+}
+
+fn awkwardness(at: Point, own_dog: Point, others: [Point]) -> F64 {
   distance = dog_distance(at, own_dog)
   var confusion = 0.0
-  for other in all.filter(label => label.at != own_dog) {
-    confusion = max(confusion, distance + 9.0 - dog_distance(at, other.at))
+  for other in others {
+    confusion = max(confusion, distance + 9.0 - dog_distance(at, other))
   }
 
   distance + 3.0 * confusion
@@ -106,3 +203,76 @@ fn awkwardness(at: Point, own_dog: Point, all: [Label]) -> F64 {
 
 // A lying dog is about twice as long as it's tall.
 fn dog_distance(at: Point, dog: Point) -> F64 { xy(0.55 * (at.x - dog.x), at.y - dog.y).length() }
+
+fn Search.label(self, at: Point) -> Label { Label { name: @dog.name, sneezes: @dog.sneezes, at } }
+
+// The shortest way from a label's rows to the dog.
+fn Search.way_to_dog(self, rows: [Area]) -> [Point; 2] {
+  ways = rows.map(row => {
+    end = @dog.outline.min_by(at => row.distance(at)) else panic("a dog has an outline")
+    [row.nearest(end), end]
+  })
+
+  ways.min_by(way => geometry.length_of(way)) else panic("a label has a name")
+}
+
+// The best label that needs no pointer.
+fn Search.beside(self, ground: Ground) -> Label? {
+  @label(
+    try @places.first_where(at => ground.has_room(@label(at)) and @is_plain(@label(at), ground))
+  )
+}
+
+// Allows for the gaps between an outline's points, and the tail of a comma or a Q.
+const doubt = 0.65
+
+// Whether a label is at least twice as far from every other dog as from its own. That holds whether
+// it's measured from the strokes or from the box around them.
+fn Search.is_plain(self, label: Label, ground: Ground) -> Bool {
+  box = label.box(ground.scale)
+  way = @way_to_dog(label.rows(ground.scale))
+
+  // The strokes are no nearer than their rows, which rules out most places quickly.
+  if not (@is_clear(box, 2.0 * geometry.length_of(way)) and ground.is_open(way)) { return false }
+
+  var sample = Sheet(ground.sheet_width, ground.scale), gap = F64.infinity()
+  label.write(edit sample)
+  for at in sample.strokes.flat_map(stroke => geometry.resampled(stroke.points, 0.3)) {
+    for edge in @dog.outline { gap = min(gap, (edge - at).length()) }
+  }
+
+  @is_clear(box, 2.0 * gap)
+}
+
+fn Search.is_clear(self, box: Area, reach: F64) -> Bool {
+  @others.all(at => box.distance(at) >= reach + doubt)
+}
+
+// In millimeters. A shorter pointer would be lost between the label and the dog.
+const shortest_pointer = 2.5
+
+// The label with the shortest pointer that crosses nothing. If it can, it keeps at least as far
+// from the other dogs as from its own.
+fn Search.pointing(self, ground: Ground) -> Label? {
+  padding = Sizes(ground.scale).padding
+  least = padding + shortest_pointer / (plot.millimeters_per_unit * ground.scale)
+  ways = @places
+    .map(at => @label(at))
+    .filter(label => ground.has_room(label))
+    .map(label => (label, @way_to_dog(label.rows(ground.scale))))
+    .filter(((_, way)) => geometry.length_of(way) >= least)
+    .sorted_by(((_, way)) => geometry.length_of(way))
+  for ratio in [1.0, 0.0] {
+    for (label, way) in ways {
+      line = [toward(way[0], way[1], padding), way[1]]
+      if @is_clear(label.box(ground.scale), ratio * geometry.length_of(way))
+          and ground.is_open(line)
+          and cells_along(line).all(cell => not ground.written.has(cell))
+          and @others.all(at => geometry.distance_to_segment(at, line[0], line[1]) > padding) {
+        return Label { ..label, pointer: line }
+      }
+    }
+  }
+
+  none
+}

@@ -6,24 +6,30 @@ import ./study
 import ./votes { Rally }
 
 test "labels keep off the clay and each other, and stay near their dogs" {
-  slab = geometry.disc(30, 160).map(at => engraving.at_height(xy(50, 50) + at * 12.0, 0))
-  scene = Scene { solids: [engraving.Solid { mesh: Mesh.wrapped(slab, 160), hatchings: [] }] }
-  wanted = Label { name: "Marula", sneezes: "1,10", at: xy(50, 50) }
+  disc = geometry.disc(30, 160).map(at => engraving.at_height(xy(50, 50) + at * 12.0, 0))
+  scene = Scene { solids: [engraving.Solid { mesh: Mesh.wrapped(disc, 160), hatchings: [] }] }
+  rim = disc.last_items(160).map(at => eye.flatten(at))
+  wanted = Subject { name: "Marula", sneezes: "1,10", middle: xy(50, 50), outline: rim }
   scale = each(1.0, 0.5)
   [first, second] = place([wanted, wanted], scene, Sheet(200.0, scale)) else panic("two labels")
   for label in [first, second] {
-    nearest = wanted.at.max(label.at - label.extent(scale)).min(label.at + label.extent(scale))
-    expect 11.5 < (nearest - wanted.at).length() < 20.0
+    nearest = wanted.middle.max(label.at - label.extent(scale)).min(label.at + label.extent(scale))
+    expect 11.5 < (nearest - wanted.middle).length() < 20.0
   }
 
   apart = (first.at - second.at).abs() - first.extent(scale) * 2.0
   expect apart.x > 0.0 or apart.y > 0.0
 }
 
+// A dog that takes up no room.
+fn speck(name: Str, sneezes: Str, at: Point) -> Subject {
+  Subject { name, sneezes, middle: at, outline: [at] }
+}
+
 test "a label keeps off a caption, and the tail of a Q keeps off the numbers" {
   var sheet = Sheet(200.0, each(0.5, 0.75, 1.0, 1.5))
   lettering.write_centered(edit sheet, :sanguine, "2 of 5 sneezes", xy(80, 50), 2.6)
-  wanted = Label { name: "Quill", sneezes: "1,4,10", at: xy(80, 51) }
+  wanted = speck("Quill", "1,4,10", xy(80, 51))
   place([wanted], Scene {}, sheet)[0].write(edit sheet)
   for words in ["2 of 5 sneezes", "Quill", "1,4,10"] {
     [found] = find_words(sheet, words) else panic("written once")
@@ -32,9 +38,45 @@ test "a label keeps off a caption, and the tail of a Q keeps off the numbers" {
 }
 
 test "a label stays out of the paper's border, though it's bare there" {
-  wanted = Label { name: "Marula", sneezes: "", at: xy(each(14.0, 186.0), 50) }
+  wanted = speck("Marula", "", xy(each(14.0, 186.0), 50))
   placed = place([wanted], Scene {}, Sheet(200.0))[0]
   expect (placed.at.x - 100.0).abs() + placed.extent(1.0).x <= 100.0 - 10.0 * 454.0 / 420.0
+}
+
+// A dog that's a slab of clay, with these corners on the sheet.
+fn slab(name: Str, low: Point, high: Point) -> (Subject, Solid) {
+  (columns, rows) = cell_at((high - low) * 4.0)
+  points = List.filled_by((columns + 1) * (rows + 1), i => {
+    low + xy(F64(i % (columns + 1)), F64(i / (columns + 1))) / 4.0
+  })
+
+  outline = points.filter(at => at.x == low.x or at.x == high.x or at.y == low.y or at.y == high.y)
+  clay = Mesh.shaded(points.map(at => engraving.at_height(at, 0)), [])
+  (
+    Subject { name, sneezes: "", middle: low.mix(high, 0.5), outline },
+    Solid { mesh: clay, hatchings: [] },
+  )
+}
+
+// Marula lies between two others, and only its left end can be reached. It's sunk between them by
+// `depth`, or sticks out if that's negative.
+test "a label has a pointer only if there's no room beside its dog" {
+  (depth, has_pointer) = each((-6.0, false), (0.0, true), (4.0, true))
+  slabs = [
+    slab("Ash", xy(80, 40), xy(170, 58)),
+    slab("Fig", xy(80, 66), xy(170, 84)),
+    slab("Marula", xy(80.0 + depth, 60), xy(110, 64)),
+  ]
+
+  var sheet = Sheet(200.0, each(0.5, 1.0, 1.5))
+  dogs = slabs.map(((dog, _)) => dog)
+  for label in place(dogs, Scene { solids: slabs.map(((_, solid)) => solid) }, sheet) {
+    expect (label.pointer is not none) == (has_pointer and label.name == "Marula")
+    label.write(edit sheet)
+  }
+
+  bearers = dogs.map(dog => Bearer { name: dog.name, sneezes: "", clay: dog.outline })
+  expect naming.unnamed(sheet, bearers) == []
 }
 
 type Minute = Int where 330 <= it <= 1140
@@ -50,7 +92,7 @@ test "at any scale and with any names, every label is plainly its own dog's" (
   set_time_limit(300s)
   leaders = Leaders.read("{"Snowball"[..letters[0]]},{"McTavish"[..letters[1]]}")
   (dogs, scale) = (votes.invent_day(6).with_leaders(leaders).pack.dogs, F64(percent) / 100.0)
-  var scene = Scene {}, wanted = List<Label>(), bearers = List<Bearer>()
+  var scene = Scene {}, wanted = List<Subject>(), bearers = List<Bearer>()
   for i, (minute, sneezers) in rallies {
     var rally = Rally(minute, 0, :leader)
     for dog in sneezers { rally.sneeze(dog % 8) }
@@ -58,7 +100,7 @@ test "at any scale and with any names, every label is plainly its own dog's" (
     var placed = copy model.scene
     placed.shift(engraving.on_table(center))
     scene.add(placed)
-    wanted.append(model.labels.map(label => Label { ..label, at: label.at + center }))
+    wanted.append(model.labels.map(dog => dog.shifted(center)))
     bearers.append(naming.bearers(rally, dogs, model.scene, center))
   }
 

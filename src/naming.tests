@@ -39,10 +39,9 @@ pub fn unnamed(sheet: Sheet, dogs: [Bearer]) -> List<Text> {
   for i, dog in dogs {
     others = (dogs[..i] + dogs[i + 1..]).flat_map(other => other.clay)
     count = found[i].count(label => {
-      2.0 * gap(label, dog.clay, sheet) <= gap(label, others, sheet)
-        or sheet.strokes.any(line => {
-          joins(line, label, dog.clay, sheet.scale) and crosses_nothing(line, others, all_words)
-        })
+      2.0 * gap(label, dog.clay, sheet) <= gap(label, others, sheet) or sheet.strokes.any(line => {
+        joins(line, label, dog.clay, sheet.scale) and crosses_nothing(line, others, all_words)
+      })
     })
 
     if count != 1 { wrong.push("{dog.name} {dog.sneezes}") }

@@ -100,11 +100,6 @@ pub fn Pack.rename(edit self, dog: Size, name: Str) {
   @dogs[dog].name = name
 }
 
-// Whether a dog has a name that no pack is invented with.
-pub fn Pack.has_chosen_names(self) -> Bool {
-  @dogs.any(dog => not names.any(name => name.equals_no_case_ascii(dog.name)))
-}
-
 pub spec fn is_same_but_for_names(first: Pack, second: Pack) -> Bool {
   first.dogs.size == second.dogs.size and every i in 0..first.dogs.size {
     first.dogs[i].rank == second.dogs[i].rank and first.dogs[i].whorl == second.dogs[i].whorl
@@ -134,14 +129,6 @@ test "a renamed dog's namesake takes its old name, and nothing else changes" {
   expect after.dogs[..3].map(each_dog => each_dog.name).join(" ") == expected
   expect after.dogs[3..] == before.dogs[3..]
   for i, was in before.dogs { expect Dog { ..after.dogs[i], name: was.name } == was }
-}
-
-test "a pack has no chosen names until it's given one" (seed: u32) {
-  var rng = random.new(seed)
-  var invented = invent(edit rng)
-  expect not invented.has_chosen_names()
-  invented.rename(each(0, 1), "Bella")
-  expect invented.has_chosen_names()
 }
 
 test "one or two names are read as they were typed" {

@@ -4,7 +4,7 @@ import ./clay
 import ./engraving { Clearing, Scene }
 import ./geometry { Point, xy }
 import ./hunt
-import ./labels { Label }
+import ./labels { Subject }
 import ./lettering
 import ./pack { Dog }
 import ./paper { Side }
@@ -48,28 +48,24 @@ pub fn draw(day: Day, seed: Int, scale: F64 = 1.0) -> Sheet {
   }
 
   var sheet = Sheet(width_for(day.rallies), scale), scene = Scene {}, rng = random.stream(seed, 1)
-  var wanted = List<Label>()
+  var wanted = List<Subject>()
   field = Field { left: margin, top: field_top, bottom: sheet_height - margin - key_height }
   for i, model in studies {
     write_caption(edit sheet, day, day.rallies[i], centers[i].x)
     var placed = copy model.scene
     placed.shift(engraving.on_table(centers[i]))
     scene.add(placed)
-    wanted.append(model.labels.map(label => Label { ..label, at: label.at + centers[i] }))
+    wanted.append(model.labels.map(dog => dog.shifted(centers[i])))
     if model.pressing.ring.is_split {
       paths = trails.unwind(model.pressing, centers[i], field, edit rng)
-      scene.add(hunt.model(paths, day.pack.dogs, scale))
-      wanted.append(hunt.names(paths, day.pack.dogs))
+      chase = hunt.model(paths, day.pack.dogs, scale)
+      wanted.append(hunt.names(paths, day.pack.dogs, chase))
+      scene.add(chase)
     }
   }
 
   write_title(edit sheet, seed)
   draw_key(edit sheet, day.pack.dogs)
-
-  // The second leader lies hemmed in, where a long name only fits if it has first pick of the
-  // space. A pack with its own names keeps the usual order, so that a seed's drawing stays as it
-  // was.
-  if day.pack.has_chosen_names() { wanted.sort_by(label => label.name != day.pack.dogs[1].name) }
 
   names = labels.place(wanted, scene, sheet)
   clearings = names.map(label => Clearing { middle: label.at, extent: label.extent(scale) })

@@ -40,7 +40,7 @@ test "a finished page shows the day that was invented" {
     model = study.model(rally, invented.pack.dogs, scale)
     drawing.expect_coil(model.pressing.ring, center, rally.is_carried)
     drawing.expect_whorls(rally, model.pressing, center)
-    drawing.expect_labels(rally, model.labels.map(label => center + label.at))
+    drawing.expect_labels(rally, model.labels.map(label => center + label.middle))
     for body in bodies(model.scene) { drawing.expect_dog(body, center) }
     if rally.is_carried { drawing.expect_hunt(rally, model.pressing, center, seed) }
 

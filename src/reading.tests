@@ -78,6 +78,9 @@ fn runs_on(writing: Writing, sheet: Sheet) -> Bool {
   half = (writing.high - writing.low) / 2.0
   [writing.first_stroke - 1, writing.last_stroke + 1].any(i => {
     stroke = sheet.strokes.get(i) else return false
+
+    // A label's pointer may be level with its name, but then it's wider than any letter.
+    if span([stroke]).x.abs() > 1.4 * half.y { return false }
     offset = (stroke.points[0] - writing.middle()).abs()
     stroke.pen == writing.pen and offset.y < 1.1 * half.y and 0.3 < offset.x - half.x < 5.0 * half.y
   })

@@ -4,29 +4,30 @@ import ./clay { Pressing }
 import ./engraving { Ribbon, Scene, Solid, eye }
 import ./figure { Figure }
 import ./geometry { Point3, direction, noise, raised, xy }
-import ./labels { Label }
+import ./labels { Subject }
 import ./pack { Dog }
 import ./pillow
 import ./ring { Ring, coil_radius, joint_angle }
 import ./votes { Rally }
 
-// A label's place is measured on the sheet, from the ring's center.
-pub data Study { pressing: Pressing, scene: Scene, labels: List<Label> }
+// The dogs' places on the sheet are measured from the ring's center.
+pub data Study { pressing: Pressing, scene: Scene, labels: List<Subject> }
 
 pub fn model(rally: Rally, dogs: [Dog], scale: F64 = 1.0) -> Study {
   angles = seats(dogs.size, rally)
   pressing = clay.press_rally(rally, angles)
-  var scene = Scene { solids: lumps_in_the_round(pressing, dogs, scale) }, labels = List<Label>()
+  var scene = Scene { solids: lumps_in_the_round(pressing, dogs, scale) }, labels = List<Subject>()
   scene.solids.push(pressing.ring.solid())
   scene.solids.append(pressing.ring.crumbs())
   figures = gathered(pressing.ring, angles, rally.sneezers)
   for i, dog in dogs {
     turns = List.filled_by(rally.sneezers.size, n => n).filter(n => rally.sneezers[n] == i)
     posed = figures[i]
-    scene.solids.append(posed.solids(dog))
+    solids = posed.solids(dog)
     if not turns.is_empty() { scene.ribbons.push(sneeze(posed, pressing, angles[i])) }
     sneezes = turns.map(n => "{n + 1}").join(",")
-    labels.push(Label { name: dog.name, sneezes, at: eye.flatten(posed.middle) })
+    labels.push(Subject(dog.name, sneezes, eye.flatten(posed.middle), solids))
+    scene.solids.append(solids)
   }
 
   Study { pressing, scene, labels }

@@ -61,7 +61,7 @@ test "the latest lump comes from its sneezer's nose, and only the dogs that snee
     expect (face.z > 9.0) == has_sneezed
     expect has_sneezed
       == study.scene.ribbons.any(spray => (eye.flatten(spray.threads[0][0] - face)).length() < 9.0)
-    expect study.labels.find_min_by(label => (label.at - eye.flatten(face)).length()) == i
+    expect study.labels.find_min_by(label => (label.middle - eye.flatten(face)).length()) == i
   }
 }
 
