@@ -29,6 +29,7 @@ The SVG has only unfilled strokes, in four numbered layers from light to dark: o
 At full size, a day of three rallies fills A2 (594 × 420 mm), and one of four is 760 × 420 mm.
 - `--paper` takes A4, A3, A2, A1 or letter, which are all wider than they're high, or `WIDTHxHEIGHT` in millimeters, each from 100 to 1200. The page is centered inside a 10 mm border, at the largest whole percent that fits, up to 150. Under 50 it's refused. The pens stay the same, so a smaller drawing has fewer lines, and no lettering is under 1.5 mm tall.
 - `--sheets COLUMNSxROWS`, each from 1 to 4, spreads the page over several sheets of that paper. With `--out day.svg`, row 1, column 2 is saved as day-r1c2.svg. Cut along the inner side of each sheet's four trim lines, and join the sheets edge to edge.
+- **Sheets left by an earlier, larger grid stay.** After `--sheets 3x2` and then `--sheets 2x2` with the same `--out`, column 3 still has the earlier drawing. So remove the old sheets first, or use another name, before you plot day-*.svg.
 - `--plan` prints the day's story, the paper and the percent, and draws nothing.
 
 ## What's checked
