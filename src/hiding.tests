@@ -235,6 +235,14 @@ test "a real trail is unbroken until it frays, except under something that's dra
 type Percent = Int where 50 <= it <= 150
 type Tenths = Int where -120 <= it <= 120
 
+fn ink_of_trails(all: [Trail], scale: F64) -> Ink {
+  // A scene has to have some clay.
+  var scene = Scene { solids: [Ring.whole(28.0).split().crumbs()[0]] }
+  scene.shift(xy(100, 100))
+  scene.ribbons = ribbons.weave(all, scale)
+  Ink(drawn(scene, scale))
+}
+
 // The lower trail stays narrow, where it's easiest to lose. The upper one spreads and frays beside
 // it, or across it.
 test "a trail is unbroken beside another, however that spreads or frays" (
@@ -251,14 +259,39 @@ test "a trail is unbroken beside another, however that spreads or frays" (
     Trail { sneezer: 1, path: upper, inside_length: 20.0 },
   ]
 
-  // A scene has to have some clay.
-  crumb = Ring.whole(28.0).split().crumbs()[0]
-  var scene = Scene { solids: [crumb] }
-  scene.shift(xy(100, 100))
-  scene.ribbons = ribbons.weave(both, scale)
-  ink = Ink(drawn(scene, scale))
+  ink = ink_of_trails(both, scale)
   expect breaks(both[0], ink, Sight([]), scale) == []
   expect ink.crossings(:sanguine) == []
+}
+
+// Three bands overlap here, and the top one hides an edge of the middle one.
+test "a real trail isn't broken by a thread that's hidden itself" {
+  (day, scale, center) = (votes.invent_day(69), 0.58, xy(515, 122))
+  var rng = random.stream(69, 1)
+  pressing = study.model(day.rallies[2], day.pack.dogs).pressing
+  paths = trails.unwind(pressing, center, Field { left: 24.0, top: 222.0, bottom: 388.0 }, edit rng)
+  ink = ink_of_trails(paths, scale)
+  expect paths.flat_map(trail => breaks(trail, ink, Sight([]), scale)) == []
+}
+
+type Nudge = Int where 0 <= it <= 12
+
+// Each is a few tenths of a unit beside the one before, as when they come out of a crease together.
+test "a trail in a bundle isn't hidden by one that's hidden itself" (
+  percent: Percent,
+  nudges: [Nudge; 8],
+) {
+  set_time_limit(120s)
+  var bundle = List<Trail>(), y = 100.0
+  for nudge in nudges {
+    y += fraction(nudge, 10)
+    path = geometry.resampled([xy(20, y), xy(280, y)], trails.step)
+    bundle.push(Trail { sneezer: 0, path, inside_length: 100.0 })
+  }
+
+  scale = fraction(percent, 100)
+  ink = ink_of_trails(bundle, scale)
+  expect bundle.flat_map(trail => breaks(trail, ink, Sight([]), scale)) == []
 }
 
 // One dog runs at (300, 100), and another's trail goes past it along a level line.
