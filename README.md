@@ -74,7 +74,7 @@ The proofs stop at counts, marks, the percent and the names of dogs and files. T
 - That trails and paw prints keep clear of other runners, on four hunts and on generated courses.
 - Hidden lines, against exact rays, on two real studies and a running dog. They're found on a grid, so a stroke can overshoot an edge by about 0.2 mm at full size, or run 0.4 mm deep where two surfaces meet.
 - What should show, against exact rays: the clay's outlines on two hunts, and each trail's middle thread on three, until it frays.
-- That a trail is unbroken until it frays: on six hunts from 50% to 150%, and beside a generated neighbor, its path is never over 0.75 mm from red ink unless clay is there.
+- That a trail is unbroken until it frays: on seven hunts from 50% to 150%, and among generated neighbors, its path is never over 0.75 mm from red ink unless clay is there.
 - That red strokes don't cross, on the open ground of five hunts and in generated turns.
 - On chosen examples: the gap in the coil as it's drawn, the rings' sizes, a lump coming from its dog's nose and covering its outline, who's awake, the kinds of whorl differing, the trails' paths, and a seed repeating its drawing.
 

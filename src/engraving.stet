@@ -31,8 +31,10 @@ pub fn Solid.outlines(self) -> List<List<Spot>> {
 }
 
 // Loose lines in the sanguine pen. The backing isn't drawn and casts no shadow. Wherever no clay is
-// in front of it, it hides the clay, the table and the scene's earlier ribbons.
-pub data Ribbon { threads: List<List<Point3>>, backing: Mesh? = none }
+// in front of it, it hides the clay, the table and the scene's earlier ribbons. If it's made of
+// strips, `backed` has the place on a thread that each of its spots is beside, and a strip hides no
+// ribbon where its own thread is hidden.
+pub data Ribbon { threads: List<List<Point3>>, backing: Mesh? = none, backed: List<Point3> = [] }
 
 pub data Scene { solids: List<Solid> = [], ribbons: List<Ribbon> = [] }
 
@@ -48,6 +50,7 @@ pub fn Scene.shift(edit self, by: Point) {
   for edit solid in @solids { solid.mesh.shift(by) }
   for edit ribbon in @ribbons {
     if edit ribbon.backing is some(backing) { backing.shift(by) }
+    for edit at in ribbon.backed { at += raised(by, 0) }
     for edit thread in ribbon.threads {
       for edit at in thread { at += raised(by, 0) }
     }
@@ -176,7 +179,10 @@ fn draw_threads(edit sheet: Sheet, ribbons: [Ribbon], clay: DepthMap) {
       trace_line(edit sheet, :sanguine, line, spot => is_exposed(spot, seen))
     }
 
-    if ribbon.backing is some(backing) { seen.cover(backing) }
+    backing = ribbon.backing else continue
+    shown = ribbon.backed.map(at => is_exposed(Spot { at, normal: xyz(0, 0, 1) }, seen))
+    triangles = backing.triangles.filter(corners => shown.is_empty() or corners.any(i => shown[i]))
+    seen.cover(Mesh { spots: backing.spots, triangles })
   }
 }
 

@@ -38,6 +38,9 @@ pub fn weave(all: [Trail], scale: F64 = 1.0) -> List<Ribbon> {
     Ribbon {
       threads: uppermost(band, threads),
       backing: strips(band, threads, (at, section) => at_height(at, band[section].height)),
+      backed: threads.flat_map(thread => {
+        thread.flat_map(stitch => List.filled(2, at_height(stitch.at, band[stitch.section].height)))
+      }),
     }
   })
 }
@@ -69,14 +72,14 @@ fn threads_of(band: [Section]) -> List<List<Stitch>> {
     }
   }
 
-  threads
+  threads.filter(thread => thread.size > 1)
 }
 
-// A strip runs on a little past the ends of its thread, or another could slip across the tip.
-// `lift` raises a point of one of the sections off the sheet.
+// Each stitch gets two spots, in order. A strip runs on a little past the ends of its thread, or
+// another could slip across the tip. `lift` raises a point of one of the sections off the sheet.
 fn strips(band: [Section], threads: [List<Stitch>], lift: fn(Point, Size) -> Point3) -> Mesh {
   var all = Mesh { spots: [], triangles: [] }
-  for thread in threads.filter(thread => thread.size > 1) {
+  for thread in threads {
     var edges = List<Point3>()
     for i, stitch in thread {
       inward = if i == 0 { 1 } else if i == thread.size - 1 { i - 1 } else { i }
