@@ -1,6 +1,7 @@
+import ./clay
 import ./mesh { Mesh }
 import ./naming { Bearer }
-import ./pack { Leaders }
+import ./pack { Dog, Leaders }
 import ./reading { Ink, find_words }
 import ./study
 import ./votes { Rally }
@@ -83,20 +84,13 @@ type Minute = Int where 330 <= it <= 1140
 type Letters = Int where 2 <= it <= 8
 type Percent = Int where 50 <= it <= 150
 
-// Two small rings with eight dogs each, as far apart as on a page, are as crowded as one gets.
-test "at any scale and with any names, every label is plainly its own dog's" (
-  rallies: [(Minute, [Size; 3]); 2],
-  letters: [Letters; 2],
-  percent: Percent,
-) {
-  set_time_limit(300s)
-  leaders = Leaders.read("{"Snowball"[..letters[0]]},{"McTavish"[..letters[1]]}")
-  (dogs, scale) = (votes.invent_day(6).with_leaders(leaders).pack.dogs, F64(percent) / 100.0)
-  var scene = Scene {}, wanted = List<Subject>(), bearers = List<Bearer>()
-  for i, (minute, sneezers) in rallies {
-    var rally = Rally(minute, 0, :leader)
-    for dog in sneezers { rally.sneeze(dog % 8) }
-    (model, center) = (study.model(rally, dogs, scale), xy(114.0 + 179.8 * F64(i), 122))
+// Labels these rallies, which are as far apart as on a page, and expects every label to be plain.
+fn labeled(rallies: [Rally], dogs: [Dog], scale: F64) -> List<Label> {
+  var scene = Scene {}, wanted = List<Subject>(), bearers = List<Bearer>(), right = 24.0
+  for rally in rallies {
+    reach = clay.ring_radius(rally.needed()) + 61.8
+    (model, center) = (study.model(rally, dogs, scale), xy(right + reach, 122))
+    right += 2.0 * reach
     var placed = copy model.scene
     placed.shift(engraving.on_table(center))
     scene.add(placed)
@@ -104,7 +98,34 @@ test "at any scale and with any names, every label is plainly its own dog's" (
     bearers.append(naming.bearers(rally, dogs, model.scene, center))
   }
 
-  var sheet = Sheet(408.0, scale)
-  for label in place(wanted, scene, sheet) { label.write(edit sheet) }
+  var sheet = Sheet(right + 24.0, scale)
+  all = place(wanted, scene, sheet)
+  for label in all { label.write(edit sheet) }
   expect naming.unnamed(sheet, bearers) == []
+  all
+}
+
+// Two small rings with eight dogs each are as crowded as a page gets.
+test "at any scale and with any names, every label is plainly its own dog's" (
+  votes_at: [(Minute, [Size; 3]); 2],
+  letters: [Letters; 2],
+  percent: Percent,
+) {
+  set_time_limit(300s)
+  rallies = votes_at.map(((minute, sneezers)) => {
+    var rally = Rally(minute, 0, :leader)
+    for dog in sneezers { rally.sneeze(dog % 8) }
+    rally
+  })
+
+  leaders = Leaders.read("{"Snowball"[..letters[0]]},{"McTavish"[..letters[1]]}")
+  _ = labeled(rallies, votes.invent_day(6).with_leaders(leaders).pack.dogs, F64(percent) / 100.0)
+}
+
+// On day 87, there's just one space beside the second leader that its name fits in, at the small
+// ring, and a label that comes earlier would take it.
+test "a label that has only one space gets it, and needs no pointer" {
+  set_time_limit(120s)
+  day = votes.invent_day(87).with_leaders(Leaders.read("Snowball,McTavish"))
+  expect labeled(day.rallies[..2], day.pack.dogs, 0.5).all(label => label.pointer is none)
 }
