@@ -70,7 +70,7 @@ The proofs stop at counts, marks, the percent and the names of dogs and files. T
 - The sheets. Generated strokes, trimmed and joined, are what one sheet gets, with each cut rounded to 0.01 mm, and stay out of the borders at the seams. Centering, the borders' marks and the files' names are tested on examples.
 - That hatching, shadows, whorls and threads keep their spacing on paper, at a few scales, and that the kinds of whorl differ at every one.
 - That a whorl has no bald patch. The ridges of every kind end only at its rim, its core and its two forks: in the key at every percent, and on one squashed lump at every fifth.
-- That the pen travels at most half as far as it draws, on five days at full size, and on one at 50% and 150%. It's about 0.22 at full size, and 0.36 at 50%.
+- That the pen travels at most half as far as it draws, on five days at full size, and on one at 50% and 150%. It's about 0.21 at full size, and 0.34 at 50%.
 - That trails and paw prints keep clear of other runners, on four hunts and on generated courses.
 - Hidden lines, against exact rays, on two real studies and a running dog. They're found on a grid, so a stroke can overshoot an edge by about 0.2 mm at full size, or run 0.4 mm deep where two surfaces meet.
 - What should show, against exact rays: the clay's outlines on two hunts, and each trail's middle thread on three, until it frays.
