@@ -65,7 +65,7 @@ The proofs stop at counts, marks, the percent and the names of dogs and files. T
 **Only tested:**
 - The words. On generated days, the times, proposers, ranks, voters and counts are read back from the captions' text and the description. Every stroke reaches its pen's layer of the SVG.
 - The page, on two whole days at full size, and again at 50% or 150%, and on one at 50% with two names of 8 letters, whose lumps have to be the same as without them. The words of the captions, labels and key are read from the strokes, at least 1.5 mm tall and with nothing touching them. Each study is under its own caption, each lump shows its sneezer's whorl, the key has each whorl over its dog's name, and the hunt has every trail and just the dogs that sneezed, each beside its name.
-- That rule for labels again, read from the strokes and all of the dogs' clay, on seven crowded pages and on generated pairs of small rings, at any scale and with names of any length. That a line is only drawn where there's no room is tested on examples.
+- That each label is twice as far from other dogs as from its own, or has its line, as read from the strokes and all of the dogs' clay, on seven crowded pages and on generated pairs of small rings, at any scale and with names of any length. That a line is only drawn where there's no room is tested on examples.
 - That no dog hides any of another's eyes, snout or nose, against exact rays, on two days and on generated rallies. That ducking is always enough is tried at every minute, whoever is awake, for eight dogs at a small ring.
 - The sheets. Generated strokes, trimmed and joined, are what one sheet gets, with each cut rounded to 0.01 mm, and stay out of the borders at the seams. Centering, the borders' marks and the files' names are tested on examples.
 - That hatching, shadows, whorls and threads keep their spacing on paper, at a few scales, and that the kinds of whorl differ at every one.
