@@ -17,7 +17,11 @@ test "a refusal names its option, and writes nothing" with scenarios {
     ("--sheets 1x1", "--paper"),
     ("--sheets 2x1 --plan", "--paper"),
     ("--seed 6 --paper 209x297 --sheets 2x1 --plan", "too small"),
+    ("--seed 5 --paper 1200x229 --plan", "--paper is too small: day 5 would only fit at 49%"),
+    ("--seed 5 --paper 1201x297 --plan", "--paper"),
     ("--paper A3 --sheets 5x1 --out day.svg", "--sheets"),
+    ("--seed 5 --paper A3 --sheets 5x1 --out day.svg", "--sheets"),
+    ("--seed 1.5 --plan", "--seed"),
     ("--seed 5 --leaders Bella,Max,Rex --plan", "--leaders"),
     ("--seed 5 --leaders Bella, --plan", "--leaders"),
     ("--seed 5 --leaders Butterfly --out day.svg", "--leaders"),
@@ -52,6 +56,21 @@ const day_5 = """
   13:24 Tansy proposes. Tansy, Ochre, Ash, Pula, Slip, Nettle, Ochre, Tansy, Slip, Nettle, Pula. 11 of 11 sneezes: the hunt begins.
   """
 
+const day_7 = """
+  Day 7
+  05:50 Ash proposes. Ash, Wick, Tansy, Umber, Cinder, Nettle. 6 of 11 sneezes: the pack dozes on.
+  08:42 Umber proposes. Umber, Nettle, Ash, Husk, Wick, Gourd. 6 of 11 sneezes: the pack dozes on.
+  12:12 Tansy, a leader, proposes. Tansy, Gourd, Nettle, Wick, Cinder. 5 of 5 sneezes: the hunt begins.
+  """
+
+const day_minus_3 = """
+  Day -3
+  05:38 Gourd, a leader, proposes. Gourd, Ibis. 2 of 5 sneezes: the pack dozes on.
+  08:50 Tansy proposes. Tansy, Nettle, Fig, Quill, Slip, Gourd. 6 of 11 sneezes: the pack dozes on.
+  11:15 Fig proposes. Fig, Nettle, Quill, Ibis, Tansy. 5 of 11 sneezes: the pack dozes on.
+  13:48 Quill, a leader, proposes. Quill, Ibis, Slip, Fig, Tansy. 5 of 5 sneezes: the hunt begins.
+  """
+
 const day_10 = """
   Day 10
   07:29 Tansy proposes. Tansy, Umber, Loam, Burr, Ibis. 5 of 11 sneezes: the pack dozes on.
@@ -67,6 +86,9 @@ test "a plan tells the day and its scale, and saves nothing" with scenarios {
     ("--seed 10 --paper letter --sheets 4x4 --plan", day_10, "279x216 mm, 4x4 sheets, 150%"),
     ("--seed 5 --plan --out day.svg", day_5, "594x420 mm, 1x1 sheets, 100%"),
     ("--seed 5 --seed 6 --paper A1 --paper A3 --plan", day_6, "420x297 mm, 1x1 sheets, 52%"),
+    ("-s 7 -o day.svg --paper A2 --plan", day_7, "594x420 mm, 1x1 sheets, 95%"),
+    ("--seed -3 --paper A1 --plan", day_minus_3, "841x594 mm, 1x1 sheets, 108%"),
+    ("--seed 5 --paper A4 --sheets 2x2 --plan", day_5, "297x210 mm, 2x2 sheets, 90%"),
   )
 
   with_tool(() => {
@@ -102,6 +124,17 @@ test "a plan spells the leaders' names as they were typed" with scenarios {
       "--seed 5 --leaders TANSY --plan",
       day_5.replace("Nettle", "TANSY").replace("Tansy", "Nettle"),
       "594x420 mm, 1x1 sheets, 100%",
+    ),
+    (
+      "--seed=5 --leaders=TANSY --paper=1200X230 --plan",
+      day_5.replace("Nettle", "TANSY").replace("Tansy", "Nettle"),
+      "1200x230 mm, 1x1 sheets, 50%",
+    ),
+    // The leaders swap names.
+    (
+      "--seed 6 --leaders Umber,Vlei --plan",
+      day_6.replace("Umber", "?").replace("Vlei", "Umber").replace("?", "Vlei"),
+      "760x420 mm, 1x1 sheets, 100%",
     ),
   )
 
