@@ -91,4 +91,4 @@ package.stet lets the program edit any file, because a limit can't name the shee
 The claims go by names, and trust Stet's library with the saving itself. That goes through a temporary file, so that a drawing is saved whole or not at all, and follows a link that's already at the name.
 
 ## The code
-`votes` and `pack` invent the day. `clay` squeezes `outline`s in a `ring`, `inspection` checks them, and `pillow` raises them into lumps with `whorls`. `figure` poses dogs for `sculpture` to join up, and `study` puts a rally together. `trails`, `creases`, `ribbons` and `hunt` make the chase. `page` arranges it all with `labels` and `lettering`, `engraving` turns `mesh`es into strokes with the help of `depth`, `paper` works out the scale, `tiles` cuts the drawing into sheets, and `plot` writes each one's SVG in the order that `travel` finds. The tests judge a drawing with `sight.tests`, which follows exact rays, `reading.tests`, which finds words and lines among the strokes, and `naming.tests`, which works out whose each label is.
+`votes` and `pack` invent the day. `clay` squeezes `outline`s in a `ring`, `inspection` checks them, and `pillow` raises them into lumps with `whorls`. `figure` poses dogs for `sculpture` to join up, and `study` puts a rally together. `trails`, `creases`, `ribbons` and `hunt` make the chase. `page` arranges it all with `labels` and `lettering`, `engraving` turns `mesh`es into strokes with the help of `depth`, `paper` works out the scale, `sheets` cuts the drawing into sheets, and `plot` writes each one's SVG in the order that `travel` finds. The tests judge a drawing with `sight.tests`, which follows exact rays, `reading.tests`, which finds words and lines among the strokes, and `naming.tests`, which works out whose each label is.

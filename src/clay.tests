@@ -2,7 +2,7 @@ import math { tau }
 import ./engraving { Scene }
 import ./geometry { fraction, xy }
 import ./pack { Rank }
-import ./plot { Sheet }
+import ./plot { Page }
 import ./sight
 import ./study
 
@@ -91,10 +91,10 @@ test "the ring holds until the last needed sneeze" {
 // Draws a coil by itself, and returns the bearings from its middle, in degrees, that have no
 // outline. 90 is toward the viewer.
 fn bare_bearings(coil: Ring) -> List<Int> {
-  var sheet = Sheet(200.0), scene = Scene { solids: [coil.solid()] }
+  var page = Page(200.0), scene = Scene { solids: [coil.solid()] }
   scene.shift(engraving.on_table(xy(100, 100)))
-  engraving.draw(edit sheet, scene)
-  inked = Set.of(sight.ink_of(sheet, :black).map(at => {
+  engraving.draw(edit page, scene)
+  inked = Set.of(sight.ink_of(page, :black).map(at => {
     geometry.angle_of(at - xy(100, 100)).to_degrees().round().to_int_clamped().floor_mod(360)
   }))
 

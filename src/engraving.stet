@@ -3,7 +3,7 @@ import math { pi, tau }
 import ./depth { DepthMap, View }
 import ./geometry { Point, Point3, fraction, noise, raised, xy, xyz }
 import ./mesh { Mesh, Spot, Swirl }
-import ./plot { Pen, Sheet }
+import ./plot { Page, Pen }
 
 // A family of lines along the contours of `values`, inked where the darkness is at least `from`.
 // `offset` moves them by a share of their spacing, as to fall between another family's.
@@ -38,7 +38,7 @@ pub data Ribbon { threads: List<List<Point3>>, backing: Mesh? = none, backed: Li
 
 pub data Scene { solids: List<Solid> = [], ribbons: List<Ribbon> = [] }
 
-// A box on the sheet that no shadow is drawn in. `extent` is half of its size.
+// A box on the page that no shadow is drawn in. `extent` is half of its size.
 pub data Clearing { middle: Point, extent: Point }
 
 pub fn Scene.add(edit self, take other: Scene) {
@@ -60,10 +60,10 @@ pub fn Scene.shift(edit self, by: Point) {
 const elevation = 0.31 * pi
 pub const eye = View.from(pi / 2.0, elevation)
 
-// Returns the place on the table that's seen at a point of the sheet.
+// Returns the place on the table that's seen at a point of the page.
 pub fn on_table(point: Point) -> Point { xy(point.x, point.y / elevation.sin()) }
 
-// Returns the place at this height that's seen at a point of the sheet.
+// Returns the place at this height that's seen at a point of the page.
 pub fn at_height(point: Point, z: F64) -> Point3 {
   raised(on_table(point + xy(0, z * elevation.cos())), z)
 }
@@ -147,36 +147,36 @@ fn light_on(spot: Spot, lights: [DepthMap]) -> F64 {
   total / F64(lights.size)
 }
 
-pub fn draw(edit sheet: Sheet, scene: Scene, clearings: [Clearing] = []) {
+pub fn draw(edit page: Page, scene: Scene, clearings: [Clearing] = []) {
   backings = scene.ribbons.filter_map(ribbon => ribbon.backing)
   var stage = Stage(scene.solids, backings)
-  draw_threads(edit sheet, scene.ribbons, stage.seen)
+  draw_threads(edit page, scene.ribbons, stage.seen)
 
   for backing in backings { stage.seen.add(backing) }
   for solid in scene.solids {
     if not stage.shows_mark(solid) { panic("the middle of every whorl is at least half in view") }
     for line in solid.outlines() {
-      trace_line(edit sheet, :black, line, spot => stage.is_visible(spot))
+      trace_line(edit page, :black, line, spot => stage.is_visible(spot))
     }
 
     for hatching in solid.hatchings {
-      for line in hatching.lines(solid.mesh, sheet.scale) {
-        stage.shade(edit sheet, hatching.pen, line, hatching.from)
+      for line in hatching.lines(solid.mesh, page.scale) {
+        stage.shade(edit page, hatching.pen, line, hatching.from)
       }
     }
   }
 
-  stage.draw_shadows(edit sheet, clearings)
+  stage.draw_shadows(edit page, clearings)
 }
 
 // Ribbons hide each other by their order, and not their depth. That takes a map of their own, since
 // it would also hide the outline of any clay that a ribbon passes behind.
-fn draw_threads(edit sheet: Sheet, ribbons: [Ribbon], clay: DepthMap) {
+fn draw_threads(edit page: Page, ribbons: [Ribbon], clay: DepthMap) {
   var seen = copy clay
   for ribbon in reverse ribbons {
     for thread in ribbon.threads {
       line = thread.map(at => Spot { at, normal: xyz(0, 0, 1) })
-      trace_line(edit sheet, :sanguine, line, spot => is_exposed(spot, seen))
+      trace_line(edit page, :sanguine, line, spot => is_exposed(spot, seen))
     }
 
     backing = ribbon.backing else continue
@@ -187,17 +187,17 @@ fn draw_threads(edit sheet: Sheet, ribbons: [Ribbon], clay: DepthMap) {
 }
 
 // Each line starts at a slightly different darkness, so that a tone has a feathered edge.
-fn Stage.shade(self, edit sheet: Sheet, pen: Pen, line: [Spot], from: F64) {
+fn Stage.shade(self, edit page: Page, pen: Pen, line: [Spot], from: F64) {
   threshold = from + 0.07 * noise(line[0].at.xy(), 0.037)
-  trace_line(edit sheet, pen, line, spot => @is_visible(spot) and @darkness(spot) >= threshold)
+  trace_line(edit page, pen, line, spot => @is_visible(spot) and @darkness(spot) >= threshold)
 }
 
 // Rules level lines across the table, which are inked only in shadow.
-fn Stage.draw_shadows(self, edit sheet: Sheet, clearings: [Clearing]) {
+fn Stage.draw_shadows(self, edit page: Page, clearings: [Clearing]) {
   thresholds = [0.16, 0.42, 0.27, 0.55]
   start = @low.xy() - xy(shadow_reach, shadow_reach)
   size = (@high - @low).xy() + xy(shadow_reach, shadow_reach) * 2.0
-  spacing = 0.52 / sheet.scale
+  spacing = 0.52 / page.scale
   for row in 0..(size.y / spacing).to_int_clamped() {
     y = start.y + spacing * F64(row)
     crossed = clearings.filter(box => (y * elevation.sin() - box.middle.y).abs() < box.extent.y)
@@ -212,12 +212,12 @@ fn Stage.draw_shadows(self, edit sheet: Sheet, clearings: [Clearing]) {
       Spot { at: raised(at + xy(0, 0.3 * noise(at, 9.0)), 0), normal: xyz(0, 0, 1), pigment }
     })
 
-    @shade(edit sheet, :slate, line, thresholds[row % 4])
+    @shade(edit page, :slate, line, thresholds[row % 4])
   }
 }
 
 // Draws the stretches of a line that pass a test.
-fn trace_line(edit sheet: Sheet, pen: Pen, line: [Spot], is_inked: fn(Spot) -> Bool) {
+fn trace_line(edit page: Page, pen: Pen, line: [Spot], is_inked: fn(Spot) -> Bool) {
   var stroke = List<Point>()
   for i, spot in line {
     if is_inked(spot) {
@@ -225,11 +225,11 @@ fn trace_line(edit sheet: Sheet, pen: Pen, line: [Spot], is_inked: fn(Spot) -> B
       stroke.push(eye.flatten(spot.at))
     } else if not stroke.is_empty() {
       stroke.push(last_inked(line[i - 1], spot, is_inked))
-      lift_pen(edit sheet, pen, edit stroke)
+      lift_pen(edit page, pen, edit stroke)
     }
   }
 
-  lift_pen(edit sheet, pen, edit stroke)
+  lift_pen(edit page, pen, edit stroke)
 }
 
 // Finds where the ink stops between two spots, by halving.
@@ -242,7 +242,7 @@ fn last_inked(inked: Spot, bare: Spot, is_inked: fn(Spot) -> Bool) -> Point {
   eye.flatten(inked.at.mix(bare.at, share))
 }
 
-fn lift_pen(edit sheet: Sheet, pen: Pen, edit stroke: List<Point>) {
-  if geometry.length_of(stroke) >= shortest_stroke / sheet.scale { sheet.draw(pen, stroke) }
+fn lift_pen(edit page: Page, pen: Pen, edit stroke: List<Point>) {
+  if geometry.length_of(stroke) >= shortest_stroke / page.scale { page.draw(pen, stroke) }
   stroke.clear()
 }

@@ -11,16 +11,16 @@ fn ball(center: Point3, pen: Pen, from: F64 = -9.0) -> Solid {
   Solid { mesh: Mesh.wrapped(points, 80), hatchings: [hatching] }
 }
 
-fn drawn(solids: [Solid], scale: F64 = 1.0) -> Sheet {
-  var sheet = Sheet(200.0, scale)
-  draw(edit sheet, Scene { solids })
-  sheet
+fn drawn(solids: [Solid], scale: F64 = 1.0) -> Page {
+  var page = Page(200.0, scale)
+  draw(edit page, Scene { solids })
+  page
 }
 
-// The length that a pen draws in part of the sheet.
-fn ink(sheet: Sheet, pen: Pen, is_counted: fn(Point) -> Bool) -> F64 {
+// The length that a pen draws in part of the page.
+fn ink(page: Page, pen: Pen, is_counted: fn(Point) -> Bool) -> F64 {
   var length = 0.0
-  for stroke in sheet.strokes.filter(stroke => stroke.pen == pen) {
+  for stroke in page.strokes.filter(stroke => stroke.pen == pen) {
     for i in 1..stroke.points.size {
       (start, end) = (stroke.points[i - 1], stroke.points[i])
       if is_counted(start.mix(end, 0.5)) { length += (end - start).length() }
@@ -39,11 +39,11 @@ test "a ball's outline is one whole circle" {
 
 test "no stroke of a far ball, or of the table, shows through a near one" {
   (near, far) = (xyz(80, 80, 30), xyz(88, 64, 10))
-  sheet = drawn([ball(near, :ochre), ball(far, :sanguine)])
+  page = drawn([ball(near, :ochre), ball(far, :sanguine)])
   middle = eye.flatten(near)
   expect (eye.flatten(far) - middle).length() < ball_radius
-  expect ink(sheet, :sanguine, _ => true) > 100.0
-  for stroke in sheet.strokes.filter(stroke => stroke.pen != :ochre) {
+  expect ink(page, :sanguine, _ => true) > 100.0
+  for stroke in page.strokes.filter(stroke => stroke.pen != :ochre) {
     for i in 1..stroke.points.size {
       expect geometry.distance_to_segment(middle, stroke.points[i - 1], stroke.points[i]) > 9.8
     }
@@ -51,16 +51,16 @@ test "no stroke of a far ball, or of the table, shows through a near one" {
 }
 
 test "a ball's own far side is hidden" {
-  sheet = drawn([ball(xyz(80, 80, 10), :ochre)])
+  page = drawn([ball(xyz(80, 80, 10), :ochre)])
 
   // Lines half a unit apart fill its disc once, and not twice.
-  expect 0.95 < ink(sheet, :ochre, _ => true) / (pi * ball_radius * ball_radius / 0.5) < 1.1
+  expect 0.95 < ink(page, :ochre, _ => true) / (pi * ball_radius * ball_radius / 0.5) < 1.1
 }
 
 test "shade and shadow fall away from the sun, which is on the left" {
-  sheet = drawn([ball(xyz(80, 80, 10), :ochre, from: 0.5)])
+  page = drawn([ball(xyz(80, 80, 10), :ochre, from: 0.5)])
   for pen in [Pen.ochre, Pen.slate] {
-    expect ink(sheet, pen, at => at.x > 80.0) > 3.0 * ink(sheet, pen, at => at.x < 80.0)
+    expect ink(page, pen, at => at.x > 80.0) > 3.0 * ink(page, pen, at => at.x < 80.0)
   }
 }
 

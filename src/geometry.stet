@@ -1,6 +1,6 @@
 // Points, polylines and polygons. Lengths are roughly millimeters.
 //
-// On the table, x runs to the right, y toward the viewer and z up. On the sheet, y runs down.
+// On the table, x runs to the right, y toward the viewer and z up. On the page, y runs down.
 import math { tau }
 import shading
 import vectors { Vec2, Vec3 }

@@ -9,7 +9,7 @@ import ./hunt
 import ./mesh { Spot }
 import ./outline { Outline }
 import ./pillow
-import ./plot { Sheet }
+import ./plot { Page }
 import ./reading { Ink }
 import ./ribbons
 import ./ring { Ring }
@@ -26,10 +26,10 @@ fn sight_of(scene: Scene) -> Sight {
   Sight(scene.solids.map(solid => solid.mesh) + scene.ribbons.filter_map(ribbon => ribbon.backing))
 }
 
-fn drawn(scene: Scene, scale: F64 = 1.0) -> Sheet {
-  var sheet = Sheet(640.0, scale)
-  engraving.draw(edit sheet, scene)
-  sheet
+fn drawn(scene: Scene, scale: F64 = 1.0) -> Page {
+  var page = Page(640.0, scale)
+  engraving.draw(edit page, scene)
+  page
 }
 
 fn is_covered(view: Sight, place: Point3) -> Bool {
@@ -38,7 +38,7 @@ fn is_covered(view: Sight, place: Point3) -> Bool {
   })
 }
 
-// Hatches every solid all over with upright lines, which take turns across the sheet. So a line's
+// Hatches every solid all over with upright lines, which take turns across the page. So a line's
 // place tells whose it is.
 fn rule_solids(edit scene: Scene) {
   count = scene.solids.size
@@ -49,9 +49,9 @@ fn rule_solids(edit scene: Scene) {
 }
 
 // Around the study, each ruled line is inked once where its solid is in front, and nowhere else.
-fn expect_ruled_in_front(sheet: Sheet, view: Sight, solid_count: Size) {
-  var lines = List.filled(sheet.width.to_int_clamped() * solid_count, List<(F64, F64)>())
-  for stroke in sheet.strokes.filter(stroke => stroke.pen == :ochre) {
+fn expect_ruled_in_front(page: Page, view: Sight, solid_count: Size) {
+  var lines = List.filled(page.width.to_int_clamped() * solid_count, List<(F64, F64)>())
+  for stroke in page.strokes.filter(stroke => stroke.pen == :ochre) {
     for i in 1..stroke.points.size {
       (start, end) = (stroke.points[i - 1], stroke.points[i])
       line = (start.x * F64(solid_count)).round().to_int_clamped()
@@ -124,11 +124,11 @@ test "a real study's dogs, ring, lumps and trails hide each other and the table"
   set_time_limit(120s)
   var scene = real_study(6, each(0, 3)).0
   rule_solids(edit scene)
-  (sheet, view) = (drawn(scene), sight_of(scene))
-  expect_ruled_in_front(sheet, view, scene.solids.size)
+  (page, view) = (drawn(scene), sight_of(scene))
+  expect_ruled_in_front(page, view, scene.solids.size)
 
   // With the solids ruled in ochre, only outlines are black and only the table is slate.
-  (outlines, shadows) = (ink_of(sheet, :black), ink_of(sheet, :slate))
+  (outlines, shadows) = (ink_of(page, :black), ink_of(page, :slate))
   expect outlines.size > 5000 and shadows.size > 5000
   expect outlines.filter(at => is_face_on(view, at)) == []
   expect shadows.filter(at => is_covered(view, engraving.at_height(at, 0))) == []
@@ -343,12 +343,12 @@ test "a trail hides the shadow that it passes over" {
 }
 
 test "a trail's lines don't run through the paw prints that are stamped on it" {
-  sheet = drawn(overtaking(101.0))
+  page = drawn(overtaking(101.0))
 
   // A pad is a coil, drawn from its middle, and these trails are straight.
   (pads, lines) = (
-    sheet.strokes.filter(stroke => stroke.pen == :sanguine and stroke.points.size > 12),
-    sheet.strokes.filter(stroke => stroke.pen == :sanguine and stroke.points.size <= 12),
+    page.strokes.filter(stroke => stroke.pen == :sanguine and stroke.points.size > 12),
+    page.strokes.filter(stroke => stroke.pen == :sanguine and stroke.points.size <= 12),
   )
 
   middles = pads.map(pad => pad.points[0]).filter(at => 315.0 < at.x < 371.0)

@@ -3,9 +3,9 @@ import ./engraving { Scene, Solid, eye }
 import ./geometry { Point, xy }
 import ./lettering
 import ./paper
-import ./plot { Pen, Sheet }
+import ./plot { Page, Pen }
 
-// A dog that needs a label. Its middle and the points along its outline are on the sheet.
+// A dog that needs a label. Its middle and the points along its outline are on the page.
 pub data Subject { name: Text, sneezes: Text, middle: Point, outline: List<Point> }
 
 pub fn Subject.new(name: Str, sneezes: Str, middle: Point, solids: [Solid]) -> Subject {
@@ -30,7 +30,7 @@ const search_radius = 45
 // At full size, this much of each side of the page is the paper's border.
 const side_border = F64(paper.border) / plot.millimeters_per_unit
 
-// The spacing grows along with the name, where a small sheet makes that taller.
+// The spacing grows along with the name, where a small scale makes that taller.
 data Sizes { name: F64, numbers: F64, line_gap: F64, padding: F64 }
 
 fn Sizes.new(scale: F64) -> Sizes {
@@ -65,23 +65,23 @@ fn Label.rows(self, scale: F64) -> List<Area> {
   rows
 }
 
-pub fn Label.write(self, edit sheet: Sheet) {
-  for i, row in @rows(sheet.scale) {
+pub fn Label.write(self, edit page: Page) {
+  for i, row in @rows(page.scale) {
     (pen, words) = if i == 0 { (Pen.black, @name) } else { (Pen.sanguine, @sneezes) }
-    lettering.write_centered(edit sheet, pen, words, row.middle, 2.0 * row.extent.y)
+    lettering.write_centered(edit page, pen, words, row.middle, 2.0 * row.extent.y)
   }
 
-  if @pointer is some(line) { sheet.draw(:black, line) }
+  if @pointer is some(line) { page.draw(:black, line) }
 }
 
-// A box on the sheet. `extent` is half of its size.
+// A box on the page. `extent` is half of its size.
 data Area { middle: Point, extent: Point }
 
 fn Area.nearest(self, to: Point) -> Point { to.max(@middle - @extent).min(@middle + @extent) }
 
 fn Area.distance(self, to: Point) -> F64 { (to - @nearest(to)).length() }
 
-// A square of the sheet, one unit wide.
+// A square of the page, one unit wide.
 type Cell = (Int, Int)
 
 fn cell_at(at: Point) -> Cell {
@@ -105,9 +105,9 @@ fn cells_along(line: [Point]) -> List<Cell> {
 }
 
 // Where no label may go: the scene's clay and trails, and the lettering and pointers so far.
-data Ground { sheet_width: F64, scale: F64, scene: Set<Cell>, written: Set<Cell> }
+data Ground { page_width: F64, scale: F64, scene: Set<Cell>, written: Set<Cell> }
 
-fn Ground.new(scene: Scene, sheet: Sheet) -> Ground {
+fn Ground.new(scene: Scene, page: Page) -> Ground {
   var taken = Set<Cell>()
   for solid in scene.solids {
     for spot in solid.mesh.spots { taken.add(cell_at(eye.flatten(spot.at))) }
@@ -119,13 +119,13 @@ fn Ground.new(scene: Scene, sheet: Sheet) -> Ground {
     }
   }
 
-  written = Set.of(sheet.strokes.flat_map(stroke => cells_along(stroke.points)))
-  Ground { sheet_width: sheet.width, scale: sheet.scale, scene: taken, written }
+  written = Set.of(page.strokes.flat_map(stroke => cells_along(stroke.points)))
+  Ground { page_width: page.width, scale: page.scale, scene: taken, written }
 }
 
 fn Ground.has_room(self, label: Label) -> Bool {
   space = Area { middle: label.at, extent: label.extent(@scale) }
-  min(label.at.x, @sheet_width - label.at.x) >= side_border + space.extent.x
+  min(label.at.x, @page_width - label.at.x) >= side_border + space.extent.x
     and space.cells().all(cell => not @scene.has(cell) and not @written.has(cell))
 }
 
@@ -148,9 +148,9 @@ fn Ground.add(edit self, label: Label) {
 }
 
 // Gives each dog a label in the nearest clear space that couldn't be taken for another dog's, or
-// else one with a pointer. They keep off the scene, and whatever is on the sheet already.
-pub fn place(dogs: [Subject], scene: Scene, sheet: Sheet) -> List<Label> {
-  var searches = dogs.map(dog => Search(dog, dogs)), ground = Ground(scene, sheet)
+// else one with a pointer. They keep off the scene, and whatever is on the page already.
+pub fn place(dogs: [Subject], scene: Scene, page: Page) -> List<Label> {
+  var searches = dogs.map(dog => Search(dog, dogs)), ground = Ground(scene, page)
   var placed = List<Label>(), favored = 0
   unlabeled = copy ground.written
   while placed.size < searches.size {
@@ -235,7 +235,7 @@ fn Search.is_plain(self, label: Label, ground: Ground) -> Bool {
   // The strokes are no nearer than their rows, which rules out most places quickly.
   if not (@is_clear(box, 2.0 * geometry.length_of(way)) and ground.is_open(way)) { return false }
 
-  var sample = Sheet(ground.sheet_width, ground.scale), gap = F64.infinity()
+  var sample = Page(ground.page_width, ground.scale), gap = F64.infinity()
   label.write(edit sample)
   for at in sample.strokes.flat_map(stroke => geometry.resampled(stroke.points, 0.3)) {
     for edge in @dog.outline { gap = min(gap, (edge - at).length()) }

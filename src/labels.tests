@@ -12,7 +12,7 @@ test "labels keep off the clay and each other, and stay near their dogs" {
   rim = disc.last_items(160).map(at => eye.flatten(at))
   wanted = Subject { name: "Marula", sneezes: "1,10", middle: xy(50, 50), outline: rim }
   scale = each(1.0, 0.5)
-  [first, second] = place([wanted, wanted], scene, Sheet(200.0, scale)) else panic("two labels")
+  [first, second] = place([wanted, wanted], scene, Page(200.0, scale)) else panic("two labels")
   for label in [first, second] {
     nearest = wanted.middle.max(label.at - label.extent(scale)).min(label.at + label.extent(scale))
     expect 11.5 < (nearest - wanted.middle).length() < 20.0
@@ -28,23 +28,23 @@ fn speck(name: Str, sneezes: Str, at: Point) -> Subject {
 }
 
 test "a label keeps off a caption, and the tail of a Q keeps off the numbers" {
-  var sheet = Sheet(200.0, each(0.5, 0.75, 1.0, 1.5))
-  lettering.write_centered(edit sheet, :sanguine, "2 of 5 sneezes", xy(80, 50), 2.6)
+  var page = Page(200.0, each(0.5, 0.75, 1.0, 1.5))
+  lettering.write_centered(edit page, :sanguine, "2 of 5 sneezes", xy(80, 50), 2.6)
   wanted = speck("Quill", "1,4,10", xy(80, 51))
-  place([wanted], Scene {}, sheet)[0].write(edit sheet)
+  place([wanted], Scene {}, page)[0].write(edit page)
   for words in ["2 of 5 sneezes", "Quill", "1,4,10"] {
-    [found] = find_words(sheet, words) else panic("written once")
-    expect Ink(sheet).leaves_clear(found.inked(sheet.scale))
+    [found] = find_words(page, words) else panic("written once")
+    expect Ink(page).leaves_clear(found.inked(page.scale))
   }
 }
 
 test "a label stays out of the paper's border, though it's bare there" {
   wanted = speck("Marula", "", xy(each(14.0, 186.0), 50))
-  placed = place([wanted], Scene {}, Sheet(200.0))[0]
+  placed = place([wanted], Scene {}, Page(200.0))[0]
   expect (placed.at.x - 100.0).abs() + placed.extent(1.0).x <= 100.0 - 10.0 * 454.0 / 420.0
 }
 
-// A dog that's a slab of clay, with these corners on the sheet.
+// A dog that's a slab of clay, with these corners on the page.
 fn slab(name: Str, low: Point, high: Point) -> (Subject, Solid) {
   (columns, rows) = cell_at((high - low) * 4.0)
   points = List.filled_by((columns + 1) * (rows + 1), i => {
@@ -69,15 +69,15 @@ test "a label has a pointer only if there's no room beside its dog" {
     slab("Marula", xy(80.0 + depth, 60), xy(110, 64)),
   ]
 
-  var sheet = Sheet(200.0, each(0.5, 1.0, 1.5))
+  var page = Page(200.0, each(0.5, 1.0, 1.5))
   dogs = slabs.map(((dog, _)) => dog)
-  for label in place(dogs, Scene { solids: slabs.map(((_, solid)) => solid) }, sheet) {
+  for label in place(dogs, Scene { solids: slabs.map(((_, solid)) => solid) }, page) {
     expect (label.pointer is not none) == (has_pointer and label.name == "Marula")
-    label.write(edit sheet)
+    label.write(edit page)
   }
 
   bearers = dogs.map(dog => Bearer { name: dog.name, sneezes: "", clay: dog.outline })
-  expect naming.unnamed(sheet, bearers) == []
+  expect naming.unnamed(page, bearers) == []
 }
 
 type Minute = Int where 330 <= it <= 1140
@@ -98,10 +98,10 @@ fn labeled(rallies: [Rally], dogs: [Dog], scale: F64) -> List<Label> {
     bearers.append(naming.bearers(rally, dogs, model.scene, center))
   }
 
-  var sheet = Sheet(right + 24.0, scale)
-  all = place(wanted, scene, sheet)
-  for label in all { label.write(edit sheet) }
-  expect naming.unnamed(sheet, bearers) == []
+  var page = Page(right + 24.0, scale)
+  all = place(wanted, scene, page)
+  for label in all { label.write(edit page) }
+  expect naming.unnamed(page, bearers) == []
   all
 }
 

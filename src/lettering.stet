@@ -1,6 +1,6 @@
 // Single-stroke capitals, since a plotter can't draw a font.
 import ./geometry { Point, xy }
-import ./plot { Pen, Sheet }
+import ./plot { Page, Pen }
 
 // A glyph is a list of strokes, and a stroke is a list of digit pairs: x from 0 to 4, and then y
 // from 0 at the top to 6 on the baseline. A stroke that begins with ~ has its corners rounded.
@@ -54,7 +54,7 @@ const advance = 5.8
 // In millimeters. It leaves some room above the 1.5 that's the least allowed.
 const least_height = 1.6
 
-// The height that words are written at, which is more than was asked for on a small sheet.
+// The height that words are written at, which is more than was asked for at a small scale.
 pub fn legible(height: F64, scale: F64) -> F64 {
   max(height, least_height / (plot.millimeters_per_unit * scale))
 }
@@ -64,20 +64,20 @@ pub fn width(text: Str, height: F64) -> F64 {
 }
 
 // Writes the text in capitals, with its baseline starting at `start`.
-pub fn write(edit sheet: Sheet, pen: Pen, text: Str, start: Point, height: F64) {
-  size = legible(height, sheet.scale) / cap_height
+pub fn write(edit page: Page, pen: Pen, text: Str, start: Point, height: F64) {
+  size = legible(height, page.scale) / cap_height
   for i, character in text.upper_ascii().bytes {
     strokes = glyph(character) else panic("the drawing's words use only these glyphs")
     corner = xy(F64(i) * advance, -cap_height)
     for stroke in strokes.words() {
-      sheet.draw(pen, points_of(stroke).map(at => start + (corner + at) * size))
+      page.draw(pen, points_of(stroke).map(at => start + (corner + at) * size))
     }
   }
 }
 
-pub fn write_centered(edit sheet: Sheet, pen: Pen, text: Str, middle: Point, height: F64) {
-  written = legible(height, sheet.scale)
-  write(edit sheet, pen, text, middle + xy(-width(text, written), written) / 2.0, written)
+pub fn write_centered(edit page: Page, pen: Pen, text: Str, middle: Point, height: F64) {
+  written = legible(height, page.scale)
+  write(edit page, pen, text, middle + xy(-width(text, written), written) / 2.0, written)
 }
 
 fn points_of(stroke: Str) -> List<Point> {
@@ -88,10 +88,10 @@ fn points_of(stroke: Str) -> List<Point> {
 
 test "every glyph stays in its own box" {
   character = each("ABCDEFGHIJKLMNOPQRSTUVWXYZabz0123456789:,-".char_list())
-  var sheet = Sheet(100.0)
-  write(edit sheet, :black, "{character}", xy(10, 16), 6.0)
-  expect not sheet.strokes.is_empty()
-  for stroke in sheet.strokes {
+  var page = Page(100.0)
+  write(edit page, :black, "{character}", xy(10, 16), 6.0)
+  expect not page.strokes.is_empty()
+  for stroke in page.strokes {
     expect stroke.points.all(point => 10.0 <= point.x <= 14.0 and 10.0 <= point.y <= 17.0)
   }
 }
@@ -105,8 +105,8 @@ test "no two glyphs are alike, apart from O and zero" {
 
 test "no letter or digit is under 1.5 mm tall, however small it's asked to be" {
   (character, scale) = (each("ABCDEFGHIJKLMNOPQRSTUVWXYZ0123456789".char_list()), each(0.5, 1.5))
-  var sheet = Sheet(100.0, scale)
-  write(edit sheet, :black, "{character}", xy(10, 16), 0.1)
-  levels = sheet.strokes.flat_map(stroke => stroke.points.map(at => at.y)).sorted_by(y => y)
+  var page = Page(100.0, scale)
+  write(edit page, :black, "{character}", xy(10, 16), 0.1)
+  levels = page.strokes.flat_map(stroke => stroke.points.map(at => at.y)).sorted_by(y => y)
   expect (levels[levels.size - 1] - levels[0]) * scale * 420.0 / 454.0 > 1.52
 }

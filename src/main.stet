@@ -5,7 +5,7 @@ import ./pack { Leaders }
 import ./page
 import ./paper { Layout, Paper, Sheets }
 import ./plot
-import ./tiles
+import ./sheets
 import ./votes
 
 // Invents a wild dog pack's day, and draws its sneezed votes as clay studies for a pen plotter.
@@ -59,17 +59,17 @@ fn main() -> u8 {
   }
 
   // What's laid on the paper is that drawing, and it was drawn for the scale that it's given there.
-  claim before tiles.lay_out(sheet, layout) {
+  claim before sheets.lay_out(laid_page, layout) {
     last page.draw(_, _, scale) returned drawn
-      and identical(drawn, sheet)
+      and identical(drawn, laid_page)
       and identical(scale, layout.scale())
   }
 
-  claim before plot.Tile.svg(tile, _, description) {
+  claim before plot.Sheet.svg(sheet, _, description) {
     last page.draw(drawn_day, _, _) returned _
       and description == drawn_day.story()
-      and last tiles.lay_out returned laid
-      and any i in 0..laid.size { identical(laid[i], tile) }
+      and last sheets.lay_out returned laid
+      and any i in 0..laid.size { identical(laid[i], sheet) }
   }
 
   // A plan draws and saves nothing, and a refusal writes nothing.
@@ -101,9 +101,9 @@ fn main() -> u8 {
     return cli.report(cli.invalid("sneeze", "several sheets need --out"))
   }
 
-  for tile in tiles.lay_out(page.draw(day, seed, layout.scale()), layout) {
-    svg = tile.svg("{page.title}, day {seed}", day.story())
-    path = options.out.map(out => if is_spread { sheet_path(out, tile) } else { out.path() })
+  for sheet in sheets.lay_out(page.draw(day, seed, layout.scale()), layout) {
+    svg = sheet.svg("{page.title}, day {seed}", day.story())
+    path = options.out.map(out => if is_spread { sheet_path(out, sheet) } else { out.path() })
     if write(path, svg) != 0 { return 1 }
   }
 
@@ -121,6 +121,6 @@ fn write(path: Path?, text: Str) -> u8 {
 }
 
 // A Path can't be made from part of a name without opting out. Only the operator chooses this one.
-fn sheet_path(out: cli.File, tile: plot.Tile) -> Path {
-  system.any_path(tile.file_name(out.setting().path_text()))
+fn sheet_path(out: cli.File, sheet: plot.Sheet) -> Path {
+  system.any_path(sheet.file_name(out.setting().path_text()))
 }

@@ -2,11 +2,11 @@
 import ./engraving { Scene, eye }
 import ./geometry { Point, distance_to_segment, xy }
 import ./pack { Dog }
-import ./plot { Sheet, Stroke }
+import ./plot { Page, Stroke }
 import ./reading { Writing, find_words }
 import ./votes { Rally }
 
-// What a dog's label has to say, and where all of its clay is on the sheet.
+// What a dog's label has to say, and where all of its clay is on the page.
 pub data Bearer { name: Text, sneezes: Text, clay: List<Point> }
 
 // A dog's body is hatched in ochre first, and its face comes next.
@@ -21,7 +21,7 @@ pub fn clay_of_dogs(scene: Scene, center: Point) -> List<List<Point>> {
   dogs
 }
 
-// The dogs of one study, which is centered here on the sheet.
+// The dogs of one study, which is centered here on the page.
 pub fn bearers(rally: Rally, dogs: [Dog], scene: Scene, center: Point) -> List<Bearer> {
   clay = clay_of_dogs(scene, center)
   List.filled_by(dogs.size, dog => {
@@ -32,15 +32,15 @@ pub fn bearers(rally: Rally, dogs: [Dog], scene: Scene, center: Point) -> List<B
 
 // Lists the dogs that don't have exactly one label that's plainly theirs. It's either twice as far
 // from every other dog, or joined to its own by a line.
-pub fn unnamed(sheet: Sheet, dogs: [Bearer]) -> List<Text> {
-  found = dogs.map(dog => labels_for(dog, sheet))
+pub fn unnamed(page: Page, dogs: [Bearer]) -> List<Text> {
+  found = dogs.map(dog => labels_for(dog, page))
   all_words = found.flat_map(labels => labels.flat_map(label => label))
   var wrong = List<Text>()
   for i, dog in dogs {
     others = (dogs[..i] + dogs[i + 1..]).flat_map(other => other.clay)
     count = found[i].count(label => {
-      2.0 * gap(label, dog.clay, sheet) <= gap(label, others, sheet) or sheet.strokes.any(line => {
-        joins(line, label, dog.clay, sheet.scale) and crosses_nothing(line, others, all_words)
+      2.0 * gap(label, dog.clay, page) <= gap(label, others, page) or page.strokes.any(line => {
+        joins(line, label, dog.clay, page.scale) and crosses_nothing(line, others, all_words)
       })
     })
 
@@ -51,10 +51,10 @@ pub fn unnamed(sheet: Sheet, dogs: [Bearer]) -> List<Text> {
 }
 
 // Each place where the dog's name is written, with its numbers just below if it has any.
-fn labels_for(dog: Bearer, sheet: Sheet) -> List<List<Writing>> {
-  names = find_words(sheet, dog.name).filter(name => name.middle().y < 400.0)
+fn labels_for(dog: Bearer, page: Page) -> List<List<Writing>> {
+  names = find_words(page, dog.name).filter(name => name.middle().y < 400.0)
   if dog.sneezes.is_empty() { return names.map(name => [name]) }
-  numbers = find_words(sheet, dog.sneezes)
+  numbers = find_words(page, dog.sneezes)
   names.filter_map(name => {
     below = try numbers.first_where(words => {
       (words.middle().x - name.middle().x).abs() < 0.1 and 0.0 < words.low.y - name.high.y < 3.0
@@ -67,13 +67,13 @@ fn labels_for(dog: Bearer, sheet: Sheet) -> List<List<Writing>> {
 fn to_box(words: Writing, at: Point) -> F64 { (at.max(words.low).min(words.high) - at).length() }
 
 // From the label's nearest stroke to the nearest of these points.
-fn gap(label: [Writing], clay: [Point], sheet: Sheet) -> F64 {
+fn gap(label: [Writing], clay: [Point], page: Page) -> F64 {
   var least = F64.infinity()
   for words in label {
     for at in clay {
       // The tail of a comma or a Q hangs below the box.
       if to_box(words, at) - 1.0 > least { continue }
-      for stroke in sheet.strokes[words.first_stroke..words.last_stroke + 1] {
+      for stroke in page.strokes[words.first_stroke..words.last_stroke + 1] {
         for i in 1..stroke.points.size {
           least = min(least, distance_to_segment(at, stroke.points[i - 1], stroke.points[i]))
         }

@@ -1,4 +1,4 @@
-// Arranges a day on the sheet.
+// Arranges a day on the page.
 import random
 import ./clay
 import ./engraving { Clearing, Scene }
@@ -8,7 +8,7 @@ import ./labels { Subject }
 import ./lettering
 import ./pack { Dog }
 import ./paper { Side }
-import ./plot { Sheet, sheet_height }
+import ./plot { Page, sheet_height }
 import ./study
 import ./trails { Field }
 import ./votes { Day, Rally }
@@ -24,7 +24,7 @@ const key_spacing = 29.0
 // How far the dogs reach beyond their ring's floor, to either side.
 const dog_reach = 61.8
 
-// How far down the sheet the rings' centers are, and where the hunt's ground begins.
+// How far down the page the rings' centers are, and where the hunt's ground begins.
 const row_middle = 122.0
 const field_top = 222.0
 
@@ -39,7 +39,7 @@ pub fn millimeters_wide(day: Day) -> Side {
   Side.of(width.to_int_clamped()) else panic("a page is 594 or 760 mm wide")
 }
 
-pub fn draw(day: Day, seed: Int, scale: F64 = 1.0) -> Sheet {
+pub fn draw(day: Day, seed: Int, scale: F64 = 1.0) -> Page {
   studies = day.rallies.map(rally => study.model(rally, day.pack.dogs, scale))
   var centers = List<Point>(), right = margin
   for rally in day.rallies {
@@ -47,11 +47,11 @@ pub fn draw(day: Day, seed: Int, scale: F64 = 1.0) -> Sheet {
     right += 2.0 * reach(rally)
   }
 
-  var sheet = Sheet(width_for(day.rallies), scale), scene = Scene {}, rng = random.stream(seed, 1)
+  var page = Page(width_for(day.rallies), scale), scene = Scene {}, rng = random.stream(seed, 1)
   var wanted = List<Subject>()
   field = Field { left: margin, top: field_top, bottom: sheet_height - margin - key_height }
   for i, model in studies {
-    write_caption(edit sheet, day, day.rallies[i], centers[i].x)
+    write_caption(edit page, day, day.rallies[i], centers[i].x)
     var placed = copy model.scene
     placed.shift(engraving.on_table(centers[i]))
     scene.add(placed)
@@ -64,52 +64,52 @@ pub fn draw(day: Day, seed: Int, scale: F64 = 1.0) -> Sheet {
     }
   }
 
-  write_title(edit sheet, seed)
-  draw_key(edit sheet, day.pack.dogs)
+  write_title(edit page, seed)
+  draw_key(edit page, day.pack.dogs)
 
-  names = labels.place(wanted, scene, sheet)
+  names = labels.place(wanted, scene, page)
   clearings = names.map(label => Clearing { middle: label.at, extent: label.extent(scale) })
-  engraving.draw(edit sheet, scene, clearings)
-  for label in names { label.write(edit sheet) }
-  sheet
+  engraving.draw(edit page, scene, clearings)
+  for label in names { label.write(edit page) }
+  page
 }
 
-fn write_caption(edit sheet: Sheet, day: Day, rally: Rally, x: F64) {
-  lettering.write_centered(edit sheet, :black, day.heading(rally), xy(x, margin + 2.0), 3.4)
-  lettering.write_centered(edit sheet, :sanguine, rally.outcome(), xy(x, margin + 9.0), 2.6)
+fn write_caption(edit page: Page, day: Day, rally: Rally, x: F64) {
+  lettering.write_centered(edit page, :black, day.heading(rally), xy(x, margin + 2.0), 3.4)
+  lettering.write_centered(edit page, :sanguine, rally.outcome(), xy(x, margin + 9.0), 2.6)
 }
 
-fn write_title(edit sheet: Sheet, seed: Int) {
+fn write_title(edit page: Page, seed: Int) {
   baseline = xy(margin, sheet_height - margin)
 
   // Going over the title a few times makes it bold.
   for offset in [xy(0, 0), xy(0.22, 0), xy(0, 0.22), xy(0.22, 0.22)] {
-    lettering.write(edit sheet, :black, title, baseline - xy(0, 15) + offset / sheet.scale, 8.0)
+    lettering.write(edit page, :black, title, baseline - xy(0, 15) + offset / page.scale, 8.0)
   }
 
   subtitle = "The votes of a wild dog pack, day {seed}"
-  lettering.write(edit sheet, :sanguine, subtitle, baseline - xy(0, 6.5), 3.0)
+  lettering.write(edit page, :sanguine, subtitle, baseline - xy(0, 6.5), 3.0)
   legend = "One lump for each sneeze, marked with its whorl - red numbers give the order"
-  lettering.write(edit sheet, :black, legend, baseline, 2.2)
+  lettering.write(edit page, :black, legend, baseline, 2.2)
 }
 
 // Shows each dog's whorl unsquashed, above its name.
-fn draw_key(edit sheet: Sheet, dogs: [Dog]) {
-  name_height = lettering.legible(2.4, sheet.scale)
-  rank_height = lettering.legible(1.8, sheet.scale)
+fn draw_key(edit page: Page, dogs: [Dog]) {
+  name_height = lettering.legible(2.4, page.scale)
+  rank_height = lettering.legible(1.8, page.scale)
   line_step = 2.4 + (name_height + rank_height) / 2.0
   for i, dog in dogs {
-    x = sheet.width - margin - key_radius - key_spacing * F64(dogs.size - 1 - i)
+    x = page.width - margin - key_radius - key_spacing * F64(dogs.size - 1 - i)
     name_at = xy(x, sheet_height - margin - 1.2)
     center = name_at - xy(0, key_radius + 5.0)
-    for ridge in whorls.flat_print(dog.whorl, sheet.scale) {
-      sheet.draw(:sanguine, ridge.map(point => center + point * key_radius))
+    for ridge in whorls.flat_print(dog.whorl, page.scale) {
+      page.draw(:sanguine, ridge.map(point => center + point * key_radius))
     }
 
-    lettering.write_centered(edit sheet, :black, dog.name, name_at, name_height)
+    lettering.write_centered(edit page, :black, dog.name, name_at, name_height)
     if dog.rank == :leader {
       lettering.write_centered(
-        edit sheet,
+        edit page,
         :sanguine,
         "leader",
         name_at + xy(0, line_step),

@@ -7,8 +7,8 @@ import ./reading { Ink, Writing, find_words }
 import ./ring { Ring }
 import ./sight { Sight }
 
-// A day, and the sheet that was drawn for it.
-data Drawing { day: Day, sheet: Sheet, ink: Ink }
+// A day, and the page that was drawn for it.
+data Drawing { day: Day, page: Page, ink: Ink }
 
 const key_top = 400.0
 
@@ -27,8 +27,8 @@ test "a finished page shows the day that was invented" {
 
   invented = votes.invent_day(seed)
   day = invented.with_leaders(leaders)
-  sheet = draw(day, seed, scale)
-  drawing = Drawing { day, sheet, ink: Ink(sheet) }
+  page = draw(day, seed, scale)
+  drawing = Drawing { day, page, ink: Ink(page) }
   drawing.expect_title(seed)
   drawing.expect_key()
 
@@ -71,8 +71,8 @@ test "on crowded pages, every label is plainly its own dog's" {
   )
 
   day = votes.invent_day(seed).with_leaders(Leaders.read(leaders))
-  sheet = draw(day, seed, scale)
-  drawing = Drawing { day, sheet, ink: Ink(sheet) }
+  page = draw(day, seed, scale)
+  drawing = Drawing { day, page, ink: Ink(page) }
   var dogs = List<Bearer>()
   for rally in day.rallies {
     center = xy(drawing.expect_caption(rally), row_middle)
@@ -87,7 +87,7 @@ test "on crowded pages, every label is plainly its own dog's" {
     }
   }
 
-  expect naming.unnamed(sheet, dogs) == []
+  expect naming.unnamed(page, dogs) == []
 }
 
 // On day 123, a trail makes a loop that's tighter than its band is wide.
@@ -97,13 +97,13 @@ test "the eye of a tight loop has no knot in it" {
   expect crossings.filter(at => field_top < at.y < 400.0) == []
 }
 
-// Expects the words to be written once in part of the sheet, at least 1.5 mm tall, with nothing
+// Expects the words to be written once in part of the page, at least 1.5 mm tall, with nothing
 // drawn over them or touching them.
 fn Drawing.expect_words(self, words: Str, is_in_part: fn(Point) -> Bool) -> Writing {
-  found = find_words(@sheet, words).filter(writing => is_in_part(writing.middle()))
+  found = find_words(@page, words).filter(writing => is_in_part(writing.middle()))
   expect (words, found.size) == (words, 1)
-  expect (words, @ink.leaves_clear(found[0].inked(@sheet.scale))) == (words, true)
-  expect (found[0].high.y - found[0].low.y) * @sheet.scale * 420.0 / 454.0 >= 1.5
+  expect (words, @ink.leaves_clear(found[0].inked(@page.scale))) == (words, true)
+  expect (found[0].high.y - found[0].low.y) * @page.scale * 420.0 / 454.0 >= 1.5
   found[0]
 }
 
@@ -112,7 +112,7 @@ fn is_just_below(at: Point, above: Writing) -> Bool {
 }
 
 fn Drawing.expect_title(self, seed: Int) {
-  expect not find_words(@sheet, "Carried by a Sneeze").is_empty()
+  expect not find_words(@page, "Carried by a Sneeze").is_empty()
   _ = @expect_words("The votes of a wild dog pack, day {seed}", _ => true)
   _ = @expect_words(
     "One lump for each sneeze, marked with its whorl - red numbers give the order",
@@ -122,29 +122,29 @@ fn Drawing.expect_title(self, seed: Int) {
 
 // Each dog's name has its own whorl above it, and says below it whether the dog leads.
 fn Drawing.expect_key(self) {
-  titles = find_words(@sheet, "leader")
+  titles = find_words(@page, "leader")
   for dog in @day.pack.dogs {
     name = @expect_words(dog.name, at => at.y > key_top)
     expect titles.any(below => is_just_below(below.middle(), name)) == (dog.rank == :leader)
     if dog.rank == :leader { _ = @expect_words("leader", at => is_just_below(at, name)) }
 
     center = name.middle() - xy(0, 16)
-    ridges = whorls.flat_print(dog.whorl, @sheet.scale)
+    ridges = whorls.flat_print(dog.whorl, @page.scale)
       .flat_map(ridge => ridge.map(at => center + at * key_radius))
     expect @ink.share(:sanguine, ridges) == 1.0
   }
 }
 
-// Returns how far across the sheet the caption is.
+// Returns how far across the page the caption is.
 fn Drawing.expect_caption(self, rally: Rally) -> F64 {
   heading = @expect_words(@day.heading(rally), _ => true)
   _ = @expect_words(rally.outcome(), at => is_just_below(at, heading))
   heading.middle().x
 }
 
-// Where a solid's first hatching would be on the sheet, if nothing hid the side that faces the eye.
+// Where a solid's first hatching would be on the page, if nothing hid the side that faces the eye.
 fn Drawing.hatched_points(self, solid: Solid, center: Point) -> List<Point> {
-  solid.hatchings[0].lines(solid.mesh, @sheet.scale).flat_map(line => {
+  solid.hatchings[0].lines(solid.mesh, @page.scale).flat_map(line => {
     line
       .filter(spot => spot.normal.dot(eye.toward) > 0.0)
       .map(spot => center + eye.flatten(spot.at))
@@ -166,7 +166,7 @@ fn Drawing.expect_whorls(self, rally: Rally, pressing: Pressing, center: Point) 
   (dogs, outlines) = (@day.pack.dogs, pressing.lumps.map(lump => lump.outline))
   for i, sneezer in rally.sneezers {
     shares = [sneezer, (sneezer + 1) % dogs.size].map(dog => {
-      lump = pillow.solid(outlines[i], dogs[dog].whorl, outlines[i + 1..], @sheet.scale)
+      lump = pillow.solid(outlines[i], dogs[dog].whorl, outlines[i + 1..], @page.scale)
       core = center + eye.flatten(lump.mesh.spots[0].at)
       @ink.share(:sanguine, @hatched_points(lump, center).filter(at => (at - core).length() < 7.0))
     })
@@ -215,7 +215,7 @@ fn Drawing.expect_hunt(self, rally: Rally, pressing: Pressing, center: Point, se
   paths = paths_from(pressing, center, seed)
   expect paths.map(trail => trail.sneezer).sorted() == rally.sneezers.sorted()
 
-  chase = hunt.model(paths, @day.pack.dogs, @sheet.scale)
+  chase = hunt.model(paths, @day.pack.dogs, @page.scale)
   bands = Sight(chase.ribbons.filter_map(ribbon => ribbon.backing))
   for i, ribbon in chase.ribbons {
     points = ribbon.threads.flat_map(thread => thread.map(at => eye.flatten(at)))
@@ -228,7 +228,7 @@ fn Drawing.expect_hunt(self, rally: Rally, pressing: Pressing, center: Point, se
   for body in runners { @expect_dog(body, Point.zero()) }
   @expect_names(Set.of(rally.sneezers).keys().sorted(), runners)
   ends = paths.map(trail => trail.path[trail.path.size - 1])
-  in_field = sight.ink_of(@sheet, :ochre).filter(at => at.y > field_top)
+  in_field = sight.ink_of(@page, :ochre).filter(at => at.y > field_top)
   expect in_field.all(at => ends.any(end => (at - end).length() < 50.0))
 }
 
@@ -242,7 +242,7 @@ fn Drawing.expect_names(self, sneezers: [Size], runners: [Solid]) {
         expect distances.any(distance => distance < 12.0) == (n == own)
       }
     } else {
-      expect not find_words(@sheet, dog.name).any(name => is_in_field(name.middle()))
+      expect not find_words(@page, dog.name).any(name => is_in_field(name.middle()))
     }
   }
 }
@@ -254,8 +254,8 @@ test "on large paper, the lumps and the key's prints have no bald patches" {
   set_time_limit(120s)
   (seed, scale, patch) = each((5, 1.36, xy(494, 151)), (6, 1.5, xy(712, 124)))
   day = votes.invent_day(seed)
-  sheet = draw(day, seed, scale)
-  drawing = Drawing { day, sheet, ink: Ink(sheet) }
+  page = draw(day, seed, scale)
+  drawing = Drawing { day, page, ink: Ink(page) }
   drawing.expect_ridges(geometry.disc(4, 12).map(at => patch + at * 1.5))
 
   // A print's core is left out, since some kinds have a moat there, or a plateau between eyes.
@@ -268,7 +268,7 @@ test "on large paper, the lumps and the key's prints have no bald patches" {
 
 // Each place is within 1.2 mm of red ink.
 fn Drawing.expect_ridges(self, places: [Point]) {
-  reach = 1.2 / (@sheet.scale * 420.0 / 454.0)
+  reach = 1.2 / (@page.scale * 420.0 / 454.0)
   expect places.filter(at => not @ink.is_near(:sanguine, at, reach)) == []
 }
 
@@ -277,8 +277,8 @@ test "on small paper, no trail breaks off on bare paper below the ring" {
   set_time_limit(120s)
   (seed, scale) = (each(6, 0), 0.52)
   day = votes.invent_day(seed)
-  (sheet, rally) = (draw(day, seed, scale), day.rallies[day.rallies.size - 1])
-  drawing = Drawing { day, sheet, ink: Ink(sheet) }
+  (page, rally) = (draw(day, seed, scale), day.rallies[day.rallies.size - 1])
+  drawing = Drawing { day, page, ink: Ink(page) }
   pressing = clay.press_rally(rally, study.seats(day.pack.dogs.size, rally))
   for trail in paths_from(pressing, xy(drawing.expect_caption(rally), row_middle), seed) {
     below = trail.path.filter(at => 170.0 < at.y < 220.0 and at.x > 500.0)

@@ -1,4 +1,5 @@
-// Pen strokes on a sheet, and the SVG file that a plotter draws them from.
+// Pen strokes, and the SVG files that a plotter draws them from. A page is a day's whole drawing,
+// and a sheet is one piece of paper, which has all or part of the page on it.
 import markup
 import ./geometry { Point }
 import ./paper { Paper, page_height }
@@ -12,7 +13,7 @@ pub table Pen | color: Str | width: F64 {
   black       | "#221a17"  | 0.25
 }
 
-// At full size, every sheet is as high as A2 paper, and as wide as its day needs.
+// At full size, every page has this height, and is as wide as its day needs.
 pub const sheet_height = 454.0
 pub const millimeters_per_unit = F64(page_height) / sheet_height
 
@@ -20,34 +21,34 @@ pub data Stroke { pen: Pen, points: List<Point> } where points.size >= 2
 
 // `scale` is how large it will be plotted, where 1 is full size. The pens don't grow or shrink with
 // it, so a distance that has to stay the same on paper is divided by it.
-pub type Sheet {
+pub type Page {
   pub readonly width: F64,
   pub readonly scale: F64,
   pub readonly strokes: List<Stroke> = [],
 }
 
-pub fn Sheet.new(width: F64, scale: F64 = 1.0) -> Sheet { Sheet { width, scale } }
+pub fn Page.new(width: F64, scale: F64 = 1.0) -> Page { Page { width, scale } }
 
-pub fn Sheet.draw(edit self, pen: Pen, points: [Point]) {
+pub fn Page.draw(edit self, pen: Pen, points: [Point]) {
   require points.size >= 2
 
-  is_on_paper = points.all(point => 0.0 <= point.x <= @width and 0.0 <= point.y <= sheet_height)
-  if not is_on_paper { panic("the layout keeps every stroke on the paper") }
+  is_on_page = points.all(point => 0.0 <= point.x <= @width and 0.0 <= point.y <= sheet_height)
+  if not is_on_page { panic("the layout keeps every stroke on the page") }
   @strokes.push(Stroke { pen, points: geometry.simplified(points, 0.02) })
 }
 
 // A piece of paper, and what's plotted on it, in millimeters from its corner. Rows and columns are
 // counted from 1.
-pub data Tile { paper: Paper, row: Int = 1, column: Int = 1, strokes: List<Stroke> = [] }
+pub data Sheet { paper: Paper, row: Int = 1, column: Int = 1, strokes: List<Stroke> = [] }
 
 // What one of several sheets is saved as, given the name of the whole drawing.
-pub fn Tile.file_name(self, drawing: Str) -> Text {
+pub fn Sheet.file_name(self, drawing: Str) -> Text {
   "{drawing.trim_suffix(".svg")}-r{@row}c{@column}.svg"
 }
 
 // Each pen gets a layer, numbered as plotting software expects. The paper's color is a style and
 // not a shape, so that a plotter won't trace it.
-pub fn Tile.svg(self, title: Str, description: Str) -> Text {
+pub fn Sheet.svg(self, title: Str, description: Str) -> Text {
   var layers = List<Html>(), pen_at = Point.zero()
   for pen in Pen.all {
     own = @strokes.filter(stroke => stroke.pen == pen)
@@ -84,7 +85,9 @@ fn path(points: [Point]) -> Html {
   "<path d=\"M{pairs.join(" ")}\"/>\n"
 }
 
-fn a3_with(strokes: [Stroke]) -> Tile { Tile { paper: Paper { width: 420, height: 297 }, strokes } }
+fn a3_with(strokes: [Stroke]) -> Sheet {
+  Sheet { paper: Paper { width: 420, height: 297 }, strokes }
+}
 
 test "the file has the paper's size, and a stroke is in its pen's layer" {
   stroke = Stroke { pen: :sanguine, points: [geometry.xy(0, 210), geometry.xy(210, 42.5)] }
@@ -127,5 +130,5 @@ test "a sheet is named for its drawing, less any final .svg, and its row and col
     (".svg", "-r1c2.svg"),
   )
 
-  expect Tile { ..a3_with([]), column: 2 }.file_name(drawing) == expected
+  expect Sheet { ..a3_with([]), column: 2 }.file_name(drawing) == expected
 }

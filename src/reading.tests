@@ -1,10 +1,10 @@
-// Finds words and lines on a finished sheet, from its strokes alone.
+// Finds words and lines on a finished page, from its strokes alone.
 import ./geometry { Point, distance_to_segment, fraction, xy }
 import ./lettering
-import ./plot { Pen, Sheet, Stroke }
+import ./plot { Page, Pen, Stroke }
 import ./sight { square_at, squares_in }
 
-// Words on the sheet, the corners of the box that they were set in, and which strokes they are.
+// Words on the page, the corners of the box that they were set in, and which strokes they are.
 pub data Writing { pen: Pen, low: Point, high: Point, first_stroke: Int, last_stroke: Int }
 
 pub fn Writing.middle(self) -> Point { @low.mix(@high, 0.5) }
@@ -16,12 +16,12 @@ pub fn Writing.inked(self, scale: F64) -> Writing {
 }
 
 // Returns every place where these words are written, at any size, and not as part of longer ones.
-pub fn find_words(sheet: Sheet, words: Str) -> List<Writing> {
-  var sample = Sheet(1000.0), found = List<Writing>()
+pub fn find_words(page: Page, words: Str) -> List<Writing> {
+  var sample = Page(1000.0), found = List<Writing>()
   lettering.write(edit sample, :black, words, xy(0, 6), 6.0)
   count = sample.strokes.size
-  for first in 0..=sheet.strokes.size - count {
-    strokes = sheet.strokes[first..first + count]
+  for first in 0..=page.strokes.size - count {
+    strokes = page.strokes[first..first + count]
     (low, scale) = fit(strokes, sample.strokes) else continue
     high = low + xy(lettering.width(words, 6.0), 6) * scale
     writing = Writing {
@@ -32,7 +32,7 @@ pub fn find_words(sheet: Sheet, words: Str) -> List<Writing> {
       last_stroke: first + count - 1,
     }
 
-    if not runs_on(writing, sheet) { found.push(writing) }
+    if not runs_on(writing, page) { found.push(writing) }
   }
 
   found
@@ -74,10 +74,10 @@ fn follows(points: [Point], line: [Point]) -> Bool {
 }
 
 // Whether the pen's stroke before these words, or its next one, is beside them on the same line.
-fn runs_on(writing: Writing, sheet: Sheet) -> Bool {
+fn runs_on(writing: Writing, page: Page) -> Bool {
   half = (writing.high - writing.low) / 2.0
   [writing.first_stroke - 1, writing.last_stroke + 1].any(i => {
-    stroke = sheet.strokes.get(i) else return false
+    stroke = page.strokes.get(i) else return false
 
     // A label's pointer may be level with its name, but then it's wider than any letter.
     if span([stroke]).x.abs() > 1.4 * half.y { return false }
@@ -88,15 +88,15 @@ fn runs_on(writing: Writing, sheet: Sheet) -> Bool {
 
 data Segment { stroke: Size, pen: Pen, start: Point, end: Point }
 
-// A sheet's strokes, filed under the unit squares that they may touch.
+// A page's strokes, filed under the unit squares that they may touch.
 pub type Ink { squares: Map<(Int, Int), List<Segment>> = Map() }
 
 // A stroke is simplified as it's drawn, which moves it by up to 0.02.
 const on_the_line = 0.03
 
-pub fn Ink.new(sheet: Sheet) -> Ink {
+pub fn Ink.new(page: Page) -> Ink {
   var ink = Ink {}
-  for number, stroke in sheet.strokes {
+  for number, stroke in page.strokes {
     for i in 1..stroke.points.size {
       (start, end) = (stroke.points[i - 1], stroke.points[i])
       for square in squares_in(start.min(end) - on_the_line, start.max(end) + on_the_line) {
@@ -164,22 +164,22 @@ pub fn Ink.crossings(self, pen: Pen) -> List<Point> {
 }
 
 test "strokes cross only where two of one pen pass through each other" {
-  var sheet = Sheet(200.0)
-  sheet.draw(:black, [xy(10, 10.5), xy(30, 10.5)])
-  sheet.draw(:black, [xy(12.5, 5), xy(12.5, 15)])
-  sheet.draw(:black, [xy(20, 5), xy(20, 10.4)])
-  sheet.draw(:slate, [xy(25, 5), xy(25, 15)])
-  expect Ink(sheet).crossings(:black) == [xy(12.5, 10.5)]
+  var page = Page(200.0)
+  page.draw(:black, [xy(10, 10.5), xy(30, 10.5)])
+  page.draw(:black, [xy(12.5, 5), xy(12.5, 15)])
+  page.draw(:black, [xy(20, 5), xy(20, 10.4)])
+  page.draw(:slate, [xy(25, 5), xy(25, 15)])
+  expect Ink(page).crossings(:black) == [xy(12.5, 10.5)]
 }
 
 test "words are found where they're written, and nothing like them is" {
-  var sheet = Sheet(200.0)
-  lettering.write_centered(edit sheet, :slate, "15 of 11 sneezes", xy(80, 40), 2.6)
-  [found] = find_words(sheet, "15 of 11 sneezes") else panic("found once")
+  var page = Page(200.0)
+  lettering.write_centered(edit page, :slate, "15 of 11 sneezes", xy(80, 40), 2.6)
+  [found] = find_words(page, "15 of 11 sneezes") else panic("found once")
   expect found.pen == :slate and (found.middle() - xy(80, 40)).length() < 0.5
-  expect find_words(sheet, each("16 of 11 sneezes", "5 of 11 sneezes", "15 of 11")).is_empty()
+  expect find_words(page, each("16 of 11 sneezes", "5 of 11 sneezes", "15 of 11")).is_empty()
 
-  expect Ink(sheet).leaves_clear(found)
-  sheet.draw(:black, [xy(70, 10), xy(70, 90)])
-  expect not Ink(sheet).leaves_clear(found)
+  expect Ink(page).leaves_clear(found)
+  page.draw(:black, [xy(70, 10), xy(70, 90)])
+  expect not Ink(page).leaves_clear(found)
 }

@@ -76,7 +76,7 @@ fn threads_of(band: [Section]) -> List<List<Stitch>> {
 }
 
 // Each stitch gets two spots, in order. A strip runs on a little past the ends of its thread, or
-// another could slip across the tip. `lift` raises a point of one of the sections off the sheet.
+// another could slip across the tip. `lift` raises a point of one of the sections off the page.
 fn strips(band: [Section], threads: [List<Stitch>], lift: fn(Point, Size) -> Point3) -> Mesh {
   var all = Mesh { spots: [], triangles: [] }
   for thread in threads {
@@ -129,7 +129,7 @@ fn sections(
   spread_at = narrow + 8.0 * noise(xy(variety, 0.5), 0.7)
   outermost = F64(thread_count / 2)
 
-  // On a small sheet, a band of three threads would cover too much of the whorls.
+  // At a small scale, a band of three threads would cover too much of the whorls.
   outermost_inside = if scale < 0.75 { 0.0 } else { 1.0 }
   List.filled_by(trail.path.size, i => {
     run = step * F64(i)

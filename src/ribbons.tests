@@ -1,7 +1,7 @@
 import ./engraving { Scene }
 import ./outline { Outline }
 import ./pillow
-import ./plot { Sheet }
+import ./plot { Page }
 import ./reading { Ink }
 
 fn straight(start: Point, end: Point) -> Trail {
@@ -13,9 +13,9 @@ test "where two trails cross, the lower one is broken and the upper one isn't" {
 
   // A scene has to have some clay.
   lump = pillow.solid(Outline.circle(xy(50, 50), 12.0), :spiral, [])
-  var sheet = Sheet(400.0), level = 0, upright = 0
-  engraving.draw(edit sheet, Scene { solids: [lump], ribbons: weave(crossing) })
-  for stroke in sheet.strokes {
+  var page = Page(400.0), level = 0, upright = 0
+  engraving.draw(edit page, Scene { solids: [lump], ribbons: weave(crossing) })
+  for stroke in page.strokes {
     count = geometry.resampled(stroke.points, step).count(at => (at - xy(120, 120)).length() < 2.0)
     span = (stroke.points[stroke.points.size - 1] - stroke.points[0]).abs()
     if span.x > span.y { level += count } else { upright += count }
@@ -43,18 +43,18 @@ test "no thread doubles back or crosses another, however tightly its trail turns
   threads = weave([Trail { sneezer: 0, path, inside_length: 20.0 }])[0].threads
   expect threads.sum(thread => thread.size) > 3000
 
-  var sheet = Sheet(400.0)
+  var page = Page(400.0)
   for thread in threads {
     for i in 2..thread.size {
       expect (thread[i] - thread[i - 1]).dot(thread[i - 1] - thread[i - 2]) > 0.0
     }
 
     if thread.size > 1 {
-      sheet.draw(:sanguine, thread.map(at => engraving.eye.flatten(at)))
+      page.draw(:sanguine, thread.map(at => engraving.eye.flatten(at)))
     }
   }
 
-  expect Ink(sheet).crossings(:sanguine) == []
+  expect Ink(page).crossings(:sanguine) == []
 }
 
 // Where the first trail's threads cross an upright line, from top to bottom.

@@ -3,15 +3,15 @@
 import ./engraving { eye }
 import ./geometry { Point, Point3, raised, xy }
 import ./mesh { Mesh }
-import ./plot { Pen, Sheet }
+import ./plot { Page, Pen }
 
 // A surface that a ray meets: its position among the surfaces, and how near to the eye it's met.
 pub data Hit { surface: Size, nearness: F64 }
 
-// A corner has its place on the sheet in x and y, and its nearness in z.
+// A corner has its place on the page in x and y, and its nearness in z.
 data Facet { surface: Size, corners: [Point3; 3] }
 
-// The facets that may cover each unit square of the sheet.
+// The facets that may cover each unit square of the page.
 pub type Sight { facets: List<Facet> = [], squares: Map<(Int, Int), List<Size>> = Map() }
 
 pub fn square_at(at: Point) -> (Int, Int) {
@@ -46,7 +46,7 @@ pub fn Sight.new(surfaces: [Mesh]) -> Sight {
   sight
 }
 
-// Everything above the table at a point of the sheet, nearest first.
+// Everything above the table at a point of the page, nearest first.
 pub fn Sight.hits(self, at: Point) -> List<Hit> {
   var hits = List<Hit>()
   near = @squares.get(square_at(at)) else return hits
@@ -63,7 +63,7 @@ pub fn Sight.hits(self, at: Point) -> List<Hit> {
   hits.sorted_by(hit => -hit.nearness)
 }
 
-// The surface that's seen at a point of the sheet, or none for the bare table.
+// The surface that's seen at a point of the page, or none for the bare table.
 pub fn Sight.front(self, at: Point) -> Size? { @hits(at).first()?.surface }
 
 // How far a stroke may overshoot an edge, or stop short of it.
@@ -77,7 +77,7 @@ pub fn holds_around(at: Point, holds: fn(Point) -> Bool) -> Bool {
 const around: List<Point> = geometry.disc(3, 12)
 
 // Points close together along everything that a pen draws.
-pub fn ink_of(sheet: Sheet, pen: Pen) -> List<Point> {
-  strokes = sheet.strokes.filter(stroke => stroke.pen == pen)
+pub fn ink_of(page: Page, pen: Pen) -> List<Point> {
+  strokes = page.strokes.filter(stroke => stroke.pen == pen)
   strokes.flat_map(stroke => geometry.resampled(stroke.points, 0.3) + stroke.points.last_items(1))
 }

@@ -10,7 +10,7 @@ import ./pillow
 import ./ring { Ring, coil_radius, joint_angle }
 import ./votes { Rally }
 
-// The dogs' places on the sheet are measured from the ring's center.
+// The dogs' places on the page are measured from the ring's center.
 pub data Study { pressing: Pressing, scene: Scene, labels: List<Subject> }
 
 pub fn model(rally: Rally, dogs: [Dog], scale: F64 = 1.0) -> Study {

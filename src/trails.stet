@@ -1,4 +1,4 @@
-// Unwinds the whorls of a split ring into paths across the sheet, in the sheet's coordinates.
+// Unwinds the whorls of a split ring into paths across the page, in the page's coordinates.
 import math { tau }
 import random
 import ./clay { Pressing }
@@ -55,7 +55,7 @@ pub fn unwind(
   trails
 }
 
-// The outline of a lump's shoulders, as it's seen on the sheet.
+// The outline of a lump's shoulders, as it's seen on the page.
 fn top_of(outline: Outline, center: Point) -> Outline {
   var top = outline
   for edit point in top.points { point = center + eye.flatten(raised(point, crease_height)) }

@@ -5,11 +5,11 @@ import ./paper { SheetCount }
 import ./reading { find_words }
 import ./sight
 
-// A sheet with one stroke, whose points are given in millimeters on the page at full size.
-fn page_with(points: [Point]) -> Sheet {
-  var sheet = Sheet(642.1)
-  sheet.draw(:sanguine, points.map(at => at * (454.0 / 420.0)))
-  sheet
+// A page with one stroke, whose points are given in millimeters on the page at full size.
+fn page_with(points: [Point]) -> Page {
+  var page = Page(642.1)
+  page.draw(:sanguine, points.map(at => at * (454.0 / 420.0)))
+  page
 }
 
 fn is_near(points: [Point], expected: [Point]) -> Bool {
@@ -25,8 +25,8 @@ test "the page is centered on the paper, and scaled alike in both directions" {
   )
 
   layout = Layout.fitted(594, Paper.read(size) else panic("valid paper"), Sheets {})
-  tile = lay_out(page_with([xy(0, 0), xy(594, 0), xy(297, 210)]), layout)[0]
-  expect is_near(tile.strokes[0].points, expected)
+  sheet = lay_out(page_with([xy(0, 0), xy(594, 0), xy(297, 210)]), layout)[0]
+  expect is_near(sheet.strokes[0].points, expected)
 }
 
 test "at full size the page is the paper, and a stroke in its border stops the drawing" {
@@ -40,14 +40,14 @@ test "at full size the page is the paper, and a stroke in its border stops the d
   )
 
   sim.allow_panics(1)
-  tile = tasks.isolated(
+  sheet = tasks.isolated(
     () => lay_out(page_with([xy(99, 99), end]), Layout.full_size(594))[0]
   ) catch _ {
     expect not is_inside and runtime.last_stop() is some(stop) and stop.message.contains("border")
     return
   }
 
-  expect is_inside and is_near(tile.strokes[0].points, [xy(99, 99), end])
+  expect is_inside and is_near(sheet.strokes[0].points, [xy(99, 99), end])
 }
 
 // Seams fall at every sixth of the page's width and every half of its height on many layouts, so a
@@ -65,12 +65,12 @@ fn Corner.on_page(self) -> Point {
 data Segment { pen: Pen, start: Point, end: Point }
 
 // What's on the sheets once they're trimmed and joined, in hundredths of a millimeter.
-fn trimmed_and_joined(tiles: [Tile]) -> List<Segment> {
+fn trimmed_and_joined(sheets: [Sheet]) -> List<Segment> {
   var segments = List<Segment>()
-  for tile in tiles {
-    inside = xy(F64(tile.paper.width - 20), F64(tile.paper.height - 20))
-    corner = xy(F64(tile.column - 1), F64(tile.row - 1)).times(inside)
-    for stroke in tile.strokes.filter(stroke => stroke.pen != :black) {
+  for sheet in sheets {
+    inside = xy(F64(sheet.paper.width - 20), F64(sheet.paper.height - 20))
+    corner = xy(F64(sheet.column - 1), F64(sheet.row - 1)).times(inside)
+    for stroke in sheet.strokes.filter(stroke => stroke.pen != :black) {
       trimmed = stroke.points.map(at => at - 10.0)
       expect trimmed.all(at => 0.0 <= at.x <= inside.x and 0.0 <= at.y <= inside.y)
       points = trimmed.map(at => ((corner + at) * 100.0).map(F64.round))
@@ -108,10 +108,10 @@ test "trimmed and joined, the sheets are what one sheet of the same area gets" (
   size = Paper { width: width / columns + 20, height: height / rows + 20 }
   several = Layout.fitted(594, size, Sheets { columns, rows })
   single = Layout.fitted(594, Paper { width: width + 20, height: height + 20 }, Sheets {})
-  sheet = page_with(corners.map(corner => corner.on_page()))
-  wholes = trimmed_and_joined(lay_out(sheet, single))
+  page = page_with(corners.map(corner => corner.on_page()))
+  wholes = trimmed_and_joined(lay_out(page, single))
   start = wholes.first()?.start else Point.zero()
-  expect join_into(trimmed_and_joined(lay_out(sheet, several)), wholes, start)
+  expect join_into(trimmed_and_joined(lay_out(page, several)), wholes, start)
 }
 
 test "a stroke is cut at a seam, and not where it only touches one or runs along it" {
@@ -124,9 +124,9 @@ test "a stroke is cut at a seam, and not where it only touches one or runs along
     ([xy(197, 110), xy(297, 210), xy(397, 310)], [1, 0, 0, 1]),
   )
 
-  tiles = lay_out(page_with(line), layout)
-  expect tiles.map(tile => (tile.row, tile.column)) == [(1, 1), (1, 2), (2, 1), (2, 2)]
-  expect tiles.map(tile => tile.strokes.count(stroke => stroke.pen == :sanguine)) == counts
+  sheets = lay_out(page_with(line), layout)
+  expect sheets.map(sheet => (sheet.row, sheet.column)) == [(1, 1), (1, 2), (2, 1), (2, 2)]
+  expect sheets.map(sheet => sheet.strokes.count(stroke => stroke.pen == :sanguine)) == counts
 }
 
 test "each of several sheets has trim marks and its row and column in its border, and one has neither" {
@@ -137,13 +137,13 @@ test "each of several sheets has trim marks and its row and column in its border
   )
 
   expect lay_out(
-    Sheet(642.1),
+    Page(642.1),
     Layout.fitted(594, Paper { width: 420, height: 297 }, Sheets {}),
   )[0].strokes == []
-  for tile in lay_out(Sheet(642.1), Layout.fitted(594, size, sheets)) {
+  for sheet in lay_out(Page(642.1), Layout.fitted(594, size, sheets)) {
     (far, half_pen) = (xy(F64(size.width), F64(size.height)), 0.125)
-    var seen = Sheet(far.x)
-    for stroke in tile.strokes {
+    var seen = Page(far.x)
+    for stroke in sheet.strokes {
       expect stroke.pen == :black
       seen.draw(stroke.pen, stroke.points)
     }
@@ -158,6 +158,6 @@ test "each of several sheets has trim marks and its row and column in its border
       expect ink.any(at => (at - corner).length() < 0.3)
     }
 
-    expect find_words(seen, "row {tile.row}, column {tile.column}").size == 1
+    expect find_words(seen, "row {sheet.row}, column {sheet.column}").size == 1
   }
 }

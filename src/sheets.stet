@@ -1,8 +1,8 @@
-// Lays a drawing on the paper that it's plotted on, and cuts it where sheets meet.
+// Lays a page on the paper that it's plotted on, and cuts it where sheets meet.
 import ./geometry { Point, xy }
 import ./lettering
 import ./paper { Layout, Paper, Sheets, border, page_height }
-import ./plot { Pen, Sheet, Stroke, Tile, millimeters_per_unit }
+import ./plot { Page, Pen, Sheet, Stroke, millimeters_per_unit }
 
 // Places are worked out in the steps that the file is written in. A whole number of them is exact.
 const steps_per_millimeter = 100.0
@@ -10,33 +10,33 @@ const steps_per_millimeter = 100.0
 fn in_steps(size: (Int, Int)) -> Point { xy(F64(size.0), F64(size.1)) * steps_per_millimeter }
 
 // Returns the sheets row by row, from the top left.
-pub fn lay_out(sheet: Sheet, layout: Layout) -> List<Tile> {
+pub fn lay_out(page: Page, layout: Layout) -> List<Sheet> {
   // A sheet's file is named for its row and column, so there's none but those that were asked for.
-  claim every tile in result {
-    1 <= tile.row <= layout.sheets.rows and 1 <= tile.column <= layout.sheets.columns
+  claim every sheet in result {
+    1 <= sheet.row <= layout.sheets.rows and 1 <= sheet.column <= layout.sheets.columns
   }
 
   Sheets { columns, rows } = layout.sheets
-  var tiles = List.filled_by(columns * rows, i => {
-    Tile { paper: layout.paper, row: i / columns + 1, column: i % columns + 1 }
+  var sheets = List.filled_by(columns * rows, i => {
+    Sheet { paper: layout.paper, row: i / columns + 1, column: i % columns + 1 }
   })
 
   inside = in_steps(paper.joined_area(layout.paper, Sheets {}))
-  for stroke in sheet.strokes {
+  for stroke in page.strokes {
     for piece in cut(centered(stroke.points, layout), inside, layout.sheets) {
       origin = xy(F64(piece.column), F64(piece.row)).times(inside) - in_steps((border, border))
       points = piece.points.map(at => (at - origin) / steps_per_millimeter)
-      tiles[piece.row * columns + piece.column].strokes.push(Stroke { pen: stroke.pen, points })
+      sheets[piece.row * columns + piece.column].strokes.push(Stroke { pen: stroke.pen, points })
     }
   }
 
-  if tiles.size > 1 {
-    for edit tile in tiles {
-      tile.strokes.append(trim_marks(tile.paper) + position_note(tile))
+  if sheets.size > 1 {
+    for edit sheet in sheets {
+      sheet.strokes.append(trim_marks(sheet.paper) + position_note(sheet))
     }
   }
 
-  tiles
+  sheets
 }
 
 // How far the trim marks keep from the paper's edge.
@@ -58,10 +58,10 @@ fn trim_marks(size: Paper) -> List<Stroke> {
   marks
 }
 
-// It's written in the top border, on a sheet of its own whose units are taken as millimeters.
-fn position_note(tile: Tile) -> List<Stroke> {
-  var note = Sheet(F64(tile.paper.width))
-  lettering.write(edit note, :black, "row {tile.row}, column {tile.column}", xy(14, 7.5), 3.0)
+// It's written in the top border, on a page of its own whose units are taken as millimeters.
+fn position_note(sheet: Sheet) -> List<Stroke> {
+  var note = Page(F64(sheet.paper.width))
+  lettering.write(edit note, :black, "row {sheet.row}, column {sheet.column}", xy(14, 7.5), 3.0)
   note.strokes
 }
 
