@@ -94,7 +94,7 @@ fn bare_bearings(coil: Ring) -> List<Int> {
   var page = Page(200.0), scene = Scene { solids: [coil.solid()] }
   scene.shift(engraving.on_table(xy(100, 100)))
   engraving.draw(edit page, scene)
-  inked = Set.of(sight.ink_of(page, :black).map(at => {
+  inked = Set.of(sight.ink_of(page.strokes, :black).map(at => {
     geometry.angle_of(at - xy(100, 100)).to_degrees().round().to_int_clamped().floor_mod(360)
   }))
 

@@ -128,7 +128,7 @@ test "a real study's dogs, ring, lumps and trails hide each other and the table"
   expect_ruled_in_front(page, view, scene.solids.size)
 
   // With the solids ruled in ochre, only outlines are black and only the table is slate.
-  (outlines, shadows) = (ink_of(page, :black), ink_of(page, :slate))
+  (outlines, shadows) = (ink_of(page.strokes, :black), ink_of(page.strokes, :slate))
   expect outlines.size > 5000 and shadows.size > 5000
   expect outlines.filter(at => is_face_on(view, at)) == []
   expect shadows.filter(at => is_covered(view, engraving.at_height(at, 0))) == []
@@ -307,7 +307,7 @@ fn overtaking(y: F64) -> Scene {
 test "a running dog hides the trail behind it, and no more of it" {
   scene = overtaking(88.0)
   dogs = Sight(scene.solids.map(solid => solid.mesh))
-  ink = ink_of(drawn(scene), :sanguine)
+  ink = ink_of(drawn(scene).strokes, :sanguine)
   expect ink.filter(at => is_covered(dogs, engraving.at_height(at, 0))) == []
 
   near_dog = ink.filter(at => 250.0 < at.x < 330.0)
@@ -327,7 +327,7 @@ test "a running dog hides the trail behind it, and no more of it" {
 
 test "a running dog keeps its outline where a trail passes behind it" {
   scene = overtaking(88.0)
-  alone = ink_of(drawn(Scene { solids: scene.solids }), :black)
+  alone = ink_of(drawn(Scene { solids: scene.solids }).strokes, :black)
   expect Ink(drawn(scene)).share(:black, alone) == 1.0
 }
 
@@ -335,7 +335,7 @@ test "a trail hides the shadow that it passes over" {
   scene = overtaking(104.0)
   bands = Sight(scene.ribbons.filter_map(ribbon => ribbon.backing))
   counts = [Scene { solids: scene.solids }, scene].map(shown => {
-    ink_of(drawn(shown), :slate)
+    ink_of(drawn(shown).strokes, :slate)
       .count(at => holds_around(at, near => bands.front(near) is not none))
   })
 

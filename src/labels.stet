@@ -4,6 +4,7 @@ import ./geometry { Point, xy }
 import ./lettering
 import ./paper
 import ./plot { Page, Pen }
+import ./units
 
 // A dog that needs a label. Its middle and the points along its outline are on the page.
 pub data Subject { name: Text, sneezes: Text, middle: Point, outline: List<Point> }
@@ -28,7 +29,7 @@ const number_height = 3.0
 const search_radius = 45
 
 // At full size, this much of each side of the page is the paper's border.
-const side_border = F64(paper.border) / plot.millimeters_per_unit
+const side_border = units.from_millimeters(F64(paper.border), 1.0)
 
 // The spacing grows along with the name, where a small scale makes that taller.
 data Sizes { name: F64, numbers: F64, line_gap: F64, padding: F64 }
@@ -255,7 +256,7 @@ const shortest_pointer = 2.5
 // from the other dogs as from its own.
 fn Search.pointing(self, ground: Ground) -> Label? {
   padding = Sizes(ground.scale).padding
-  least = padding + shortest_pointer / (plot.millimeters_per_unit * ground.scale)
+  least = padding + units.from_millimeters(shortest_pointer, ground.scale)
   ways = @places
     .map(at => @label(at))
     .filter(label => ground.has_room(label))

@@ -3,6 +3,7 @@ import ./mesh { Mesh }
 import ./naming { Bearer }
 import ./pack { Dog, Leaders }
 import ./reading { Ink, find_words }
+import ./ruler { millimeter }
 import ./study
 import ./votes { Rally }
 
@@ -33,7 +34,7 @@ test "a label keeps off a caption, and the tail of a Q keeps off the numbers" {
   wanted = speck("Quill", "1,4,10", xy(80, 51))
   place([wanted], Scene {}, page)[0].write(edit page)
   for words in ["2 of 5 sneezes", "Quill", "1,4,10"] {
-    [found] = find_words(page, words) else panic("written once")
+    [found] = find_words(page.strokes, words) else panic("written once")
     expect Ink(page).leaves_clear(found.inked(page.scale))
   }
 }
@@ -41,7 +42,7 @@ test "a label keeps off a caption, and the tail of a Q keeps off the numbers" {
 test "a label stays out of the paper's border, though it's bare there" {
   wanted = speck("Marula", "", xy(each(14.0, 186.0), 50))
   placed = place([wanted], Scene {}, Page(200.0))[0]
-  expect (placed.at.x - 100.0).abs() + placed.extent(1.0).x <= 100.0 - 10.0 * 454.0 / 420.0
+  expect (placed.at.x - 100.0).abs() + placed.extent(1.0).x <= 100.0 - 10.0 * millimeter(1.0)
 }
 
 // A dog that's a slab of clay, with these corners on the page.

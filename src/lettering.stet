@@ -1,6 +1,7 @@
 // Single-stroke capitals, since a plotter can't draw a font.
 import ./geometry { Point, xy }
 import ./plot { Page, Pen }
+import ./units
 
 // A glyph is a list of strokes, and a stroke is a list of digit pairs: x from 0 to 4, and then y
 // from 0 at the top to 6 on the baseline. A stroke that begins with ~ has its corners rounded.
@@ -56,23 +57,31 @@ const least_height = 1.6
 
 // The height that words are written at, which is more than was asked for at a small scale.
 pub fn legible(height: F64, scale: F64) -> F64 {
-  max(height, least_height / (plot.millimeters_per_unit * scale))
+  max(height, units.from_millimeters(least_height, scale))
 }
 
 pub fn width(text: Str, height: F64) -> F64 {
   (F64(text.size - 1) * advance + 4.0) * height / cap_height
 }
 
-// Writes the text in capitals, with its baseline starting at `start`.
-pub fn write(edit page: Page, pen: Pen, text: Str, start: Point, height: F64) {
-  size = legible(height, page.scale) / cap_height
+// The lines of the text in capitals, with its baseline starting at `start`. They're in the same
+// measure as `start` and `height`.
+pub fn lines(text: Str, start: Point, height: F64) -> List<List<Point>> {
+  var all = List<List<Point>>()
+  size = height / cap_height
   for i, character in text.upper_ascii().bytes {
     strokes = glyph(character) else panic("the drawing's words use only these glyphs")
     corner = xy(F64(i) * advance, -cap_height)
     for stroke in strokes.words() {
-      page.draw(pen, points_of(stroke).map(at => start + (corner + at) * size))
+      all.push(points_of(stroke).map(at => start + (corner + at) * size))
     }
   }
+
+  all
+}
+
+pub fn write(edit page: Page, pen: Pen, text: Str, start: Point, height: F64) {
+  for line in lines(text, start, legible(height, page.scale)) { page.draw(pen, line) }
 }
 
 pub fn write_centered(edit page: Page, pen: Pen, text: Str, middle: Point, height: F64) {
@@ -84,29 +93,4 @@ fn points_of(stroke: Str) -> List<Point> {
   pairs = stroke.trim_prefix("~").bytes.chunks(2)
   points = pairs.map(pair => xy(F64(pair[0] - '0'), F64(pair[1] - '0')))
   if stroke.starts_with("~") { geometry.rounded(geometry.rounded(points)) } else { points }
-}
-
-test "every glyph stays in its own box" {
-  character = each("ABCDEFGHIJKLMNOPQRSTUVWXYZabz0123456789:,-".char_list())
-  var page = Page(100.0)
-  write(edit page, :black, "{character}", xy(10, 16), 6.0)
-  expect not page.strokes.is_empty()
-  for stroke in page.strokes {
-    expect stroke.points.all(point => 10.0 <= point.x <= 14.0 and 10.0 <= point.y <= 17.0)
-  }
-}
-
-test "no two glyphs are alike, apart from O and zero" {
-  characters = "ABCDEFGHIJKLMNPQRSTUVWXYZ0123456789:,- ".bytes
-  for character in characters {
-    expect characters.count(other => glyph(other) == glyph(character)) == 1
-  }
-}
-
-test "no letter or digit is under 1.5 mm tall, however small it's asked to be" {
-  (character, scale) = (each("ABCDEFGHIJKLMNOPQRSTUVWXYZ0123456789".char_list()), each(0.5, 1.5))
-  var page = Page(100.0, scale)
-  write(edit page, :black, "{character}", xy(10, 16), 0.1)
-  levels = page.strokes.flat_map(stroke => stroke.points.map(at => at.y)).sorted_by(y => y)
-  expect (levels[levels.size - 1] - levels[0]) * scale * 420.0 / 454.0 > 1.52
 }

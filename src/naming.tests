@@ -4,6 +4,7 @@ import ./geometry { Point, distance_to_segment, xy }
 import ./pack { Dog }
 import ./plot { Page, Stroke }
 import ./reading { Writing, find_words }
+import ./ruler
 import ./votes { Rally }
 
 // What a dog's label has to say, and where all of its clay is on the page.
@@ -52,9 +53,9 @@ pub fn unnamed(page: Page, dogs: [Bearer]) -> List<Text> {
 
 // Each place where the dog's name is written, with its numbers just below if it has any.
 fn labels_for(dog: Bearer, page: Page) -> List<List<Writing>> {
-  names = find_words(page, dog.name).filter(name => name.middle().y < 400.0)
+  names = find_words(page.strokes, dog.name).filter(name => name.middle().y < 400.0)
   if dog.sneezes.is_empty() { return names.map(name => [name]) }
-  numbers = find_words(page, dog.sneezes)
+  numbers = find_words(page.strokes, dog.sneezes)
   names.filter_map(name => {
     below = try numbers.first_where(words => {
       (words.middle().x - name.middle().x).abs() < 0.1 and 0.0 < words.low.y - name.high.y < 3.0
@@ -87,7 +88,7 @@ fn gap(label: [Writing], clay: [Point], page: Page) -> F64 {
 // Whether a stroke is a straight black line of 1.5 to 15 mm, from beside the label to the dog.
 fn joins(line: Stroke, label: [Writing], dog: [Point], scale: F64) -> Bool {
   [start, end] = line.points else return false
-  millimeter = 454.0 / (420.0 * scale)
+  millimeter = ruler.millimeter(scale)
   line.pen == :black
     and 1.5 < (end - start).length() / millimeter < 15.0
     and label.any(words => to_box(words, start) < 1.5 * millimeter)

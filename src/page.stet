@@ -8,9 +8,10 @@ import ./labels { Subject }
 import ./lettering
 import ./pack { Dog }
 import ./paper { Side }
-import ./plot { Page, sheet_height }
+import ./plot { Page }
 import ./study
 import ./trails { Field }
+import ./units { millimeters_per_unit, page_height }
 import ./votes { Day, Rally }
 import ./whorls
 
@@ -35,7 +36,7 @@ fn width_for(rallies: [Rally]) -> F64 { 2.0 * (margin + rallies.sum(rally => rea
 
 // The page's width at full size, which is known without modeling anything.
 pub fn millimeters_wide(day: Day) -> Side {
-  width = (width_for(day.rallies) * plot.millimeters_per_unit).round()
+  width = (width_for(day.rallies) * millimeters_per_unit).round()
   Side.of(width.to_int_clamped()) else panic("a page is 594 or 760 mm wide")
 }
 
@@ -49,7 +50,7 @@ pub fn draw(day: Day, seed: Int, scale: F64 = 1.0) -> Page {
 
   var page = Page(width_for(day.rallies), scale), scene = Scene {}, rng = random.stream(seed, 1)
   var wanted = List<Subject>()
-  field = Field { left: margin, top: field_top, bottom: sheet_height - margin - key_height }
+  field = Field { left: margin, top: field_top, bottom: page_height - margin - key_height }
   for i, model in studies {
     write_caption(edit page, day, day.rallies[i], centers[i].x)
     var placed = copy model.scene
@@ -80,7 +81,7 @@ fn write_caption(edit page: Page, day: Day, rally: Rally, x: F64) {
 }
 
 fn write_title(edit page: Page, seed: Int) {
-  baseline = xy(margin, sheet_height - margin)
+  baseline = xy(margin, page_height - margin)
 
   // Going over the title a few times makes it bold.
   for offset in [xy(0, 0), xy(0.22, 0), xy(0, 0.22), xy(0.22, 0.22)] {
@@ -100,7 +101,7 @@ fn draw_key(edit page: Page, dogs: [Dog]) {
   line_step = 2.4 + (name_height + rank_height) / 2.0
   for i, dog in dogs {
     x = page.width - margin - key_radius - key_spacing * F64(dogs.size - 1 - i)
-    name_at = xy(x, sheet_height - margin - 1.2)
+    name_at = xy(x, page_height - margin - 1.2)
     center = name_at - xy(0, key_radius + 5.0)
     for ridge in whorls.flat_print(dog.whorl, page.scale) {
       page.draw(:sanguine, ridge.map(point => center + point * key_radius))

@@ -5,6 +5,7 @@ import ./pack { Leaders }
 import ./pillow
 import ./reading { Ink, Writing, find_words }
 import ./ring { Ring }
+import ./ruler { millimeter }
 import ./sight { Sight }
 
 // A day, and the page that was drawn for it.
@@ -100,10 +101,10 @@ test "the eye of a tight loop has no knot in it" {
 // Expects the words to be written once in part of the page, at least 1.5 mm tall, with nothing
 // drawn over them or touching them.
 fn Drawing.expect_words(self, words: Str, is_in_part: fn(Point) -> Bool) -> Writing {
-  found = find_words(@page, words).filter(writing => is_in_part(writing.middle()))
+  found = find_words(@page.strokes, words).filter(writing => is_in_part(writing.middle()))
   expect (words, found.size) == (words, 1)
   expect (words, @ink.leaves_clear(found[0].inked(@page.scale))) == (words, true)
-  expect (found[0].high.y - found[0].low.y) * @page.scale * 420.0 / 454.0 >= 1.5
+  expect (found[0].high.y - found[0].low.y) / millimeter(@page.scale) >= 1.5
   found[0]
 }
 
@@ -112,7 +113,7 @@ fn is_just_below(at: Point, above: Writing) -> Bool {
 }
 
 fn Drawing.expect_title(self, seed: Int) {
-  expect not find_words(@page, "Carried by a Sneeze").is_empty()
+  expect not find_words(@page.strokes, "Carried by a Sneeze").is_empty()
   _ = @expect_words("The votes of a wild dog pack, day {seed}", _ => true)
   _ = @expect_words(
     "One lump for each sneeze, marked with its whorl - red numbers give the order",
@@ -122,7 +123,7 @@ fn Drawing.expect_title(self, seed: Int) {
 
 // Each dog's name has its own whorl above it, and says below it whether the dog leads.
 fn Drawing.expect_key(self) {
-  titles = find_words(@page, "leader")
+  titles = find_words(@page.strokes, "leader")
   for dog in @day.pack.dogs {
     name = @expect_words(dog.name, at => at.y > key_top)
     expect titles.any(below => is_just_below(below.middle(), name)) == (dog.rank == :leader)
@@ -228,7 +229,7 @@ fn Drawing.expect_hunt(self, rally: Rally, pressing: Pressing, center: Point, se
   for body in runners { @expect_dog(body, Point.zero()) }
   @expect_names(Set.of(rally.sneezers).keys().sorted(), runners)
   ends = paths.map(trail => trail.path[trail.path.size - 1])
-  in_field = sight.ink_of(@page, :ochre).filter(at => at.y > field_top)
+  in_field = sight.ink_of(@page.strokes, :ochre).filter(at => at.y > field_top)
   expect in_field.all(at => ends.any(end => (at - end).length() < 50.0))
 }
 
@@ -242,7 +243,7 @@ fn Drawing.expect_names(self, sneezers: [Size], runners: [Solid]) {
         expect distances.any(distance => distance < 12.0) == (n == own)
       }
     } else {
-      expect not find_words(@page, dog.name).any(name => is_in_field(name.middle()))
+      expect not find_words(@page.strokes, dog.name).any(name => is_in_field(name.middle()))
     }
   }
 }
@@ -268,7 +269,7 @@ test "on large paper, the lumps and the key's prints have no bald patches" {
 
 // Each place is within 1.2 mm of red ink.
 fn Drawing.expect_ridges(self, places: [Point]) {
-  reach = 1.2 / (@page.scale * 420.0 / 454.0)
+  reach = 1.2 * millimeter(@page.scale)
   expect places.filter(at => not @ink.is_near(:sanguine, at, reach)) == []
 }
 

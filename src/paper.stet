@@ -1,9 +1,8 @@
 // The paper that a day is plotted on, and how large the day's page comes out on it. Lengths are in
 // millimeters.
-pub const border = 10
+import ./units { page_height_in_millimeters }
 
-// The page has this height at 100%.
-pub const page_height = 420
+pub const border = 10
 
 const least_percent = 50
 const greatest_percent = 150
@@ -69,7 +68,7 @@ pub data Layout { paper: Paper, sheets: Sheets, page_width: Side, percent: Perce
 
 // The page as a sheet of its own. Its margins are wider than a border.
 pub fn Layout.full_size(page_width: Side) -> Layout {
-  paper = Paper { width: page_width, height: page_height }
+  paper = Paper { width: page_width, height: page_height_in_millimeters }
   Layout { paper, sheets: Sheets {}, page_width, percent: 100 }
 }
 
@@ -90,7 +89,7 @@ pub fn Layout.fitted(page_width: Side, paper: Paper, sheets: Sheets) -> Layout {
   claim succeeds == fits(page_width, 50, paper, sheets)
 
   (width, height) = joined_area(paper, sheets)
-  largest = min(100 * width / page_width, 100 * height / page_height)
+  largest = min(100 * width / page_width, 100 * height / page_height_in_millimeters)
   percent = Percent.of(min(largest, greatest_percent)) else fail TooSmall { percent: largest }
   Layout { paper, sheets, page_width, percent }
 }

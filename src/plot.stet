@@ -2,8 +2,9 @@
 // and a sheet is one piece of paper, which has all or part of the page on it.
 import markup
 import ./geometry { Point }
-import ./paper { Paper, page_height }
+import ./paper { Paper }
 import ./travel
+import ./units { page_height }
 
 // The pens are listed in the order to plot them, from light to dark. Widths are in millimeters.
 pub table Pen | color: Str | width: F64 {
@@ -13,14 +14,15 @@ pub table Pen | color: Str | width: F64 {
   black       | "#221a17"  | 0.25
 }
 
-// At full size, every page has this height, and is as wide as its day needs.
-pub const sheet_height = 454.0
-pub const millimeters_per_unit = F64(page_height) / sheet_height
-
 pub data Stroke { pen: Pen, points: List<Point> } where points.size >= 2
 
-// `scale` is how large it will be plotted, where 1 is full size. The pens don't grow or shrink with
-// it, so a distance that has to stay the same on paper is divided by it.
+// A stroke along a line, without the points that make no visible difference to it.
+pub fn Stroke.along(pen: Pen, line: [Point]) -> Stroke {
+  Stroke { pen, points: geometry.simplified(line, 0.02) }
+}
+
+// Its width and its strokes are in the page's units. The pens don't grow or shrink with `scale`, so
+// a distance that has to stay the same on paper is divided by it.
 pub type Page {
   pub readonly width: F64,
   pub readonly scale: F64,
@@ -32,9 +34,9 @@ pub fn Page.new(width: F64, scale: F64 = 1.0) -> Page { Page { width, scale } }
 pub fn Page.draw(edit self, pen: Pen, points: [Point]) {
   require points.size >= 2
 
-  is_on_page = points.all(point => 0.0 <= point.x <= @width and 0.0 <= point.y <= sheet_height)
+  is_on_page = points.all(point => 0.0 <= point.x <= @width and 0.0 <= point.y <= page_height)
   if not is_on_page { panic("the layout keeps every stroke on the page") }
-  @strokes.push(Stroke { pen, points: geometry.simplified(points, 0.02) })
+  @strokes.push(Stroke.along(pen, points))
 }
 
 // A piece of paper, and what's plotted on it, in millimeters from its corner. Rows and columns are

@@ -2,6 +2,7 @@
 import ./geometry { Point, distance_to_segment, fraction, xy }
 import ./lettering
 import ./plot { Page, Pen, Stroke }
+import ./ruler { millimeter }
 import ./sight { square_at, squares_in }
 
 // Words on the page, the corners of the box that they were set in, and which strokes they are.
@@ -11,17 +12,17 @@ pub fn Writing.middle(self) -> Point { @low.mix(@high, 0.5) }
 
 // The box, grown so that the ink of any stroke outside it can't touch the words.
 pub fn Writing.inked(self, scale: F64) -> Writing {
-  pen_width = xy(0.35, 0.35) / (scale * 420.0 / 454.0)
+  pen_width = xy(0.35, 0.35) * millimeter(scale)
   Writing { ..self, low: @low - pen_width, high: @high + pen_width }
 }
 
 // Returns every place where these words are written, at any size, and not as part of longer ones.
-pub fn find_words(page: Page, words: Str) -> List<Writing> {
+pub fn find_words(all: [Stroke], words: Str) -> List<Writing> {
   var sample = Page(1000.0), found = List<Writing>()
   lettering.write(edit sample, :black, words, xy(0, 6), 6.0)
   count = sample.strokes.size
-  for first in 0..=page.strokes.size - count {
-    strokes = page.strokes[first..first + count]
+  for first in 0..=all.size - count {
+    strokes = all[first..first + count]
     (low, scale) = fit(strokes, sample.strokes) else continue
     high = low + xy(lettering.width(words, 6.0), 6) * scale
     writing = Writing {
@@ -32,7 +33,7 @@ pub fn find_words(page: Page, words: Str) -> List<Writing> {
       last_stroke: first + count - 1,
     }
 
-    if not runs_on(writing, page) { found.push(writing) }
+    if not runs_on(writing, all) { found.push(writing) }
   }
 
   found
@@ -74,10 +75,10 @@ fn follows(points: [Point], line: [Point]) -> Bool {
 }
 
 // Whether the pen's stroke before these words, or its next one, is beside them on the same line.
-fn runs_on(writing: Writing, page: Page) -> Bool {
+fn runs_on(writing: Writing, all: [Stroke]) -> Bool {
   half = (writing.high - writing.low) / 2.0
   [writing.first_stroke - 1, writing.last_stroke + 1].any(i => {
-    stroke = page.strokes.get(i) else return false
+    stroke = all.get(i) else return false
 
     // A label's pointer may be level with its name, but then it's wider than any letter.
     if span([stroke]).x.abs() > 1.4 * half.y { return false }
@@ -131,7 +132,7 @@ pub fn Ink.is_near(self, pen: Pen, at: Point, reach: F64) -> Bool {
 
 // A trail that passes under another is at most this far from one of its threads, which is 0.75 mm.
 // They're up to 1.2 mm apart, and a stroke may stop a little short of an edge.
-pub fn passing(scale: F64) -> F64 { 0.75 / (scale * 420.0 / 454.0) }
+pub fn passing(scale: F64) -> F64 { 0.75 * millimeter(scale) }
 
 // Whether nothing else is drawn in the box around some words.
 pub fn Ink.leaves_clear(self, writing: Writing) -> Bool {
@@ -175,9 +176,10 @@ test "strokes cross only where two of one pen pass through each other" {
 test "words are found where they're written, and nothing like them is" {
   var page = Page(200.0)
   lettering.write_centered(edit page, :slate, "15 of 11 sneezes", xy(80, 40), 2.6)
-  [found] = find_words(page, "15 of 11 sneezes") else panic("found once")
+  [found] = find_words(page.strokes, "15 of 11 sneezes") else panic("found once")
   expect found.pen == :slate and (found.middle() - xy(80, 40)).length() < 0.5
-  expect find_words(page, each("16 of 11 sneezes", "5 of 11 sneezes", "15 of 11")).is_empty()
+  expect find_words(page.strokes, each("16 of 11 sneezes", "5 of 11 sneezes", "15 of 11"))
+    .is_empty()
 
   expect Ink(page).leaves_clear(found)
   page.draw(:black, [xy(70, 10), xy(70, 90)])

@@ -1,8 +1,9 @@
 // Lays a page on the paper that it's plotted on, and cuts it where sheets meet.
 import ./geometry { Point, xy }
 import ./lettering
-import ./paper { Layout, Paper, Sheets, border, page_height }
-import ./plot { Page, Pen, Sheet, Stroke, millimeters_per_unit }
+import ./paper { Layout, Paper, Sheets, border }
+import ./plot { Page, Pen, Sheet, Stroke }
+import ./units { millimeters_per_unit, page_height_in_millimeters }
 
 // Places are worked out in the steps that the file is written in. A whole number of them is exact.
 const steps_per_millimeter = 100.0
@@ -58,17 +59,17 @@ fn trim_marks(size: Paper) -> List<Stroke> {
   marks
 }
 
-// It's written in the top border, on a page of its own whose units are taken as millimeters.
+// It's written in the top border, 3 mm tall.
 fn position_note(sheet: Sheet) -> List<Stroke> {
-  var note = Page(F64(sheet.paper.width))
-  lettering.write(edit note, :black, "row {sheet.row}, column {sheet.column}", xy(14, 7.5), 3.0)
-  note.strokes
+  lines = lettering.lines("row {sheet.row}, column {sheet.column}", xy(14, 7.5), 3.0)
+  lines.map(line => Stroke.along(:black, line))
 }
 
 // Where points of the page fall in the area inside the borders, in whole steps from its corner.
 fn centered(points: [Point], layout: Layout) -> List<Point> {
   area = in_steps(paper.joined_area(layout.paper, layout.sheets))
-  corner = (area - in_steps((layout.page_width, page_height)) * layout.scale()) / 2.0
+  full_size = in_steps((layout.page_width, page_height_in_millimeters))
+  corner = (area - full_size * layout.scale()) / 2.0
   steps_per_unit = steps_per_millimeter * millimeters_per_unit * layout.scale()
   placed = points.map(at => (corner + at * steps_per_unit).map(F64.round))
   if not placed.all(at => 0.0 <= at.x <= area.x and 0.0 <= at.y <= area.y) {

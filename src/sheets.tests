@@ -3,12 +3,13 @@ import sim
 import tasks
 import ./paper { SheetCount }
 import ./reading { find_words }
+import ./ruler { millimeter }
 import ./sight
 
 // A page with one stroke, whose points are given in millimeters on the page at full size.
 fn page_with(points: [Point]) -> Page {
   var page = Page(642.1)
-  page.draw(:sanguine, points.map(at => at * (454.0 / 420.0)))
+  page.draw(:sanguine, points.map(at => at * millimeter(1.0)))
   page
 }
 
@@ -142,13 +143,9 @@ test "each of several sheets has trim marks and its row and column in its border
   )[0].strokes == []
   for sheet in lay_out(Page(642.1), Layout.fitted(594, size, sheets)) {
     (far, half_pen) = (xy(F64(size.width), F64(size.height)), 0.125)
-    var seen = Page(far.x)
-    for stroke in sheet.strokes {
-      expect stroke.pen == :black
-      seen.draw(stroke.pen, stroke.points)
-    }
+    expect sheet.strokes.all(stroke => stroke.pen == :black)
 
-    ink = sight.ink_of(seen, :black)
+    ink = sight.ink_of(sheet.strokes, :black)
     for at in ink {
       from_edges = at.min(far - at)
       expect 3.0 + half_pen <= min(from_edges.x, from_edges.y) <= 10.0 - half_pen
@@ -158,6 +155,6 @@ test "each of several sheets has trim marks and its row and column in its border
       expect ink.any(at => (at - corner).length() < 0.3)
     }
 
-    expect find_words(seen, "row {sheet.row}, column {sheet.column}").size == 1
+    expect find_words(sheet.strokes, "row {sheet.row}, column {sheet.column}").size == 1
   }
 }

@@ -3,7 +3,7 @@
 import ./engraving { eye }
 import ./geometry { Point, Point3, raised, xy }
 import ./mesh { Mesh }
-import ./plot { Page, Pen }
+import ./plot { Pen, Stroke }
 
 // A surface that a ray meets: its position among the surfaces, and how near to the eye it's met.
 pub data Hit { surface: Size, nearness: F64 }
@@ -77,7 +77,7 @@ pub fn holds_around(at: Point, holds: fn(Point) -> Bool) -> Bool {
 const around: List<Point> = geometry.disc(3, 12)
 
 // Points close together along everything that a pen draws.
-pub fn ink_of(page: Page, pen: Pen) -> List<Point> {
-  strokes = page.strokes.filter(stroke => stroke.pen == pen)
+pub fn ink_of(all: [Stroke], pen: Pen) -> List<Point> {
+  strokes = all.filter(stroke => stroke.pen == pen)
   strokes.flat_map(stroke => geometry.resampled(stroke.points, 0.3) + stroke.points.last_items(1))
 }
