@@ -7,8 +7,26 @@ import ./sculpture { Piece }
 const dark = 0.42
 const pale = -0.6
 
-// A figure's clay, where its body and its head are, and which way its snout points.
-pub data Figure { pieces: List<Piece>, middle: Point3, head: Point3, snout: Point3, is_awake: Bool }
+// A dog's pose: its pieces of clay, where its body and its head are, and which way its snout
+// points.
+pub data Figure {
+  pieces: List<Piece> = [],
+  snout_piece: Size = 0,
+  middle: Point3,
+  head: Point3,
+  snout: Point3,
+  is_awake: Bool,
+}
+
+// A finished dog. Its face is the beads of its nose and eyes, and `snout` lists the spots of its
+// body that are on its snout.
+pub data Figurine { body: Solid, face: Solid, snout: List<Size> }
+
+// Points along the dog's outlines on the page, whether or not they're in view.
+pub fn Figurine.outline(self) -> List<Point> {
+  lines = @body.outlines() + @face.outlines()
+  lines.flat_map(line => line.map(spot => eye.flatten(spot.at)))
+}
 
 fn Figure.add(
   edit self,
@@ -144,8 +162,9 @@ fn Figure.new(
   duck: F64 = 0.0,
 ) -> Figure {
   snout = aim.normalize_or_zero()
-  var dog = Figure { pieces: [], middle, head, snout, is_awake }
+  var dog = Figure { middle, head, snout, is_awake }
   dog.add(head - snout * 0.6, head + snout * 0.8, (4.3, 3.9), pigment: -0.14)
+  dog.snout_piece = dog.pieces.size
   dog.add(head + snout * 3.5 - xyz(0, 0, 0.6), head + snout * 8.0, (2.5, 1.6), pigment: 0.25)
 
   // The ears are turned to the viewer and spread, as a sculptor would, so that both always show.
@@ -178,10 +197,13 @@ fn Figure.add_tail(edit self, joints: [Point3; 4]) {
   @add(joints[2].mix(joints[3], 0.25), joints[3], (2.0, 0.9), blend: 0.5, pigment: pale)
 }
 
-pub fn Figure.solids(self, dog: Dog) -> List<Solid> {
-  var skin = sculpture.surface(@pieces)
-  for edit spot in skin.spots {
-    spot.pigment = sculpture.pigment(@pieces, spot.at) else coat(spot.at - @head, dog)
+// Joins the pieces up, and gives them this dog's coat.
+pub fn Figure.finished(self, dog: Dog) -> Figurine {
+  var skin = sculpture.surface(@pieces), snout = List<Size>()
+  for i, edit spot in skin.spots {
+    piece = sculpture.nearest_piece(@pieces, spot.at)
+    spot.pigment = @pieces[piece].pigment else coat(spot.at - @head, dog)
+    if piece == @snout_piece { snout.push(i) }
   }
 
   slices = skin.spots.map(spot => spot.at.dot(xyz(0.78, 0.58, -0.2)) / 0.56)
@@ -195,7 +217,7 @@ pub fn Figure.solids(self, dog: Dog) -> List<Solid> {
     ],
   }
 
-  [body, @face()]
+  Figurine { body, face: @face(), snout }
 }
 
 // Blotches of black, tan and white, which are different for each dog.

@@ -109,8 +109,7 @@ fn is_face_on(view: Sight, at: Point) -> Bool {
 fn real_study(seed: Int, rally: Size) -> (Scene, List<Trail>) {
   (day, center) = (votes.invent_day(seed), xy(500, 122))
   model = study.model(day.rallies[rally], day.pack.dogs)
-  var scene = copy model.scene, rng = random.new(seed)
-  scene.shift(engraving.on_table(center))
+  var scene = model.scene(center), rng = random.new(seed)
   if not model.pressing.ring.is_split { return (scene, []) }
 
   field = Field { left: 24.0, top: 222.0, bottom: 388.0 }
@@ -149,7 +148,7 @@ test "clay is outlined wherever it stands out from the table, a trail or other c
   set_time_limit(120s)
   (seed, rally) = each((10, 2), (3, 3))
   (ring, paths) = real_study(seed, rally)
-  var scene = hunt.model(paths, votes.invent_day(seed).pack.dogs)
+  var scene = hunt.model(paths, votes.invent_day(seed).pack.dogs).scene()
   scene.solids.extend(ring.solids)
   for edit solid in scene.solids { solid.hatchings = [] }
   (ink, view) = (Ink(drawn(scene)), sight_of(scene))
@@ -225,7 +224,7 @@ test "a real trail is unbroken until it frays, except under something that's dra
   (seed, rally, scale) =
     each((0, 3, 0.5), (10, 2, 0.58), (3, 3, 0.74), (32, 3, 0.75), (59, 2, 1.0), (6, 3, 1.5))
   (ring, paths) = real_study(seed, rally)
-  var scene = hunt.model(paths, votes.invent_day(seed).pack.dogs, scale)
+  var scene = hunt.model(paths, votes.invent_day(seed).pack.dogs, scale).scene()
   scene.solids.extend(ring.solids)
   for edit solid in scene.solids { solid.hatchings = [] }
   (ink, clay) = (Ink(drawn(scene, scale)), Sight(scene.solids.map(solid => solid.mesh)))
@@ -301,7 +300,7 @@ fn overtaking(y: F64) -> Scene {
     Trail { sneezer, path: geometry.resampled(paths[sneezer], trails.step), inside_length: 20.0 }
   })
 
-  hunt.model(both, votes.invent_day(6).pack.dogs)
+  hunt.model(both, votes.invent_day(6).pack.dogs).scene()
 }
 
 test "a running dog hides the trail behind it, and no more of it" {
@@ -363,7 +362,7 @@ test "no two red strokes cross anywhere in a hunt" {
   set_time_limit(120s)
   (seed, rally, scale) =
     each((6, 3, 1.0), (10, 2, 0.5), (10, 2, 1.0), (32, 3, 1.0), (83, 3, 1.0), (83, 3, 1.5))
-  chase = hunt.model(real_study(seed, rally).1, votes.invent_day(seed).pack.dogs, scale)
+  chase = hunt.model(real_study(seed, rally).1, votes.invent_day(seed).pack.dogs, scale).scene()
   expect Ink(drawn(chase, scale)).crossings(:sanguine).filter(at => at.y > 165.0) == []
 }
 

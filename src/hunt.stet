@@ -1,7 +1,7 @@
 // The hunt: each trail frays into paw prints, which lead to its dog at a gallop.
 import math { tau }
 import ./engraving { Ribbon, Scene, at_height, eye, on_table }
-import ./figure { Figure }
+import ./figure { Figure, Figurine }
 import ./geometry { Point, Point3, direction, fraction, noise, tangent, xy }
 import ./labels { Subject }
 import ./mesh { Mesh }
@@ -9,31 +9,39 @@ import ./pack { Dog }
 import ./ribbons
 import ./trails { Trail, step }
 
-pub fn model(all: [Trail], dogs: [Dog], scale: F64 = 1.0) -> Scene {
-  var scene = Scene { ribbons: ribbons.weave(all, scale) }
-  for i, dog in dogs {
-    path = (all.first_where(trail => trail.sneezer == i) else continue).path
-    scene.solids.append(runner(path, i).solids(dog))
-    scene.ribbons.push(tracks(path, scale))
+// A running dog, and the paw prints behind it. `sneezer` is its position in the pack.
+pub data Runner { sneezer: Size, figurine: Figurine, prints: Ribbon }
+
+// There's a ribbon for each trail, and a runner and a label's subject for each dog that has any.
+pub data Hunt { ribbons: List<Ribbon>, runners: List<Runner> = [], subjects: List<Subject> = [] }
+
+pub fn model(all: [Trail], dogs: [Dog], scale: F64 = 1.0) -> Hunt {
+  var hunt = Hunt { ribbons: ribbons.weave(all, scale) }
+  for sneezer, dog in dogs {
+    path = (all.first_where(trail => trail.sneezer == sneezer) else continue).path
+    posed = galloping(path, sneezer)
+    figurine = posed.finished(dog)
+
+    // A label goes over the back, out of the thick of the shadow.
+    middle = eye.flatten(posed.middle) - xy(0, 5)
+    hunt.subjects.push(Subject { name: dog.name, sneezes: "", middle, outline: figurine.outline() })
+    hunt.runners.push(Runner { sneezer, figurine, prints: tracks(path, scale) })
+  }
+
+  hunt
+}
+
+pub fn Hunt.scene(take self) -> Scene {
+  var scene = Scene { ribbons: take @ribbons }
+  for runner in take @runners {
+    scene.solids.append([runner.figurine.body, runner.figurine.face])
+    scene.ribbons.push(runner.prints)
   }
 
   scene
 }
 
-// The running dogs of `model`'s scene. A label goes over the back, out of the thick of the shadow.
-pub fn names(all: [Trail], dogs: [Dog], chase: Scene) -> List<Subject> {
-  var wanted = List<Subject>()
-  for i, dog in dogs {
-    path = (all.first_where(trail => trail.sneezer == i) else continue).path
-    at = eye.flatten(runner(path, i).middle) - xy(0, 5)
-    body_and_face = chase.solids[2 * wanted.size..2 * wanted.size + 2]
-    wanted.push(Subject(dog.name, "", at, body_and_face))
-  }
-
-  wanted
-}
-
-fn runner(path: [Point], dog: Size) -> Figure {
+fn galloping(path: [Point], dog: Size) -> Figure {
   end = path[path.size - 1]
   heading = (tangent(path, path.size - 1) + xy(0, 0.16 * noise(end, 3.0))).normalize_or_zero()
   stride = [1.05, 0.8, 0.95, 0.08, 0.88][dog % 5]

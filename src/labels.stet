@@ -1,5 +1,5 @@
 // Names each dog, and numbers its sneezes, on bare table beside it.
-import ./engraving { Scene, Solid, eye }
+import ./engraving { Scene, eye }
 import ./geometry { Point, xy }
 import ./lettering
 import ./paper
@@ -8,12 +8,6 @@ import ./units
 
 // A dog that needs a label. Its middle and the points along its outline are on the page.
 pub data Subject { name: Text, sneezes: Text, middle: Point, outline: List<Point> }
-
-pub fn Subject.new(name: Str, sneezes: Str, middle: Point, solids: [Solid]) -> Subject {
-  lines = solids.flat_map(solid => solid.outlines())
-  outline = lines.flat_map(line => line.map(spot => eye.flatten(spot.at)))
-  Subject { name, sneezes, middle, outline }
-}
 
 pub fn Subject.shifted(self, by: Point) -> Subject {
   Subject { ..self, middle: @middle + by, outline: @outline.map(at => at + by) }

@@ -1,4 +1,5 @@
 import ./clay
+import ./engraving { Solid }
 import ./mesh { Mesh }
 import ./naming { Bearer }
 import ./pack { Dog, Leaders }
@@ -9,7 +10,7 @@ import ./votes { Rally }
 
 test "labels keep off the clay and each other, and stay near their dogs" {
   disc = geometry.disc(30, 160).map(at => engraving.at_height(xy(50, 50) + at * 12.0, 0))
-  scene = Scene { solids: [engraving.Solid { mesh: Mesh.wrapped(disc, 160), hatchings: [] }] }
+  scene = Scene { solids: [Solid { mesh: Mesh.wrapped(disc, 160), hatchings: [] }] }
   rim = disc.last_items(160).map(at => eye.flatten(at))
   wanted = Subject { name: "Marula", sneezes: "1,10", middle: xy(50, 50), outline: rim }
   scale = each(1.0, 0.5)
@@ -92,11 +93,9 @@ fn labeled(rallies: [Rally], dogs: [Dog], scale: F64) -> List<Label> {
     reach = clay.ring_radius(rally.needed()) + 61.8
     (model, center) = (study.model(rally, dogs, scale), xy(right + reach, 122))
     right += 2.0 * reach
-    var placed = copy model.scene
-    placed.shift(engraving.on_table(center))
-    scene.add(placed)
-    wanted.append(model.labels.map(dog => dog.shifted(center)))
-    bearers.append(naming.bearers(rally, dogs, model.scene, center))
+    scene.add(model.scene(center))
+    wanted.append(model.subjects.map(dog => dog.shifted(center)))
+    bearers.append(naming.lying(rally, dogs, model, center))
   }
 
   var page = Page(right + 24.0, scale)

@@ -1,33 +1,35 @@
 // Judges whose each label is, as a reader would, from the strokes and the dogs' clay.
-import ./engraving { Scene, eye }
+import ./engraving { eye }
+import ./figure { Figurine }
 import ./geometry { Point, distance_to_segment, xy }
+import ./hunt { Hunt }
 import ./pack { Dog }
 import ./plot { Page, Stroke }
 import ./reading { Writing, find_words }
 import ./ruler
+import ./study { Study }
 import ./votes { Rally }
 
 // What a dog's label has to say, and where all of its clay is on the page.
 pub data Bearer { name: Text, sneezes: Text, clay: List<Point> }
 
-// A dog's body is hatched in ochre first, and its face comes next.
-pub fn clay_of_dogs(scene: Scene, center: Point) -> List<List<Point>> {
-  var dogs = List<List<Point>>()
-  for i, solid in scene.solids {
-    if solid.hatchings[0].pen != :ochre { continue }
-    spots = solid.mesh.spots + scene.solids[i + 1].mesh.spots
-    dogs.push(spots.map(spot => center + eye.flatten(spot.at)))
-  }
-
-  dogs
+fn clay_of(dog: Figurine, center: Point) -> List<Point> {
+  (dog.body.mesh.spots + dog.face.mesh.spots).map(spot => center + eye.flatten(spot.at))
 }
 
 // The dogs of one study, which is centered here on the page.
-pub fn bearers(rally: Rally, dogs: [Dog], scene: Scene, center: Point) -> List<Bearer> {
-  clay = clay_of_dogs(scene, center)
+pub fn lying(rally: Rally, dogs: [Dog], model: Study, center: Point) -> List<Bearer> {
   List.filled_by(dogs.size, dog => {
     turns = List.filled_by(rally.sneezers.size, n => n).filter(n => rally.sneezers[n] == dog)
-    Bearer { name: dogs[dog].name, sneezes: turns.map(n => "{n + 1}").join(","), clay: clay[dog] }
+    sneezes = turns.map(n => "{n + 1}").join(",")
+    Bearer { name: dogs[dog].name, sneezes, clay: clay_of(model.figurines[dog], center) }
+  })
+}
+
+pub fn running(dogs: [Dog], chase: Hunt) -> List<Bearer> {
+  chase.runners.map(runner => {
+    clay = clay_of(runner.figurine, Point.zero())
+    Bearer { name: dogs[runner.sneezer].name, sneezes: "", clay }
   })
 }
 

@@ -49,29 +49,27 @@ pub fn draw(day: Day, seed: Int, scale: F64 = 1.0) -> Page {
   }
 
   var page = Page(width_for(day.rallies), scale), scene = Scene {}, rng = random.stream(seed, 1)
-  var wanted = List<Subject>()
+  var subjects = List<Subject>()
   field = Field { left: margin, top: field_top, bottom: page_height - margin - key_height }
   for i, model in studies {
     write_caption(edit page, day, day.rallies[i], centers[i].x)
-    var placed = copy model.scene
-    placed.shift(engraving.on_table(centers[i]))
-    scene.add(placed)
-    wanted.append(model.labels.map(dog => dog.shifted(centers[i])))
+    scene.add(model.scene(centers[i]))
+    subjects.append(model.subjects.map(dog => dog.shifted(centers[i])))
     if model.pressing.ring.is_split {
       paths = trails.unwind(model.pressing, centers[i], field, edit rng)
       chase = hunt.model(paths, day.pack.dogs, scale)
-      wanted.append(hunt.names(paths, day.pack.dogs, chase))
-      scene.add(chase)
+      subjects.extend(chase.subjects)
+      scene.add(chase.scene())
     }
   }
 
   write_title(edit page, seed)
   draw_key(edit page, day.pack.dogs)
 
-  names = labels.place(wanted, scene, page)
-  clearings = names.map(label => Clearing { middle: label.at, extent: label.extent(scale) })
+  placed = labels.place(subjects, scene, page)
+  clearings = placed.map(label => Clearing { middle: label.at, extent: label.extent(scale) })
   engraving.draw(edit page, scene, clearings)
-  for label in names { label.write(edit page) }
+  for label in placed { label.write(edit page) }
   page
 }
 

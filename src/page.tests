@@ -41,13 +41,12 @@ test "a finished page shows the day that was invented" {
     model = study.model(rally, invented.pack.dogs, scale)
     drawing.expect_coil(model.pressing.ring, center, rally.is_carried)
     drawing.expect_whorls(rally, model.pressing, center)
-    drawing.expect_labels(rally, model.labels.map(label => center + label.middle))
-    for body in bodies(model.scene) { drawing.expect_dog(body, center) }
+    drawing.expect_labels(rally, model.subjects.map(dog => center + dog.middle))
+    for dog in model.figurines { drawing.expect_dog(dog.body, center) }
     if rally.is_carried { drawing.expect_hunt(rally, model.pressing, center, seed) }
 
     // The studies go from left to right, and don't run into each other.
-    across =
-      model.scene.solids.flat_map(solid => solid.mesh.spots.map(spot => center.x + spot.at.x))
+    across = model.scene(center).solids.flat_map(solid => solid.mesh.spots.map(spot => spot.at.x))
     expect across.all(x => x > left)
     left = across.max() else panic("a study has clay")
   }
@@ -78,13 +77,10 @@ test "on crowded pages, every label is plainly its own dog's" {
   for rally in day.rallies {
     center = xy(drawing.expect_caption(rally), row_middle)
     model = study.model(rally, day.pack.dogs, scale)
-    dogs.append(naming.bearers(rally, day.pack.dogs, model.scene, center))
+    dogs.append(naming.lying(rally, day.pack.dogs, model, center))
     if rally.is_carried {
       chase = hunt.model(paths_from(model.pressing, center, seed), day.pack.dogs, scale)
-      runners = Set.of(rally.sneezers).keys().sorted()
-      for i, body in naming.clay_of_dogs(chase, Point.zero()) {
-        dogs.push(Bearer { name: day.pack.dogs[runners[i]].name, sneezes: "", clay: body })
-      }
+      dogs.append(naming.running(day.pack.dogs, chase))
     }
   }
 
@@ -196,11 +192,6 @@ fn Drawing.expect_labels(self, rally: Rally, middles: [Point]) {
   }
 }
 
-// Only a dog's body is hatched in ochre first.
-fn bodies(scene: Scene) -> List<Solid> {
-  scene.solids.filter(solid => solid.hatchings[0].pen == :ochre)
-}
-
 // Some of a dog is white, or behind its own ears or a neighbor.
 fn Drawing.expect_dog(self, body: Solid, center: Point) {
   expect @ink.share(:ochre, @hatched_points(body, center)) > 0.6
@@ -217,17 +208,20 @@ fn Drawing.expect_hunt(self, rally: Rally, pressing: Pressing, center: Point, se
   expect paths.map(trail => trail.sneezer).sorted() == rally.sneezers.sorted()
 
   chase = hunt.model(paths, @day.pack.dogs, @page.scale)
-  bands = Sight(chase.ribbons.filter_map(ribbon => ribbon.backing))
-  for i, ribbon in chase.ribbons {
+  ribbons = chase.scene().ribbons
+  bands = Sight(ribbons.filter_map(ribbon => ribbon.backing))
+  for i, ribbon in ribbons {
     points = ribbon.threads.flat_map(thread => thread.map(at => eye.flatten(at)))
     uncovered = points.filter(at => bands.hits(at).all(hit => hit.surface <= i))
     expect @ink.share(:sanguine, uncovered) > 0.7
   }
 
-  runners = bodies(chase)
-  expect runners.size == Set.of(rally.sneezers).size
-  for body in runners { @expect_dog(body, Point.zero()) }
-  @expect_names(Set.of(rally.sneezers).keys().sorted(), runners)
+  sneezers = Set.of(rally.sneezers).keys().sorted()
+  expect chase.runners.map(runner => runner.sneezer) == sneezers
+
+  bodies = chase.runners.map(runner => runner.figurine.body)
+  for body in bodies { @expect_dog(body, Point.zero()) }
+  @expect_names(sneezers, bodies)
   ends = paths.map(trail => trail.path[trail.path.size - 1])
   in_field = sight.ink_of(@page.strokes, :ochre).filter(at => at.y > field_top)
   expect in_field.all(at => ends.any(end => (at - end).length() < 50.0))

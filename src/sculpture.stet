@@ -52,9 +52,9 @@ pub fn distance(pieces: [Piece], at: Point3) -> F64 {
   nearest
 }
 
-// Returns the pigment of the piece that's nearest to a point.
-pub fn pigment(pieces: [Piece], at: Point3) -> F64? {
-  (try pieces.min_by(piece => piece.shape.distance(at))).pigment
+// Returns the position of the piece that's nearest to a point.
+pub fn nearest_piece(pieces: [Piece], at: Point3) -> Size {
+  pieces.find_min_by(piece => piece.shape.distance(at)) else panic("a sculpture has pieces")
 }
 
 const cell = 0.5

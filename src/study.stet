@@ -2,35 +2,53 @@
 import math { pi }
 import ./clay { Pressing }
 import ./engraving { Ribbon, Scene, Solid, eye }
-import ./figure { Figure }
-import ./geometry { Point3, direction, noise, raised, xy }
+import ./figure { Figure, Figurine }
+import ./geometry { Point, Point3, direction, noise, raised, xy }
 import ./labels { Subject }
 import ./pack { Dog }
 import ./pillow
 import ./ring { Ring, coil_radius, joint_angle }
 import ./votes { Rally }
 
-// The dogs' places on the page are measured from the ring's center.
-pub data Study { pressing: Pressing, scene: Scene, labels: List<Subject> }
+// There's a figurine and a label's subject for each dog, in the pack's order, and a spray for each
+// that sneezed. Places are measured from the ring's center.
+pub data Study {
+  pressing: Pressing,
+  lumps: List<Solid>,
+  figurines: List<Figurine> = [],
+  subjects: List<Subject> = [],
+  sprays: List<Ribbon> = [],
+}
 
 pub fn model(rally: Rally, dogs: [Dog], scale: F64 = 1.0) -> Study {
   angles = seats(dogs.size, rally)
   pressing = clay.press_rally(rally, angles)
-  var scene = Scene { solids: lumps_in_the_round(pressing, dogs, scale) }, labels = List<Subject>()
-  scene.solids.push(pressing.ring.solid())
-  scene.solids.append(pressing.ring.crumbs())
-  figures = gathered(pressing.ring, angles, rally.sneezers)
-  for i, dog in dogs {
+  var study = Study { pressing, lumps: lumps_in_the_round(pressing, dogs, scale) }
+  for i, posed in gathered(pressing.ring, angles, rally.sneezers) {
     turns = List.filled_by(rally.sneezers.size, n => n).filter(n => rally.sneezers[n] == i)
-    posed = figures[i]
-    solids = posed.solids(dog)
-    if not turns.is_empty() { scene.ribbons.push(sneeze(posed, pressing, angles[i])) }
-    sneezes = turns.map(n => "{n + 1}").join(",")
-    labels.push(Subject(dog.name, sneezes, eye.flatten(posed.middle), solids))
-    scene.solids.append(solids)
+    figurine = posed.finished(dogs[i])
+    study.subjects.push(Subject {
+      name: dogs[i].name,
+      sneezes: turns.map(n => "{n + 1}").join(","),
+      middle: eye.flatten(posed.middle),
+      outline: figurine.outline(),
+    })
+
+    study.figurines.push(figurine)
+    if not turns.is_empty() { study.sprays.push(sneeze(posed, pressing, angles[i])) }
   }
 
-  Study { pressing, scene, labels }
+  study
+}
+
+// All that there is to draw, with the ring's center at this point of the page.
+pub fn Study.scene(self, center: Point) -> Scene {
+  var scene = Scene { solids: @lumps, ribbons: @sprays }
+  scene.solids.push(@pressing.ring.solid())
+  scene.solids.append(@pressing.ring.crumbs())
+  for dog in @figurines { scene.solids.append([dog.body, dog.face]) }
+  scene.shift(engraving.on_table(center))
+  scene
 }
 
 fn lumps_in_the_round(pressing: Pressing, dogs: [Dog], scale: F64) -> List<Solid> {

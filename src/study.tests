@@ -27,11 +27,10 @@ test "each lump is hatched with its sneezer's whorl, and each dog's label number
   var rally = Rally(600, 2, :follower)
   for dog in [2, 0, 2] { rally.sneeze(dog) }
   study = model(rally, dogs)
-  expect study.labels.map(label => "{label.name} {label.sneezes}") == ["Ash 2", "Fig ", "Reed 1,3"]
+  expect study.subjects.map(dog => "{dog.name} {dog.sneezes}") == ["Ash 2", "Fig ", "Reed 1,3"]
 
-  // Only lumps are hatched in sanguine.
-  lumps = study.scene.solids.filter(solid => solid.hatchings[0].pen == :sanguine)
-  expect lumps.size == 3
+  lumps = study.lumps
+  expect lumps.size == 3 and lumps.all(lump => lump.hatchings[0].pen == :sanguine)
   for i, whorl in [Whorl.hairpin, Whorl.cross, Whorl.hairpin] {
     outline = study.pressing.lumps[i].outline
     expect lumps[i].hatchings[0].values == pillow.solid(outline, whorl, []).hatchings[0].values
@@ -45,47 +44,59 @@ test "the latest lump comes from its sneezer's nose, and only the dogs that snee
   var rally = Rally(600, 0, :leader)
   for dog in [0, sneezer] { rally.sneeze(dog) }
   study = model(rally, dogs)
-
-  // Only a face, with its nose and eyes, is hatched in black first.
-  faces = study.scene.solids.filter(solid => solid.hatchings[0].pen == :black).map(face => {
+  faces = study.figurines.map(dog => {
     var total = Point3.zero()
-    for spot in face.mesh.spots { total += spot.at }
-    total / F64(face.mesh.spots.size)
+    for spot in dog.face.mesh.spots { total += spot.at }
+    total / F64(dog.face.mesh.spots.size)
   })
 
-  expect faces.size == dogs.size
+  expect faces.size == dogs.size and study.figurines.all(dog => dog.face.hatchings[0].pen == :black)
   latest = study.pressing.lumps[1].outline.center()
   expect faces.find_max_by(face => face.xy().normalize_or_zero().dot(latest)) == sneezer
   for i, face in faces {
     has_sneezed = rally.sneezers.has(i)
     expect (face.z > 9.0) == has_sneezed
     expect has_sneezed
-      == study.scene.ribbons.any(spray => (eye.flatten(spray.threads[0][0] - face)).length() < 9.0)
-    expect study.labels.find_min_by(label => (label.middle - eye.flatten(face)).length()) == i
+      == study.sprays.any(spray => (eye.flatten(spray.threads[0][0] - face)).length() < 9.0)
+    expect study.subjects.find_min_by(dog => (dog.middle - eye.flatten(face)).length()) == i
   }
+}
+
+test "a study's scene has its lumps, its dogs and their sprays" {
+  set_time_limit(120s)
+  day = votes.invent_day(6)
+  study = model(day.rallies[0], day.pack.dogs)
+  scene = study.scene(Point.zero())
+  for solid in study.lumps + study.figurines.flat_map(dog => [dog.body, dog.face]) {
+    expect scene.solids.count(other => other == solid) == 1
+  }
+
+  expect scene.ribbons == study.sprays
 }
 
 test "a study's clay has the same shape at any scale" {
   set_time_limit(120s)
   day = votes.invent_day(6)
   studies = [1.0, each(0.5, 1.5)].map(scale => model(day.rallies[0], day.pack.dogs, scale))
-  meshes = studies.map(study => study.scene.solids.map(solid => solid.mesh))
+  meshes = studies.map(study => study.scene(Point.zero()).solids.map(solid => solid.mesh))
   expect meshes[0] == meshes[1]
 }
 
 // The places on a study's eyes, snouts and noses that have another dog in front of them.
 fn hidden_faces(study: Study) -> List<Point3> {
-  // Each dog has a body and a face, and they come last. Only a snout has this pigment.
-  dogs = study.scene.solids.last_items(2 * study.labels.size).map(solid => solid.mesh)
-  view = Sight(dogs)
+  view = Sight(study.figurines.map(dog => {
+    var whole = dog.body.mesh
+    whole.add(dog.face.mesh)
+    whole
+  }))
+
   var hidden = List<Point3>()
-  for dog, parts in dogs.chunks(2) {
-    snout = parts[0].spots.filter(spot => spot.pigment == 0.25)
-    expect snout.size > 100
-    for spot in snout + parts[1].spots {
+  for own, dog in study.figurines {
+    expect dog.snout.size > 100
+    for spot in dog.snout.map(i => dog.body.mesh.spots[i]) + dog.face.mesh.spots {
       in_front =
         view.hits(eye.flatten(spot.at)).filter(hit => hit.nearness > spot.at.dot(eye.toward))
-      if in_front.any(hit => hit.surface / 2 != dog) { hidden.push(spot.at) }
+      if in_front.any(hit => hit.surface != own) { hidden.push(spot.at) }
     }
   }
 

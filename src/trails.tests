@@ -48,19 +48,19 @@ test "trails and paw prints keep clear of every runner but their own" {
   pressing = clay.press_rally(rally, study.seats(day.pack.dogs.size, rally))
   all = unwind(pressing, center, page_field, edit rng)
   chase = hunt.model(all, day.pack.dogs, scale)
+  expect chase.runners.map(runner => runner.sneezer) == Set.of(rally.sneezers).keys().sorted()
 
-  // The trails' ribbons are followed by each runner's paw prints, and a runner has two solids.
-  runners = Set.of(rally.sneezers).keys().sorted()
-  owners = all.map(trail => trail.sneezer) + runners
-  for i, runner in runners {
-    body = chase.solids[2 * i].mesh.spots.map(spot => eye.flatten(spot.at))
-    path = all.filter(trail => trail.sneezer == runner)[0].path
+  marks = List.filled_by(all.size, i => (all[i].sneezer, chase.ribbons[i].threads))
+    + chase.runners.map(runner => (runner.sneezer, runner.prints.threads))
+  for runner in chase.runners {
+    body = runner.figurine.body.mesh.spots.map(spot => eye.flatten(spot.at))
+    path = all.filter(trail => trail.sneezer == runner.sneezer)[0].path
     expect body.filter(at => distance_to_runner(at, path[path.size - 1]) > 0.0) == []
 
     covered = Set.of(body.map(at => square_at(at)))
-    for n, ribbon in chase.ribbons {
-      if owners[n] == runner { continue }
-      ink = ribbon.threads.flat_map(thread => thread.map(at => eye.flatten(at)))
+    for (owner, threads) in marks {
+      if owner == runner.sneezer { continue }
+      ink = threads.flat_map(thread => thread.map(at => eye.flatten(at)))
       expect ink.filter(at => squares_in(at - 4.0, at + 4.0).any(square => covered.has(square)))
         == []
     }
