@@ -1,7 +1,7 @@
 // Turns clay into pen strokes: outlines, hatching that thickens in the shade, and cast shadows.
 import math { pi, tau }
 import ./depth { DepthMap, View }
-import ./geometry { Point, Point3, fraction, noise, raised, xy, xyz }
+import ./geometry { Area, Point, Point3, fraction, noise, raised, xy, xyz }
 import ./mesh { Mesh, Spot, Swirl }
 import ./plot { Page, Pen }
 
@@ -37,9 +37,6 @@ pub fn Solid.outlines(self) -> List<List<Spot>> {
 pub data Ribbon { threads: List<List<Point3>>, backing: Mesh? = none, backed: List<Point3> = [] }
 
 pub data Scene { solids: List<Solid> = [], ribbons: List<Ribbon> = [] }
-
-// A box on the page that no shadow is drawn in. `extent` is half of its size.
-pub data Clearing { middle: Point, extent: Point }
 
 pub fn Scene.add(edit self, take other: Scene) {
   @solids.append(take other.solids)
@@ -147,7 +144,8 @@ fn light_on(spot: Spot, lights: [DepthMap]) -> F64 {
   total / F64(lights.size)
 }
 
-pub fn draw(edit page: Page, scene: Scene, clearings: [Clearing] = []) {
+// `clearings` are areas of the page that no shadow is drawn in.
+pub fn draw(edit page: Page, scene: Scene, clearings: [Area] = []) {
   backings = scene.ribbons.filter_map(ribbon => ribbon.backing)
   var stage = Stage(scene.solids, backings)
   draw_threads(edit page, scene.ribbons, stage.seen)
@@ -193,7 +191,7 @@ fn Stage.shade(self, edit page: Page, pen: Pen, line: [Spot], from: F64) {
 }
 
 // Rules level lines across the table, which are inked only in shadow.
-fn Stage.draw_shadows(self, edit page: Page, clearings: [Clearing]) {
+fn Stage.draw_shadows(self, edit page: Page, clearings: [Area]) {
   thresholds = [0.16, 0.42, 0.27, 0.55]
   start = @low.xy() - xy(shadow_reach, shadow_reach)
   size = (@high - @low).xy() + xy(shadow_reach, shadow_reach) * 2.0

@@ -1,4 +1,4 @@
-// Points, polylines and polygons. Lengths are roughly millimeters.
+// Points, boxes, polylines and polygons. Lengths are roughly millimeters.
 //
 // On the table, x runs to the right, y toward the viewer and z up. On the page, y runs down.
 import math { tau }
@@ -19,6 +19,17 @@ pub fn direction(angle: F64) -> Point { xy(angle.cos(), angle.sin()) }
 pub fn fraction(part: Int, whole: Int) -> F64 { F64(part) / F64(whole) }
 
 pub fn angle_of(point: Point) -> F64 { point.y.atan2(point.x) }
+
+// An upright box. `extent` is half of its size.
+pub data Area { middle: Point, extent: Point }
+
+pub fn Area.nearest(self, to: Point) -> Point { to.max(@middle - @extent).min(@middle + @extent) }
+
+pub fn Area.distance(self, to: Point) -> F64 { (to - @nearest(to)).length() }
+
+pub fn Area.inset(self, margin: F64) -> Area {
+  Area { middle: @middle, extent: @extent - xy(margin, margin) }
+}
 
 // Returns points that cover the unit disc, in circles from the center outward.
 pub fn disc(circles: Int, spokes: Int) -> List<Point> {

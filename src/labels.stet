@@ -1,6 +1,6 @@
 // Names each dog, and numbers its sneezes, on bare table beside it.
 import ./engraving { Scene, eye }
-import ./geometry { Point, xy }
+import ./geometry { Area, Point, xy }
 import ./lettering
 import ./paper
 import ./plot { Page, Pen }
@@ -12,9 +12,6 @@ pub data Subject { name: Text, sneezes: Text, middle: Point, outline: List<Point
 pub fn Subject.shifted(self, by: Point) -> Subject {
   Subject { ..self, middle: @middle + by, outline: @outline.map(at => at + by) }
 }
-
-// `at` is the middle of the writing. A pointer is a line from there to the dog.
-pub data Label { name: Text, sneezes: Text, at: Point, pointer: [Point; 2]? = none }
 
 const name_height = 2.3
 const number_height = 3.0
@@ -33,48 +30,51 @@ fn Sizes.new(scale: F64) -> Sizes {
   Sizes { name, numbers, line_gap: 1.3 * name / name_height, padding: name / name_height }
 }
 
-// Half the width and half the height of the space that a label needs.
-pub fn Label.extent(self, scale: F64) -> Point {
-  sizes = Sizes(scale)
-  width = max(lettering.width(@name, sizes.name), lettering.width(@sneezes, sizes.numbers))
-  height = sizes.name + if @sneezes.is_empty() { 0.0 } else { sizes.line_gap + sizes.numbers }
-  xy(width / 2.0 + sizes.padding, height / 2.0 + sizes.padding)
+// A label takes up one area of the page, which it keeps to itself. Its name, and below that any
+// numbers, are written there inside a padding. A pointer is a line from the label to its dog.
+pub type Label {
+  name: Text,
+  sneezes: Text,
+  sizes: Sizes,
+  pub readonly area: Area,
+  pointer: [Point; 2]? = none,
 }
 
-// The box around the writing, with no padding.
-fn Label.box(self, scale: F64) -> Area {
-  Area { middle: @at, extent: @extent(scale) - xy(1, 1) * Sizes(scale).padding }
+fn Label.new(dog: Subject, middle: Point, scale: F64) -> Label {
+  sizes = Sizes(scale)
+  width = max(lettering.width(dog.name, sizes.name), lettering.width(dog.sneezes, sizes.numbers))
+  height = sizes.name + if dog.sneezes.is_empty() { 0.0 } else { sizes.line_gap + sizes.numbers }
+  area = Area { middle, extent: xy(width, height) / 2.0 + xy(1, 1) * sizes.padding }
+  Label { name: dog.name, sneezes: dog.sneezes, sizes, area }
 }
 
-// The box around the name, and then the one around the numbers if there are any.
-fn Label.rows(self, scale: F64) -> List<Area> {
-  sizes = Sizes(scale)
-  var rows = List<Area>(), top = @at.y - @box(scale).extent.y
-  for (words, height) in [(@name, sizes.name), (@sneezes, sizes.numbers)] {
+fn Label.inside_padding(self) -> Area { @area.inset(@sizes.padding) }
+
+// A label's name or its numbers, and where they're written.
+data Row { pen: Pen, words: Text, area: Area }
+
+fn Label.rows(self) -> List<Row> {
+  var rows = List<Row>(), top = @area.middle.y - @inside_padding().extent.y
+  for (pen, words, height) in [
+    (Pen.black, @name, @sizes.name),
+    (Pen.sanguine, @sneezes, @sizes.numbers),
+  ] {
     if words.is_empty() { continue }
     extent = xy(lettering.width(words, height), height) / 2.0
-    rows.push(Area { middle: xy(@at.x, top + extent.y), extent })
-    top += height + sizes.line_gap
+    rows.push(Row { pen, words, area: Area { middle: xy(@area.middle.x, top + extent.y), extent } })
+    top += height + @sizes.line_gap
   }
 
   rows
 }
 
 pub fn Label.write(self, edit page: Page) {
-  for i, row in @rows(page.scale) {
-    (pen, words) = if i == 0 { (Pen.black, @name) } else { (Pen.sanguine, @sneezes) }
-    lettering.write_centered(edit page, pen, words, row.middle, 2.0 * row.extent.y)
+  for Row { pen, words, area } in @rows() {
+    lettering.write_centered(edit page, pen, words, area.middle, 2.0 * area.extent.y)
   }
 
   if @pointer is some(line) { page.draw(:black, line) }
 }
-
-// A box on the page. `extent` is half of its size.
-data Area { middle: Point, extent: Point }
-
-fn Area.nearest(self, to: Point) -> Point { to.max(@middle - @extent).min(@middle + @extent) }
-
-fn Area.distance(self, to: Point) -> F64 { (to - @nearest(to)).length() }
 
 // A square of the page, one unit wide.
 type Cell = (Int, Int)
@@ -83,8 +83,8 @@ fn cell_at(at: Point) -> Cell {
   (at.x.floor().to_int_clamped(), at.y.floor().to_int_clamped())
 }
 
-fn Area.cells(self) -> List<Cell> {
-  (low, high) = (cell_at(@middle - @extent), cell_at(@middle + @extent))
+fn cells_in(area: Area) -> List<Cell> {
+  (low, high) = (cell_at(area.middle - area.extent), cell_at(area.middle + area.extent))
   var cells = List<Cell>()
   for x in low.0..=high.0 {
     for y in low.1..=high.1 { cells.push((x, y)) }
@@ -96,7 +96,7 @@ fn Area.cells(self) -> List<Cell> {
 // The cells that a line passes through, or within half a unit of.
 fn cells_along(line: [Point]) -> List<Cell> {
   points = geometry.resampled(line, 0.5) + line.last_items(1)
-  points.flat_map(middle => Area { middle, extent: xy(0.5, 0.5) }.cells())
+  points.flat_map(middle => cells_in(Area { middle, extent: xy(0.5, 0.5) }))
 }
 
 // Where no label may go: the scene's clay and trails, and the lettering and pointers so far.
@@ -118,10 +118,9 @@ fn Ground.new(scene: Scene, page: Page) -> Ground {
   Ground { page_width: page.width, scale: page.scale, scene: taken, written }
 }
 
-fn Ground.has_room(self, label: Label) -> Bool {
-  space = Area { middle: label.at, extent: label.extent(@scale) }
-  min(label.at.x, @page_width - label.at.x) >= side_border + space.extent.x
-    and space.cells().all(cell => not @scene.has(cell) and not @written.has(cell))
+fn Ground.has_room(self, area: Area) -> Bool {
+  min(area.middle.x, @page_width - area.middle.x) >= side_border + area.extent.x
+    and cells_in(area).all(cell => not @scene.has(cell) and not @written.has(cell))
 }
 
 // Whether there's bare table from a label to a dog. The last stretch is in the dog's own cells.
@@ -138,7 +137,7 @@ fn toward(start: Point, end: Point, length: F64) -> Point {
 }
 
 fn Ground.add(edit self, label: Label) {
-  @written.extend(Area { middle: label.at, extent: label.extent(@scale) }.cells())
+  @written.extend(cells_in(label.area))
   if label.pointer is some(line) { @written.extend(cells_along(line)) }
 }
 
@@ -199,13 +198,11 @@ fn awkwardness(at: Point, own_dog: Point, others: [Point]) -> F64 {
 // A lying dog is about twice as long as it's tall.
 fn dog_distance(at: Point, dog: Point) -> F64 { xy(0.55 * (at.x - dog.x), at.y - dog.y).length() }
 
-fn Search.label(self, at: Point) -> Label { Label { name: @dog.name, sneezes: @dog.sneezes, at } }
-
 // The shortest way from a label's rows to the dog.
-fn Search.way_to_dog(self, rows: [Area]) -> [Point; 2] {
-  ways = rows.map(row => {
-    end = @dog.outline.min_by(at => row.distance(at)) else panic("a dog has an outline")
-    [row.nearest(end), end]
+fn Search.way_to_dog(self, label: Label) -> [Point; 2] {
+  ways = label.rows().map(row => {
+    end = @dog.outline.min_by(at => row.area.distance(at)) else panic("a dog has an outline")
+    [row.area.nearest(end), end]
   })
 
   ways.min_by(way => geometry.length_of(way)) else panic("a label has a name")
@@ -213,9 +210,12 @@ fn Search.way_to_dog(self, rows: [Area]) -> [Point; 2] {
 
 // The best label that needs no pointer.
 fn Search.beside(self, ground: Ground) -> Label? {
-  @label(
-    try @places.first_where(at => ground.has_room(@label(at)) and @is_plain(@label(at), ground))
-  )
+  for at in @places {
+    label = Label(@dog, at, ground.scale)
+    if ground.has_room(label.area) and @is_plain(label, ground) { return label }
+  }
+
+  none
 }
 
 // Allows for the gaps between an outline's points, and the tail of a comma or a Q.
@@ -224,8 +224,8 @@ const doubt = 0.65
 // Whether a label is at least twice as far from every other dog as from its own. That holds whether
 // it's measured from the strokes or from the box around them.
 fn Search.is_plain(self, label: Label, ground: Ground) -> Bool {
-  box = label.box(ground.scale)
-  way = @way_to_dog(label.rows(ground.scale))
+  box = label.inside_padding()
+  way = @way_to_dog(label)
 
   // The strokes are no nearer than their rows, which rules out most places quickly.
   if not (@is_clear(box, 2.0 * geometry.length_of(way)) and ground.is_open(way)) { return false }
@@ -252,15 +252,15 @@ fn Search.pointing(self, ground: Ground) -> Label? {
   padding = Sizes(ground.scale).padding
   least = padding + units.from_millimeters(shortest_pointer, ground.scale)
   ways = @places
-    .map(at => @label(at))
-    .filter(label => ground.has_room(label))
-    .map(label => (label, @way_to_dog(label.rows(ground.scale))))
+    .map(at => Label(@dog, at, ground.scale))
+    .filter(label => ground.has_room(label.area))
+    .map(label => (label, @way_to_dog(label)))
     .filter(((_, way)) => geometry.length_of(way) >= least)
     .sorted_by(((_, way)) => geometry.length_of(way))
   for ratio in [1.0, 0.0] {
     for (label, way) in ways {
       line = [toward(way[0], way[1], padding), way[1]]
-      if @is_clear(label.box(ground.scale), ratio * geometry.length_of(way))
+      if @is_clear(label.inside_padding(), ratio * geometry.length_of(way))
           and ground.is_open(line)
           and cells_along(line).all(cell => not ground.written.has(cell))
           and @others.all(at => geometry.distance_to_segment(at, line[0], line[1]) > padding) {

@@ -16,11 +16,12 @@ test "labels keep off the clay and each other, and stay near their dogs" {
   scale = each(1.0, 0.5)
   [first, second] = place([wanted, wanted], scene, Page(200.0, scale)) else panic("two labels")
   for label in [first, second] {
-    nearest = wanted.middle.max(label.at - label.extent(scale)).min(label.at + label.extent(scale))
+    Area { middle, extent } = label.area
+    nearest = wanted.middle.max(middle - extent).min(middle + extent)
     expect 11.5 < (nearest - wanted.middle).length() < 20.0
   }
 
-  apart = (first.at - second.at).abs() - first.extent(scale) * 2.0
+  apart = (first.area.middle - second.area.middle).abs() - first.area.extent * 2.0
   expect apart.x > 0.0 or apart.y > 0.0
 }
 
@@ -42,8 +43,8 @@ test "a label keeps off a caption, and the tail of a Q keeps off the numbers" {
 
 test "a label stays out of the paper's border, though it's bare there" {
   wanted = speck("Marula", "", xy(each(14.0, 186.0), 50))
-  placed = place([wanted], Scene {}, Page(200.0))[0]
-  expect (placed.at.x - 100.0).abs() + placed.extent(1.0).x <= 100.0 - 10.0 * millimeter(1.0)
+  placed = place([wanted], Scene {}, Page(200.0))[0].area
+  expect (placed.middle.x - 100.0).abs() + placed.extent.x <= 100.0 - 10.0 * millimeter(1.0)
 }
 
 // A dog that's a slab of clay, with these corners on the page.

@@ -1,7 +1,7 @@
 // Arranges a day on the page.
 import random
 import ./clay
-import ./engraving { Clearing, Scene }
+import ./engraving { Scene }
 import ./geometry { Point, xy }
 import ./hunt
 import ./labels { Subject }
@@ -67,8 +67,7 @@ pub fn draw(day: Day, seed: Int, scale: F64 = 1.0) -> Page {
   draw_key(edit page, day.pack.dogs)
 
   placed = labels.place(subjects, scene, page)
-  clearings = placed.map(label => Clearing { middle: label.at, extent: label.extent(scale) })
-  engraving.draw(edit page, scene, clearings)
+  engraving.draw(edit page, scene, placed.map(label => label.area))
   for label in placed { label.write(edit page) }
   page
 }
