@@ -1,4 +1,8 @@
 // Names each dog, and numbers its sneezes, on bare table beside it.
+//
+// The dogs' outlines decide whether a label may go in a place: it has to be twice as far from every
+// other dog as from its own, or have a pointer. Their middles only decide the order in which places
+// are tried.
 import ./engraving { Scene, eye }
 import ./geometry { Area, Point, xy }
 import ./lettering
@@ -15,9 +19,6 @@ pub fn Subject.shifted(self, by: Point) -> Subject {
 
 const name_height = 2.3
 const number_height = 3.0
-
-// How far from its dog a label may go.
-const search_radius = 45
 
 // At full size, this much of each side of the page is the paper's border.
 const side_border = units.from_millimeters(F64(paper.border), 1.0)
@@ -118,19 +119,25 @@ fn Ground.new(scene: Scene, page: Page) -> Ground {
   Ground { page_width: page.width, scale: page.scale, scene: taken, written }
 }
 
-fn Ground.has_room(self, area: Area) -> Bool {
+// Whether an area has nothing in it, and is clear of the border.
+fn Ground.is_vacant(self, area: Area) -> Bool {
   min(area.middle.x, @page_width - area.middle.x) >= side_border + area.extent.x
     and cells_in(area).all(cell => not @scene.has(cell) and not @written.has(cell))
 }
 
-// Whether there's bare table from a label to a dog. The last stretch is in the dog's own cells.
-fn Ground.is_open(self, line: [Point; 2]) -> Bool {
+// A line that ends at a dog is in that dog's own cells for this last stretch.
+const own_cells = 2.2
+
+// Whether there's clay or a trail on the way from a label to a dog.
+fn Ground.scene_blocks(self, line: [Point; 2]) -> Bool {
   short = toward(line[1], line[0], own_cells)
-  (line[1] - line[0]).length() <= own_cells
-    or cells_along([line[0], short]).all(cell => not @scene.has(cell))
+  (line[1] - line[0]).length() > own_cells
+    and cells_along([line[0], short]).any(cell => @scene.has(cell))
 }
 
-const own_cells = 2.2
+fn Ground.writing_blocks(self, line: [Point; 2]) -> Bool {
+  cells_along(line).any(cell => @written.has(cell))
+}
 
 fn toward(start: Point, end: Point, length: F64) -> Point {
   start + (end - start).normalize_or_zero() * length
@@ -141,35 +148,46 @@ fn Ground.add(edit self, label: Label) {
   if label.pointer is some(line) { @written.extend(cells_along(line)) }
 }
 
-// Gives each dog a label in the nearest clear space that couldn't be taken for another dog's, or
-// else one with a pointer. They keep off the scene, and whatever is on the page already.
+// Gives each dog a label, which keeps off the scene and whatever is on the page already.
 pub fn place(dogs: [Subject], scene: Scene, page: Page) -> List<Label> {
-  var searches = dogs.map(dog => Search(dog, dogs)), ground = Ground(scene, page)
-  var placed = List<Label>(), favored = 0
-  unlabeled = copy ground.written
-  while placed.size < searches.size {
-    search = searches[placed.size]
-    beside = search.beside(ground)
+  (searches, ground) = (dogs.map(dog => Search(dog, dogs)), Ground(scene, page))
 
-    // Another label may have taken this dog's only space, so they start again with it first. Each
-    // gets that favor once.
-    if beside is none and placed.size >= favored {
-      searches.insert(0, searches.remove(placed.size))
-      (placed, ground.written, favored) = ([], unlabeled, favored + 1)
-      continue
+  // An earlier label may take a dog's only space. So a dog that finds none is favored with the
+  // first pick in a new attempt, and only gets a pointer if it still finds none.
+  var favored = List<Size>()
+  loop {
+    match attempt(searches, favored, ground) {
+      :placed(labels) => return labels
+      :crowded_out(dog) => favored.insert(0, dog)
     }
+  }
+}
 
-    label = beside else search.pointing(ground) else panic("there's bare table near every dog")
+type Attempt = placed(List<Label>) | crowded_out(dog: Size)
+
+// Labels the favored dogs in the order given, and then the rest. It stops at the first of the rest
+// that has no space beside it.
+fn attempt(searches: [Search], favored: [Size], unlabeled: Ground) -> Attempt {
+  var placed = List<Label>(), ground = copy unlabeled
+  rest = List.filled_by(searches.size, dog => Size(dog)).filter(dog => not favored.has(dog))
+  for dog in favored + rest {
+    beside = searches[dog].beside(ground)
+    if beside is none and not favored.has(dog) { return :crowded_out(dog) }
+    label =
+      beside else searches[dog].pointing(ground) else panic("there's bare table near every dog")
     ground.add(label)
     placed.push(label)
   }
 
-  placed
+  :placed(placed)
 }
 
-// The places where a dog's label might go, from best to worst, and the outlines of the other dogs,
-// from nearest to farthest.
+// The places where a dog's label might go, in the order to try them, and the points along the other
+// dogs' outlines, nearest dog first.
 data Search { dog: Subject, places: List<Point>, others: List<Point> }
+
+// How far from its dog's middle a label may go, across or down.
+const search_radius = 45
 
 fn Search.new(dog: Subject, all: [Subject]) -> Search {
   var places = List<Point>()
@@ -181,22 +199,31 @@ fn Search.new(dog: Subject, all: [Subject]) -> Search {
     .filter(other => other.middle != dog.middle)
     .sorted_by(other => (other.middle - dog.middle).length())
   middles = others.map(other => other.middle)
-  places.sort_by(at => awkwardness(at, dog.middle, middles))
+  places.sort_by(at => trial_order(at, dog.middle, middles))
   Search { dog, places, others: others.flat_map(other => other.outline) }
 }
 
-fn awkwardness(at: Point, own_dog: Point, others: [Point]) -> F64 {
-  distance = dog_distance(at, own_dog)
-  var confusion = 0.0
-  for other in others {
-    confusion = max(confusion, distance + 9.0 - dog_distance(at, other))
+// A place should be this much nearer to its own dog's middle than to any other's. Each unit that it
+// falls short counts as this many of distance. Both are matters of taste, and neither is a rule.
+const wanted_lead = 9.0
+const shortfall_weight = 3.0
+
+// Places are tried from the lowest of these to the highest: close to the dog's middle, and on a
+// side that's away from its neighbors.
+fn trial_order(at: Point, own_middle: Point, other_middles: [Point]) -> F64 {
+  distance = from_middle(at, own_middle)
+  var shortfall = 0.0
+  for other in other_middles {
+    shortfall = max(shortfall, distance + wanted_lead - from_middle(at, other))
   }
 
-  distance + 3.0 * confusion
+  distance + shortfall_weight * shortfall
 }
 
-// A lying dog is about twice as long as it's tall.
-fn dog_distance(at: Point, dog: Point) -> F64 { xy(0.55 * (at.x - dog.x), at.y - dog.y).length() }
+// A dog is about twice as long as it's tall, so a step along it counts for less.
+fn from_middle(at: Point, middle: Point) -> F64 {
+  xy(0.55 * (at.x - middle.x), at.y - middle.y).length()
+}
 
 // The shortest way from a label's rows to the dog.
 fn Search.way_to_dog(self, label: Label) -> [Point; 2] {
@@ -208,66 +235,80 @@ fn Search.way_to_dog(self, label: Label) -> [Point; 2] {
   ways.min_by(way => geometry.length_of(way)) else panic("a label has a name")
 }
 
-// The best label that needs no pointer.
-fn Search.beside(self, ground: Ground) -> Label? {
-  for at in @places {
-    label = Label(@dog, at, ground.scale)
-    if ground.has_room(label.area) and @is_plain(label, ground) { return label }
-  }
-
-  none
-}
-
 // Allows for the gaps between an outline's points, and the tail of a comma or a Q.
 const doubt = 0.65
 
-// Whether a label is at least twice as far from every other dog as from its own. That holds whether
-// it's measured from the strokes or from the box around them.
-fn Search.is_plain(self, label: Label, ground: Ground) -> Bool {
-  box = label.inside_padding()
-  way = @way_to_dog(label)
+// Whether every other dog is at least this far from the box around a label's writing.
+fn Search.others_are_beyond(self, label: Label, distance: F64) -> Bool {
+  writing = label.inside_padding()
+  @others.all(at => writing.distance(at) >= distance + doubt)
+}
 
-  // The strokes are no nearer than their rows, which rules out most places quickly.
-  if not (@is_clear(box, 2.0 * geometry.length_of(way)) and ground.is_open(way)) { return false }
-
+// How far the nearest of a label's strokes is from its dog.
+fn Search.gap_to_dog(self, label: Label, ground: Ground) -> F64 {
   var sample = Page(ground.page_width, ground.scale), gap = F64.infinity()
   label.write(edit sample)
   for at in sample.strokes.flat_map(stroke => geometry.resampled(stroke.points, 0.3)) {
     for edge in @dog.outline { gap = min(gap, (edge - at).length()) }
   }
 
-  @is_clear(box, 2.0 * gap)
+  gap
 }
 
-fn Search.is_clear(self, box: Area, reach: F64) -> Bool {
-  @others.all(at => box.distance(at) >= reach + doubt)
+// The first label that needs no pointer: there's only table between it and its dog, and every other
+// dog is twice as far. That holds whether it's measured from the strokes or from their box.
+fn Search.beside(self, ground: Ground) -> Label? {
+  for at in @places {
+    label = Label(@dog, at, ground.scale)
+    if not ground.is_vacant(label.area) { continue }
+
+    // The strokes are no nearer to the dog than their rows, which rules out most places quickly.
+    way = @way_to_dog(label)
+    if @others_are_beyond(label, 2.0 * geometry.length_of(way))
+        and not ground.scene_blocks(way)
+        and @others_are_beyond(label, 2.0 * @gap_to_dog(label, ground)) {
+      return label
+    }
+  }
+
+  none
 }
 
 // In millimeters. A shorter pointer would be lost between the label and the dog.
 const shortest_pointer = 2.5
 
-// The label with the shortest pointer that crosses nothing. If it can, it keeps at least as far
-// from the other dogs as from its own.
-fn Search.pointing(self, ground: Ground) -> Label? {
-  padding = Sizes(ground.scale).padding
-  least = padding + units.from_millimeters(shortest_pointer, ground.scale)
-  ways = @places
-    .map(at => Label(@dog, at, ground.scale))
-    .filter(label => ground.has_room(label.area))
-    .map(label => (label, @way_to_dog(label)))
-    .filter(((_, way)) => geometry.length_of(way) >= least)
-    .sorted_by(((_, way)) => geometry.length_of(way))
-  for ratio in [1.0, 0.0] {
-    for (label, way) in ways {
-      line = [toward(way[0], way[1], padding), way[1]]
-      if @is_clear(label.inside_padding(), ratio * geometry.length_of(way))
-          and ground.is_open(line)
-          and cells_along(line).all(cell => not ground.written.has(cell))
-          and @others.all(at => geometry.distance_to_segment(at, line[0], line[1]) > padding) {
-        return Label { ..label, pointer: line }
-      }
-    }
-  }
+// A label that might get a pointer. The line starts outside its padding, and so is that much
+// shorter than `distance`, which is from its writing to its dog.
+data Candidate { label: Label, line: [Point; 2], distance: F64 }
 
-  none
+// The label with the shortest pointer that crosses nothing, of those that are no nearer to another
+// dog than to their own. If there are none of those, it only has to keep off the other dogs.
+fn Search.pointing(self, ground: Ground) -> Label? {
+  candidates = @places.filter_map(at => @candidate(at, ground)).sorted_by(one => one.distance)
+  nearest_its_own = candidates.first_where(one => {
+    @others_are_beyond(one.label, one.distance) and @crosses_nothing(one, ground)
+  })
+
+  chosen = nearest_its_own else try candidates.first_where(one => {
+    @others_are_beyond(one.label, 0.0) and @crosses_nothing(one, ground)
+  })
+
+  Label { ..chosen.label, pointer: chosen.line }
+}
+
+// Returns none if the place is taken, or is too near to the dog for a pointer.
+fn Search.candidate(self, at: Point, ground: Ground) -> Candidate? {
+  label = Label(@dog, at, ground.scale)
+  if not ground.is_vacant(label.area) { return none }
+  (way, padding) = (@way_to_dog(label), label.sizes.padding)
+  distance = geometry.length_of(way)
+  if distance < padding + units.from_millimeters(shortest_pointer, ground.scale) { return none }
+  Candidate { label, line: [toward(way[0], way[1], padding), way[1]], distance }
+}
+
+fn Search.crosses_nothing(self, candidate: Candidate, ground: Ground) -> Bool {
+  (line, padding) = (candidate.line, candidate.label.sizes.padding)
+  not ground.scene_blocks(line)
+    and not ground.writing_blocks(line)
+    and @others.all(at => geometry.distance_to_segment(at, line[0], line[1]) > padding)
 }
