@@ -4,6 +4,7 @@ import ./depth { DepthMap, View }
 import ./geometry { Area, Point, Point3, fraction, noise, raised, xy, xyz }
 import ./mesh { Mesh, Spot, Swirl }
 import ./plot { Page, Pen }
+import ./strips { Strip }
 
 // A family of lines along the contours of `values`, inked where the darkness is at least `from`.
 // `offset` moves them by a share of their spacing, as to fall between another family's.
@@ -30,28 +31,65 @@ pub fn Solid.outlines(self) -> List<List<Spot>> {
   @mesh.contours(@mesh.spots.map(spot => 0.4 * spot.normal.dot(eye.toward)))
 }
 
-// Loose lines in the sanguine pen. The backing isn't drawn and casts no shadow. Wherever no clay is
-// in front of it, it hides the clay, the table and the scene's earlier ribbons. If it's made of
-// strips, `backed` has the place on a thread that each of its spots is beside, and a strip hides no
-// ribbon where its own thread is hidden.
-pub data Ribbon { threads: List<List<Point3>>, backing: Mesh? = none, backed: List<Point3> = [] }
+// A loose line in the sanguine pen, which isn't on any clay.
+pub type Thread = List<Point3>
 
-pub data Scene { solids: List<Solid> = [], ribbons: List<Ribbon> = [] }
+// The marks of a sneeze, which hide nothing.
+pub data Spray { threads: List<Thread> }
+
+// A trail. Its strips hide the clay and the table that it passes over. They hide other threads only
+// where their own thread is shown.
+pub data Ribbon { threads: List<Thread>, strips: List<Strip> }
+
+// One dog's paw prints. Their patches hide all that they pass over.
+pub data Prints { threads: List<Thread>, patches: Mesh }
+
+// Wherever no clay is in front of them, prints lie over ribbons, and ribbons over sprays. Within
+// each list, a later one lies over an earlier one.
+pub data Scene {
+  solids: List<Solid> = [],
+  sprays: List<Spray> = [],
+  ribbons: List<Ribbon> = [],
+  prints: List<Prints> = [],
+}
 
 pub fn Scene.add(edit self, take other: Scene) {
   @solids.append(take other.solids)
+  @sprays.append(take other.sprays)
   @ribbons.append(take other.ribbons)
+  @prints.append(take other.prints)
 }
 
 pub fn Scene.shift(edit self, by: Point) {
   for edit solid in @solids { solid.mesh.shift(by) }
+  for edit spray in @sprays { shift_threads(edit spray.threads, by) }
   for edit ribbon in @ribbons {
-    if edit ribbon.backing is some(backing) { backing.shift(by) }
-    for edit at in ribbon.backed { at += raised(by, 0) }
-    for edit thread in ribbon.threads {
-      for edit at in thread { at += raised(by, 0) }
-    }
+    shift_threads(edit ribbon.threads, by)
+    for edit strip in ribbon.strips { strip.shift(raised(by, 0)) }
   }
+
+  for edit prints in @prints {
+    shift_threads(edit prints.threads, by)
+    prints.patches.shift(by)
+  }
+}
+
+fn shift_threads(edit threads: List<Thread>, by: Point) {
+  for edit thread in threads {
+    for edit at in thread { at += raised(by, 0) }
+  }
+}
+
+pub fn Scene.threads(self) -> List<Thread> {
+  @sprays.flat_map(spray => spray.threads)
+    + @ribbons.flat_map(ribbon => ribbon.threads)
+    + @prints.flat_map(prints => prints.threads)
+}
+
+// The surfaces that hide things, but aren't drawn and cast no shadow: one for each ribbon, and then
+// one for each dog's prints.
+pub fn Scene.backings(self) -> List<Mesh> {
+  @ribbons.map(ribbon => strips.surface(ribbon.strips)) + @prints.map(prints => prints.patches)
 }
 
 const elevation = 0.31 * pi
@@ -146,9 +184,9 @@ fn light_on(spot: Spot, lights: [DepthMap]) -> F64 {
 
 // `clearings` are areas of the page that no shadow is drawn in.
 pub fn draw(edit page: Page, scene: Scene, clearings: [Area] = []) {
-  backings = scene.ribbons.filter_map(ribbon => ribbon.backing)
+  backings = scene.backings()
   var stage = Stage(scene.solids, backings)
-  draw_threads(edit page, scene.ribbons, stage.seen)
+  draw_threads(edit page, scene, stage.seen)
 
   for backing in backings { stage.seen.add(backing) }
   for solid in scene.solids {
@@ -167,22 +205,32 @@ pub fn draw(edit page: Page, scene: Scene, clearings: [Area] = []) {
   stage.draw_shadows(edit page, clearings)
 }
 
-// Ribbons hide each other by their order, and not their depth. That takes a map of their own, since
-// it would also hide the outline of any clay that a ribbon passes behind.
-fn draw_threads(edit page: Page, ribbons: [Ribbon], clay: DepthMap) {
+// Threads hide each other by their order, and not their depth, so they're drawn from the top down.
+// That takes a map of their own, since it would also hide the outline of any clay that a ribbon
+// passes behind.
+fn draw_threads(edit page: Page, scene: Scene, clay: DepthMap) {
   var seen = copy clay
-  for ribbon in reverse ribbons {
-    for thread in ribbon.threads {
-      line = thread.map(at => Spot { at, normal: xyz(0, 0, 1) })
-      trace_line(edit page, :sanguine, line, spot => is_exposed(spot, seen))
-    }
+  for prints in reverse scene.prints {
+    trace_threads(edit page, prints.threads, seen)
+    seen.cover(prints.patches)
+  }
 
-    backing = ribbon.backing else continue
-    shown = ribbon.backed.map(at => is_exposed(Spot { at, normal: xyz(0, 0, 1) }, seen))
-    triangles = backing.triangles.filter(corners => shown.is_empty() or corners.any(i => shown[i]))
-    seen.cover(Mesh { spots: backing.spots, triangles })
+  for ribbon in reverse scene.ribbons {
+    trace_threads(edit page, ribbon.threads, seen)
+    shown = strips.surface_where(ribbon.strips, at => is_exposed(facing_up(at), seen))
+    seen.cover(shown)
+  }
+
+  for spray in reverse scene.sprays { trace_threads(edit page, spray.threads, seen) }
+}
+
+fn trace_threads(edit page: Page, threads: [Thread], seen: DepthMap) {
+  for thread in threads {
+    trace_line(edit page, :sanguine, thread.map(facing_up), spot => is_exposed(spot, seen))
   }
 }
+
+fn facing_up(at: Point3) -> Spot { Spot { at, normal: xyz(0, 0, 1) } }
 
 // Each line starts at a slightly different darkness, so that a tone has a feathered edge.
 fn Stage.shade(self, edit page: Page, pen: Pen, line: [Spot], from: F64) {

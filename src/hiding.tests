@@ -3,7 +3,7 @@ import random
 import runtime
 import sim
 import tasks
-import ./engraving { Hatching, Ribbon, Scene, Solid, eye }
+import ./engraving { Hatching, Prints, Ribbon, Scene, Solid, eye }
 import ./geometry { Point, Point3, fraction, xy }
 import ./hunt
 import ./mesh { Spot }
@@ -14,6 +14,7 @@ import ./reading { Ink }
 import ./ribbons
 import ./ring { Ring }
 import ./sight { Sight, holds_around, ink_of, overshoot }
+import ./strips { Rung, Strip }
 import ./study
 import ./trails { Field, Trail }
 import ./votes
@@ -23,7 +24,7 @@ const slack = 0.4
 
 // The solids come first, and then the trails' backings.
 fn sight_of(scene: Scene) -> Sight {
-  Sight(scene.solids.map(solid => solid.mesh) + scene.ribbons.filter_map(ribbon => ribbon.backing))
+  Sight(scene.solids.map(solid => solid.mesh) + scene.backings())
 }
 
 fn drawn(scene: Scene, scale: F64 = 1.0) -> Page {
@@ -105,7 +106,7 @@ fn is_face_on(view: Sight, at: Point) -> Bool {
   })
 }
 
-// One of a day's studies, with its trails if it has any. Their ribbons come last in the scene.
+// One of a day's studies, with its trails if it has any.
 fn real_study(seed: Int, rally: Size) -> (Scene, List<Trail>) {
   (day, center) = (votes.invent_day(seed), xy(500, 122))
   model = study.model(day.rallies[rally], day.pack.dogs)
@@ -332,7 +333,7 @@ test "a running dog keeps its outline where a trail passes behind it" {
 
 test "a trail hides the shadow that it passes over" {
   scene = overtaking(104.0)
-  bands = Sight(scene.ribbons.filter_map(ribbon => ribbon.backing))
+  bands = Sight(scene.backings())
   counts = [Scene { solids: scene.solids }, scene].map(shown => {
     ink_of(drawn(shown).strokes, :slate)
       .count(at => holds_around(at, near => bands.front(near) is not none))
@@ -366,24 +367,33 @@ test "no two red strokes cross anywhere in a hunt" {
   expect Ink(drawn(chase, scale)).crossings(:sanguine).filter(at => at.y > 165.0) == []
 }
 
-// A lump with a trail, or another lump, in the air above it and `aside` from its middle.
-fn lump_under(is_trail: Bool, aside: F64) -> Scene {
-  lump = pillow.solid(Outline.circle(engraving.on_table(xy(200, 100)), 12.0), :spiral, [])
-  var cover = copy lump.mesh
-  for edit spot in cover.spots { spot.at += eye.toward * 20.0 + eye.right * aside }
-  if is_trail {
-    return Scene { solids: [lump], ribbons: [Ribbon { threads: [], backing: cover }] }
-  }
+type Cover = clay | trail | prints
 
-  Scene { solids: [lump, Solid { mesh: cover, hatchings: [] }] }
+// A lump with something as wide as itself in the air above it, and `aside` from its middle.
+fn lump_under(cover: Cover, aside: F64) -> Scene {
+  center = engraving.on_table(xy(200, 100))
+  lump = pillow.solid(Outline.circle(center, 12.0), :spiral, [])
+  lift = eye.toward * 20.0 + eye.right * aside
+  var twin = copy lump.mesh
+  for edit spot in twin.spots { spot.at += lift }
+  rungs = [-12.0, 12.0].map(y => {
+    at = geometry.raised(center + xy(0, y), 3) + lift
+    Rung { on_thread: at, left: at - eye.right * 12.0, right: at + eye.right * 12.0 }
+  })
+
+  match cover {
+    :clay => Scene { solids: [lump, Solid { mesh: twin, hatchings: [] }] }
+    :trail => Scene { solids: [lump], ribbons: [Ribbon { threads: [], strips: [Strip { rungs }] }] }
+    :prints => Scene { solids: [lump], prints: [Prints { threads: [], patches: twin }] }
+  }
 }
 
 test "a drawing stops if a lump's whorl is covered, but not if only its rim is" {
-  is_trail = each(false, true)
+  cover = each(Cover.all)
   (aside, expected) = each((16.0, "drawn"), (10.0, "at least half in view"))
   sim.allow_panics(1)
   var ending: Text = "drawn"
-  _ = tasks.isolated(() => drawn(lump_under(is_trail, aside)).strokes.size) catch _ {
+  _ = tasks.isolated(() => drawn(lump_under(cover, aside)).strokes.size) catch _ {
     ending = runtime.last_stop()?.message else "stopped"
   }
 

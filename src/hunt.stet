@@ -1,6 +1,6 @@
 // The hunt: each trail frays into paw prints, which lead to its dog at a gallop.
 import math { tau }
-import ./engraving { Ribbon, Scene, at_height, eye, on_table }
+import ./engraving { Prints, Ribbon, Scene, Thread, at_height, eye, on_table }
 import ./figure { Figure, Figurine }
 import ./geometry { Point, Point3, direction, fraction, noise, tangent, xy }
 import ./labels { Subject }
@@ -10,7 +10,7 @@ import ./ribbons
 import ./trails { Trail, step }
 
 // A running dog, and the paw prints behind it. `sneezer` is its position in the pack.
-pub data Runner { sneezer: Size, figurine: Figurine, prints: Ribbon }
+pub data Runner { sneezer: Size, figurine: Figurine, prints: Prints }
 
 // There's a ribbon for each trail, and a runner and a label's subject for each dog that has any.
 pub data Hunt { ribbons: List<Ribbon>, runners: List<Runner> = [], subjects: List<Subject> = [] }
@@ -35,7 +35,7 @@ pub fn Hunt.scene(take self) -> Scene {
   var scene = Scene { ribbons: take @ribbons }
   for runner in take @runners {
     scene.solids.append([runner.figurine.body, runner.figurine.face])
-    scene.ribbons.push(runner.prints)
+    scene.prints.push(runner.prints)
   }
 
   scene
@@ -49,8 +49,8 @@ fn galloping(path: [Point], dog: Size) -> Figure {
 }
 
 // Prints lie on alternate sides of the path, in the pairs that a gallop leaves.
-fn tracks(path: [Point], scale: F64) -> Ribbon {
-  var threads = List<List<Point3>>(), backing = Mesh { spots: [], triangles: [] }
+fn tracks(path: [Point], scale: F64) -> Prints {
+  var threads = List<Thread>(), patches = Mesh { spots: [], triangles: [] }
   for print in 0..7 {
     behind = 17.0 + 17.0 * F64(print / 2) + 6.0 * F64(print % 2)
     i = path.size - 1 - (behind / step).to_int_clamped()
@@ -58,11 +58,11 @@ fn tracks(path: [Point], scale: F64) -> Ribbon {
     center = path[i] + heading.perpendicular() * (if print % 2 == 0 { 2.3 } else { -2.3 })
     for pad in paw_print() {
       threads.push(stamped(pad.coil(scale), center, heading))
-      backing.add(Mesh.wrapped(stamped(pad.patch(), center, heading), 12))
+      patches.add(Mesh.wrapped(stamped(pad.patch(), center, heading), 12))
     }
   }
 
-  Ribbon { threads, backing }
+  Prints { threads, patches }
 }
 
 fn stamped(points: [Point], center: Point, heading: Point) -> List<Point3> {

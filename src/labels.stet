@@ -109,10 +109,8 @@ fn Ground.new(scene: Scene, page: Page) -> Ground {
     for spot in solid.mesh.spots { taken.add(cell_at(eye.flatten(spot.at))) }
   }
 
-  for ribbon in scene.ribbons {
-    for thread in ribbon.threads {
-      for at in thread { taken.add(cell_at(eye.flatten(at))) }
-    }
+  for thread in scene.threads() {
+    for at in thread { taken.add(cell_at(eye.flatten(at))) }
   }
 
   written = Set.of(page.strokes.flat_map(stroke => cells_along(stroke.points)))

@@ -208,10 +208,10 @@ fn Drawing.expect_hunt(self, rally: Rally, pressing: Pressing, center: Point, se
   expect paths.map(trail => trail.sneezer).sorted() == rally.sneezers.sorted()
 
   chase = hunt.model(paths, @day.pack.dogs, @page.scale)
-  ribbons = chase.scene().ribbons
-  bands = Sight(ribbons.filter_map(ribbon => ribbon.backing))
-  for i, ribbon in ribbons {
-    points = ribbon.threads.flat_map(thread => thread.map(at => eye.flatten(at)))
+  bands = Sight(chase.scene().backings())
+  marks = chase.ribbons.map(ribbon => ribbon.threads) + chase.runners.map(dog => dog.prints.threads)
+  for i, threads in marks {
+    points = threads.flat_map(thread => thread.map(at => eye.flatten(at)))
     uncovered = points.filter(at => bands.hits(at).all(hit => hit.surface <= i))
     expect @ink.share(:sanguine, uncovered) > 0.7
   }

@@ -2,9 +2,9 @@
 // then fray away.
 import math { pi }
 import ./depth { DepthMap, View }
-import ./engraving { Ribbon, at_height }
+import ./engraving { Ribbon, Thread, at_height }
 import ./geometry { Point, Point3, noise, raised, ramp, tangent, xy }
-import ./mesh { Mesh }
+import ./strips { Rung, Strip }
 import ./trails { Trail, crease_height, step }
 
 // The last stretch of a trail has no ridges left.
@@ -37,10 +37,7 @@ pub fn weave(all: [Trail], scale: F64 = 1.0) -> List<Ribbon> {
     threads = threads_of(band)
     Ribbon {
       threads: uppermost(band, threads),
-      backing: strips(band, threads, (at, section) => at_height(at, band[section].height)),
-      backed: threads.flat_map(thread => {
-        thread.flat_map(stitch => List.filled(2, at_height(stitch.at, band[stitch.section].height)))
-      }),
+      strips: strips_of(band, threads, (at, section) => at_height(at, band[section].height)),
     }
   })
 }
@@ -75,28 +72,34 @@ fn threads_of(band: [Section]) -> List<List<Stitch>> {
   threads.filter(thread => thread.size > 1)
 }
 
-// Each stitch gets two spots, in order. A strip runs on a little past the ends of its thread, or
-// another could slip across the tip. `lift` raises a point of one of the sections off the page.
-fn strips(band: [Section], threads: [List<Stitch>], lift: fn(Point, Size) -> Point3) -> Mesh {
-  var all = Mesh { spots: [], triangles: [] }
-  for thread in threads {
-    var edges = List<Point3>()
-    for i, stitch in thread {
+// A strip runs on a little past the ends of its thread, or another could slip across the tip.
+const overrun = 0.3
+
+// `lift` raises a point of one of the sections off the page.
+fn strips_of(
+  band: [Section],
+  threads: [List<Stitch>],
+  lift: fn(Point, Size) -> Point3,
+) -> List<Strip> {
+  threads.map(thread => {
+    rungs = List.filled_by(thread.size, i => {
+      Stitch { at, section } = thread[i]
       inward = if i == 0 { 1 } else if i == thread.size - 1 { i - 1 } else { i }
-      middle = stitch.at + (stitch.at - thread[inward].at).normalize_or_zero() * 0.3
-      margin = band[stitch.section].margin
-      for at in [middle - margin, middle + margin] { edges.push(lift(at, stitch.section)) }
-    }
+      middle = at + (at - thread[inward].at).normalize_or_zero() * overrun
+      Rung {
+        on_thread: lift(at, section),
+        left: lift(middle - band[section].margin, section),
+        right: lift(middle + band[section].margin, section),
+      }
+    })
 
-    all.add(Mesh.wrapped(edges, 2))
-  }
-
-  all
+    Strip { rungs }
+  })
 }
 
 // The band seen from above, with each section raised by its position.
 fn stacked(band: [Section], threads: [List<Stitch>]) -> DepthMap {
-  surface = strips(band, threads, (at, section) => raised(at, F64(section)))
+  surface = strips.surface(strips_of(band, threads, (at, section) => raised(at, F64(section))))
   var low = surface.spots[0].at, high = low
   for spot in surface.spots { (low, high) = (low.min(spot.at), high.max(spot.at)) }
   var stack = DepthMap(View.from(pi / 2.0, pi / 2.0), low, high, 0.2)
@@ -105,7 +108,7 @@ fn stacked(band: [Section], threads: [List<Stitch>]) -> DepthMap {
 }
 
 // Where a band loops, it passes over its own past.
-fn uppermost(band: [Section], threads: [List<Stitch>]) -> List<List<Point3>> {
+fn uppermost(band: [Section], threads: [List<Stitch>]) -> List<Thread> {
   stack = stacked(band, threads)
   threads.flat_map(thread => {
     stretches = thread.split_where(stitch => {

@@ -1,7 +1,7 @@
 // One rally, modeled in clay around the origin.
 import math { pi }
 import ./clay { Pressing }
-import ./engraving { Ribbon, Scene, Solid, eye }
+import ./engraving { Scene, Solid, Spray, Thread, eye }
 import ./figure { Figure, Figurine }
 import ./geometry { Point, Point3, direction, noise, raised, xy }
 import ./labels { Subject }
@@ -17,7 +17,7 @@ pub data Study {
   lumps: List<Solid>,
   figurines: List<Figurine> = [],
   subjects: List<Subject> = [],
-  sprays: List<Ribbon> = [],
+  sprays: List<Spray> = [],
 }
 
 pub fn model(rally: Rally, dogs: [Dog], scale: F64 = 1.0) -> Study {
@@ -43,7 +43,7 @@ pub fn model(rally: Rally, dogs: [Dog], scale: F64 = 1.0) -> Study {
 
 // All that there is to draw, with the ring's center at this point of the page.
 pub fn Study.scene(self, center: Point) -> Scene {
-  var scene = Scene { solids: @lumps, ribbons: @sprays }
+  var scene = Scene { solids: @lumps, sprays: @sprays }
   scene.solids.push(@pressing.ring.solid())
   scene.solids.append(@pressing.ring.crumbs())
   for dog in @figurines { scene.solids.append([dog.body, dog.face]) }
@@ -59,8 +59,8 @@ fn lumps_in_the_round(pressing: Pressing, dogs: [Dog], scale: F64) -> List<Solid
 }
 
 // A spray from the dog's nose, and the skid marks of its lump across any floor that's still bare.
-fn sneeze(dog: Figure, pressing: Pressing, angle: F64) -> Ribbon {
-  var threads = List<List<Point3>>()
+fn sneeze(dog: Figure, pressing: Pressing, angle: F64) -> Spray {
+  var threads = List<Thread>()
   outward = direction(angle)
   for ray in -2..=2 {
     spread = F64(ray)
@@ -82,7 +82,7 @@ fn sneeze(dog: Figure, pressing: Pressing, angle: F64) -> Ribbon {
     if not pressing.ring.is_split { threads.push(skid) }
   }
 
-  Ribbon { threads }
+  Spray { threads }
 }
 
 // Returns the angle of each dog's nose. The dogs keep their order all day, and leave the near side

@@ -71,7 +71,7 @@ test "a study's scene has its lumps, its dogs and their sprays" {
     expect scene.solids.count(other => other == solid) == 1
   }
 
-  expect scene.ribbons == study.sprays
+  expect scene.sprays == study.sprays
 }
 
 test "a study's clay has the same shape at any scale" {
