@@ -6,6 +6,7 @@ import ./geometry { Point, Point3, direction, fraction, noise, tangent, xy }
 import ./labels { Subject }
 import ./mesh { Mesh }
 import ./pack { Dog }
+import ./profiles
 import ./ribbons
 import ./trails { Trail, step }
 
@@ -66,7 +67,7 @@ fn tracks(path: [Point], scale: F64) -> Prints {
 }
 
 fn stamped(points: [Point], center: Point, heading: Point) -> List<Point3> {
-  points.map(at => at_height(center + at.rotate(heading), ribbons.least_height))
+  points.map(at => at_height(center + at.rotate(heading), profiles.least_height))
 }
 
 // A tiny whorl, the last of the big one. It has this many turns at full size.

@@ -3,21 +3,13 @@
 import math { pi }
 import ./depth { DepthMap, View }
 import ./engraving { Ribbon, Thread, at_height }
-import ./geometry { Point, Point3, noise, raised, ramp, tangent, xy }
+import ./geometry { Point, Point3, raised, tangent }
+import ./profiles { Profile }
 import ./strips { Rung, Strip }
-import ./trails { Trail, crease_height, step }
-
-// The last stretch of a trail has no ridges left.
-const bare_length = 52.0
-
-// A band that lay closer to the table would count as part of it, and shadows would show through.
-pub const least_height = 0.4
+import ./trails { Trail, step }
 
 // Sections that are further apart than this can only meet by looping.
 const same_turn = 16
-
-// How much farther than the gap a trail may stay narrow.
-const longest_wait = 80.0
 
 // A cut across a band. Threads that are absent there are none. Each of the others keeps a strip to
 // itself, which reaches `margin` to either side of it, and that's all that the band hides.
@@ -28,32 +20,14 @@ data Stitch { at: Point, section: Size }
 
 // Returns a ribbon for each trail, in order, so a later one passes over an earlier one.
 pub fn weave(all: [Trail], scale: F64 = 1.0) -> List<Ribbon> {
-  // The fewer the trails, the broader each can be. Threads keep their spacing on paper, so their
-  // count goes by the scale. It's odd, so that there's a middle one.
-  breadth = if all.size > 6 { 7.0 } else { 11.0 }
-  thread_count = 2 * (breadth * scale / 2.0).to_int_clamped() + 1
   List.filled_by(all.size, i => {
-    band = sections(all[i], narrow_length(all, i, 0.75 * breadth), thread_count, F64(i), scale)
+    band = sections(all[i], Profile(all, i, scale))
     threads = threads_of(band)
     Ribbon {
       threads: uppermost(band, threads),
       strips: strips_of(band, threads, (at, section) => at_height(at, band[section].height)),
     }
   })
-}
-
-// The trails leave the ring side by side, and would merge if they spread before they had this much
-// room. Those of one dog may never part, so none waits for long.
-fn narrow_length(all: [Trail], own: Size, room: F64) -> F64 {
-  var run = all[own].inside_length
-  others = all[..own] + all[own + 1..]
-  while run < all[own].inside_length + longest_wait {
-    at = all[own].path[(run / step).to_int_clamped()]
-    if others.all(other => other.path.all(near => (near - at).length() > room)) { break }
-    run += 2.0
-  }
-
-  run
 }
 
 fn threads_of(band: [Section]) -> List<List<Stitch>> {
@@ -121,45 +95,17 @@ fn uppermost(band: [Section], threads: [List<Stitch>]) -> List<Thread> {
   })
 }
 
-fn sections(
-  trail: Trail,
-  narrow: F64,
-  thread_count: Size,
-  variety: F64,
-  scale: F64,
-) -> List<Section> {
-  end = step * F64(trail.path.size) - bare_length
-  spread_at = narrow + 8.0 * noise(xy(variety, 0.5), 0.7)
-  outermost = F64(thread_count / 2)
-
-  // At a small scale, a band of three threads would cover too much of the whorls.
-  outermost_inside = if scale < 0.75 { 0.0 } else { 1.0 }
+fn sections(trail: Trail, profile: Profile) -> List<Section> {
   List.filled_by(trail.path.size, i => {
     run = step * F64(i)
-    freed = ramp(run, spread_at - 14.0, spread_at + 70.0)
-    worn = ramp(run, end - 130.0, end)
-    swell = 1.0 + 0.5 * noise(xy(run, 99.0 * variety), 45.0)
-    spacing = 0.6 + 0.4 * (1.0 - ramp(run, 8.0, 20.0)) + 0.45 * freed * swell
-    across = tangent(trail.path, i).perpendicular() * (spacing / scale)
-    spread = outermost_inside + (outermost - outermost_inside + 0.4) * freed
-
-    threads: List<Point?> = List.filled_by(thread_count, k => {
-      offset = F64(k) - outermost
-      has_begun = run > 2.0 * F64(k % 3) and (offset + 0.2 * freed).abs() <= spread
-      strength = 0.5 + 0.5 * noise(xy(run, 31.0 * F64(k) + 217.0 * variety), 9.0)
-      if not has_begun or run > end or strength < worn * (0.7 + 0.45 * offset.abs() / outermost) {
-        return none
-      }
-
-      at = trail.path[i] + across * offset
+    across = tangent(trail.path, i).perpendicular() * profile.spacing(run)
+    threads: List<Point?> = List.filled_by(profile.thread_count, thread => {
+      if not profile.has_thread(thread, run) { return none }
+      at = trail.path[i] + across * profile.offset(thread)
       if is_folded_under(at, trail.path, i) { none } else { at }
     })
 
-    // It starts above its own lump, sinks into the creases and then comes down to the table.
-    sunk = ramp(run, 9.0, 21.0)
-    landed = ramp(run, trail.inside_length - 5.0, trail.inside_length + 15.0)
-    height = max(0.1 + (crease_height + 5.5 * (1.0 - sunk)) * (1.0 - landed), least_height)
-    Section { threads, margin: across * (0.5 * ramp(run, 0.0, 4.0)), height }
+    Section { threads, margin: across * profile.margin(run), height: profile.height(run) }
   })
 }
 

@@ -1,4 +1,5 @@
 import ./engraving { Scene }
+import ./geometry { xy }
 import ./outline { Outline }
 import ./pillow
 import ./plot { Page }
