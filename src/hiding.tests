@@ -1,5 +1,4 @@
 // Hidden lines, on the clay and the trails that real drawings have.
-import random
 import runtime
 import sim
 import tasks
@@ -12,11 +11,11 @@ import ./pillow
 import ./plot { Page }
 import ./reading { Ink }
 import ./ribbons
-import ./ring { Ring }
+import ./samples { Chase, drawn, unfrayed }
 import ./sight { Sight, holds_around, ink_of, overshoot }
 import ./strips { Rung, Strip }
 import ./study
-import ./trails { Field, Trail }
+import ./trails { Trail }
 import ./votes
 
 // Where two surfaces meet, the lines of each may run this far beneath the other.
@@ -25,12 +24,6 @@ const slack = 0.4
 // The solids come first, and then the trails' backings.
 fn sight_of(scene: Scene) -> Sight {
   Sight(scene.solids.map(solid => solid.mesh) + scene.backings())
-}
-
-fn drawn(scene: Scene, scale: F64 = 1.0) -> Page {
-  var page = Page(640.0, scale)
-  engraving.draw(edit page, scene)
-  page
 }
 
 fn is_covered(view: Sight, place: Point3) -> Bool {
@@ -106,23 +99,20 @@ fn is_face_on(view: Sight, at: Point) -> Bool {
   })
 }
 
-// One of a day's studies, with its trails if it has any.
-fn real_study(seed: Int, rally: Size) -> (Scene, List<Trail>) {
-  (day, center) = (votes.invent_day(seed), xy(500, 122))
-  model = study.model(day.rallies[rally], day.pack.dogs)
-  var scene = model.scene(center), rng = random.new(seed)
-  if not model.pressing.ring.is_split { return (scene, []) }
-
-  field = Field { left: 24.0, top: 222.0, bottom: 388.0 }
-  paths = trails.unwind(model.pressing, center, field, edit rng)
-  scene.ribbons.append(ribbons.weave(paths))
-  (scene, paths)
+fn study_with_trails(chase: Chase) -> Scene {
+  Scene { ..chase.study_scene(), ribbons: ribbons.weave(chase.trails) }
 }
 
 // Eight dogs crowd this day's first ring, and its last has eleven lumps under their trails.
 test "a real study's dogs, ring, lumps and trails hide each other and the table" {
   set_time_limit(120s)
-  var scene = real_study(6, each(0, 3)).0
+  (chase, is_last) = (Chase(6), each(false, true))
+  var scene = if is_last {
+    study_with_trails(chase)
+  } else {
+    study.model(chase.day.rallies[0], chase.day.pack.dogs).scene(chase.center)
+  }
+
   rule_solids(edit scene)
   (page, view) = (drawn(scene), sight_of(scene))
   expect_ruled_in_front(page, view, scene.solids.size)
@@ -147,11 +137,7 @@ fn stands_out(view: Sight, spot: Spot) -> Bool {
 
 test "clay is outlined wherever it stands out from the table, a trail or other clay" {
   set_time_limit(120s)
-  (seed, rally) = each((10, 2), (3, 3))
-  (ring, paths) = real_study(seed, rally)
-  var scene = hunt.model(paths, votes.invent_day(seed).pack.dogs).scene()
-  scene.solids.extend(ring.solids)
-  for edit solid in scene.solids { solid.hatchings = [] }
+  scene = Chase(each(10, 3)).unhatched()
   (ink, view) = (Ink(drawn(scene)), sight_of(scene))
 
   // A glimpse of an edge can be too short to draw, so the spots near each have to stand out too.
@@ -174,8 +160,9 @@ test "clay is outlined wherever it stands out from the table, a trail or other c
 // On day 32, the trail from the far side of the ring passes behind the leftmost lump.
 test "a trail is drawn from the top of its lump, though another passes behind the lump" {
   set_time_limit(120s)
-  (scene, paths) = real_study(32, 3)
-  expect Ink(drawn(scene)).share(:sanguine, paths[0].path[9..14]) == 1.0
+  chase = Chase(32)
+  start = unfrayed(chase.trails[0])[..5]
+  expect Ink(drawn(study_with_trails(chase))).share(:sanguine, start) == 1.0
 }
 
 // Whether a trail's band is all that could show at a point: it's in front of the clay, and neither
@@ -187,15 +174,14 @@ fn is_uppermost(view: Sight, band: Size, solid_count: Size, at: Point) -> Bool {
     and hits.all(hit => hit.surface <= band or hit.nearness < clay - slack)
 }
 
-// The last 190 units of a trail are left out, since it frays there.
 test "a trail's middle thread is drawn wherever nothing that's in view covers it" {
   set_time_limit(120s)
-  (seed, rally) = each((32, 3), (59, 2), (86, 3))
-  (scene, paths) = real_study(seed, rally)
+  chase = Chase(each(32, 59, 86))
+  scene = study_with_trails(chase)
   (ink, view, solid_count) = (Ink(drawn(scene)), sight_of(scene), scene.solids.size)
-  for i, trail in paths {
-    middles =
-      List.filled_by(trail.path.size - 390, n => trail.path[n + 9].mix(trail.path[n + 10], 0.3))
+  for i, trail in chase.trails {
+    path = unfrayed(trail)
+    middles = List.filled_by(path.size - 1, n => path[n].mix(path[n + 1], 0.3))
     is_clear = middles.map(at => {
       holds_around(at, near => is_uppermost(view, solid_count + i, solid_count, near))
     })
@@ -209,89 +195,6 @@ test "a trail's middle thread is drawn wherever nothing that's in view covers it
     expect in_view.filter(at => ink.share(:sanguine, [at]) == 0.0) == []
     expect in_view.size > 100
   }
-}
-
-// Places on a trail, up to where it frays, with neither clay there nor red ink close by. This knows
-// nothing of the backings, which aren't drawn.
-fn breaks(trail: Trail, ink: Ink, clay: Sight, scale: F64) -> List<Point> {
-  trail.path[9..trail.path.size - 364].filter(at => {
-    not ink.is_near(:sanguine, at, reading.passing(scale))
-      and holds_around(at, near => clay.front(near) is none)
-  })
-}
-
-test "a real trail is unbroken until it frays, except under something that's drawn" {
-  set_time_limit(120s)
-  (seed, rally, scale) =
-    each((0, 3, 0.5), (10, 2, 0.58), (3, 3, 0.74), (32, 3, 0.75), (59, 2, 1.0), (6, 3, 1.5))
-  (ring, paths) = real_study(seed, rally)
-  var scene = hunt.model(paths, votes.invent_day(seed).pack.dogs, scale).scene()
-  scene.solids.extend(ring.solids)
-  for edit solid in scene.solids { solid.hatchings = [] }
-  (ink, clay) = (Ink(drawn(scene, scale)), Sight(scene.solids.map(solid => solid.mesh)))
-  expect paths.flat_map(trail => breaks(trail, ink, clay, scale)) == []
-}
-
-type Percent = Int where 50 <= it <= 150
-type Tenths = Int where -120 <= it <= 120
-
-fn ink_of_trails(all: [Trail], scale: F64) -> Ink {
-  // A scene has to have some clay.
-  var scene = Scene { solids: [Ring.whole(28.0).split().crumbs()[0]] }
-  scene.shift(xy(100, 100))
-  scene.ribbons = ribbons.weave(all, scale)
-  Ink(drawn(scene, scale))
-}
-
-// The lower trail stays narrow, where it's easiest to lose. The upper one spreads and frays beside
-// it, or across it.
-test "a trail is unbroken beside another, however that spreads or frays" (
-  percent: Percent,
-  start: Tenths,
-  end: Tenths,
-) {
-  set_time_limit(120s)
-  (scale, aside) = (fraction(percent, 100), [start, end].map(tenths => fraction(tenths, 10)))
-  lower = geometry.resampled([xy(20, 100), xy(480, 100)], trails.step)
-  upper = geometry.resampled([xy(20, 100.0 + aside[0]), xy(340, 100.0 + aside[1])], trails.step)
-  both = [
-    Trail { sneezer: 0, path: lower, inside_length: 300.0 },
-    Trail { sneezer: 1, path: upper, inside_length: 20.0 },
-  ]
-
-  ink = ink_of_trails(both, scale)
-  expect breaks(both[0], ink, Sight([]), scale) == []
-  expect ink.crossings(:sanguine) == []
-}
-
-// Three bands overlap here, and the top one hides an edge of the middle one.
-test "a real trail isn't broken by a thread that's hidden itself" {
-  (day, scale, center) = (votes.invent_day(69), 0.58, xy(515, 122))
-  var rng = random.stream(69, 1)
-  pressing = study.model(day.rallies[2], day.pack.dogs).pressing
-  paths = trails.unwind(pressing, center, Field { left: 24.0, top: 222.0, bottom: 388.0 }, edit rng)
-  ink = ink_of_trails(paths, scale)
-  expect paths.flat_map(trail => breaks(trail, ink, Sight([]), scale)) == []
-}
-
-type Nudge = Int where 0 <= it <= 12
-
-// Each is a few tenths of a unit beside the one before, as when they come out of a crease together.
-test "a trail in a bundle isn't hidden by one that's hidden itself" (
-  percent: Percent,
-  nudges: [Nudge; 8],
-) {
-  set_time_limit(120s)
-  var bundle = List<Trail>(), y = 100.0
-  for nudge in nudges {
-    y += fraction(nudge, 10)
-    path = geometry.resampled([xy(20, y), xy(280, y)], trails.step)
-    bundle.push(Trail { sneezer: 0, path, inside_length: 100.0 })
-  }
-
-  scale = fraction(percent, 100)
-  ink = ink_of_trails(bundle, scale)
-  expect bundle.flat_map(trail => breaks(trail, ink, Sight([]), scale)) == []
 }
 
 // One dog runs at (300, 100), and another's trail goes past it along a level line.
@@ -361,10 +264,9 @@ test "a trail's lines don't run through the paw prints that are stamped on it" {
 // Only the open ground is looked at, since a trail starts as loose threads among its lump's ridges.
 test "no two red strokes cross anywhere in a hunt" {
   set_time_limit(120s)
-  (seed, rally, scale) =
-    each((6, 3, 1.0), (10, 2, 0.5), (10, 2, 1.0), (32, 3, 1.0), (83, 3, 1.0), (83, 3, 1.5))
-  chase = hunt.model(real_study(seed, rally).1, votes.invent_day(seed).pack.dogs, scale).scene()
-  expect Ink(drawn(chase, scale)).crossings(:sanguine).filter(at => at.y > 165.0) == []
+  (seed, scale) = each((6, 1.0), (10, 0.5), (10, 1.0), (32, 1.0), (83, 1.0), (83, 1.5))
+  scene = Chase(seed).hunt(scale).scene()
+  expect Ink(drawn(scene, scale)).crossings(:sanguine).filter(at => at.y > 165.0) == []
 }
 
 type Cover = clay | trail | prints

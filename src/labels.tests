@@ -5,6 +5,7 @@ import ./naming { Bearer }
 import ./pack { Dog, Leaders }
 import ./reading { Ink, find_words }
 import ./ruler { millimeter }
+import ./samples { Minute, Percent }
 import ./study
 import ./votes { Rally }
 
@@ -83,9 +84,7 @@ test "a label has a pointer only if there's no room beside its dog" {
   expect naming.unnamed(page, bearers) == []
 }
 
-type Minute = Int where 330 <= it <= 1140
 type Letters = Int where 2 <= it <= 8
-type Percent = Int where 50 <= it <= 150
 
 // Labels these rallies, which are as far apart as on a page, and expects every label to be plain.
 fn labeled(rallies: [Rally], dogs: [Dog], scale: F64) -> List<Label> {

@@ -6,6 +6,7 @@ import ./pillow
 import ./reading { Ink, Writing, find_words }
 import ./ring { Ring }
 import ./ruler { millimeter }
+import ./samples { Chase }
 import ./sight { Sight }
 
 // A day, and the page that was drawn for it.
@@ -43,7 +44,7 @@ test "a finished page shows the day that was invented" {
     drawing.expect_whorls(rally, model.pressing, center)
     drawing.expect_labels(rally, model.subjects.map(dog => center + dog.middle))
     for dog in model.figurines { drawing.expect_dog(dog.body, center) }
-    if rally.is_carried { drawing.expect_hunt(rally, model.pressing, center, seed) }
+    if rally.is_carried { drawing.expect_hunt(Chase.as_on_page(seed, center)) }
 
     // The studies go from left to right, and don't run into each other.
     across = model.scene(center).solids.flat_map(solid => solid.mesh.spots.map(spot => spot.at.x))
@@ -79,7 +80,7 @@ test "on crowded pages, every label is plainly its own dog's" {
     model = study.model(rally, day.pack.dogs, scale)
     dogs.append(naming.lying(rally, day.pack.dogs, model, center))
     if rally.is_carried {
-      chase = hunt.model(paths_from(model.pressing, center, seed), day.pack.dogs, scale)
+      chase = Chase.as_on_page(seed, center).hunt(scale)
       dogs.append(naming.running(day.pack.dogs, chase))
     }
   }
@@ -197,17 +198,12 @@ fn Drawing.expect_dog(self, body: Solid, center: Point) {
   expect @ink.share(:ochre, @hatched_points(body, center)) > 0.6
 }
 
-fn paths_from(pressing: Pressing, center: Point, seed: Int) -> List<trails.Trail> {
-  var rng = random.stream(seed, 1)
-  trails.unwind(pressing, center, Field { left: 24.0, top: 222.0, bottom: 388.0 }, edit rng)
-}
-
 // Every trail is drawn, and the field has a dog for each sneezer and no others, beside its name.
-fn Drawing.expect_hunt(self, rally: Rally, pressing: Pressing, center: Point, seed: Int) {
-  paths = paths_from(pressing, center, seed)
+fn Drawing.expect_hunt(self, sample: Chase) {
+  (rally, paths) = (sample.rally, sample.trails)
   expect paths.map(trail => trail.sneezer).sorted() == rally.sneezers.sorted()
 
-  chase = hunt.model(paths, @day.pack.dogs, @page.scale)
+  chase = sample.hunt(@page.scale)
   bands = Sight(chase.scene().backings())
   marks = chase.ribbons.map(ribbon => ribbon.threads) + chase.runners.map(dog => dog.prints.threads)
   for i, threads in marks {
@@ -274,8 +270,8 @@ test "on small paper, no trail breaks off on bare paper below the ring" {
   day = votes.invent_day(seed)
   (page, rally) = (draw(day, seed, scale), day.rallies[day.rallies.size - 1])
   drawing = Drawing { day, page, ink: Ink(page) }
-  pressing = clay.press_rally(rally, study.seats(day.pack.dogs.size, rally))
-  for trail in paths_from(pressing, xy(drawing.expect_caption(rally), row_middle), seed) {
+  center = xy(drawing.expect_caption(rally), row_middle)
+  for trail in Chase.as_on_page(seed, center).trails {
     below = trail.path.filter(at => 170.0 < at.y < 220.0 and at.x > 500.0)
     expect below.size > 50
     expect below.filter(at => not drawing.ink.is_near(:sanguine, at, reading.passing(scale))) == []

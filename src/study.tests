@@ -1,4 +1,5 @@
 import ./pack { Rank }
+import ./samples { Minute }
 import ./sculpture
 import ./sight { Sight }
 import ./whorls { Whorl }
@@ -110,8 +111,6 @@ test "the first leader's ear doesn't hide the second's face, in a pack of eight 
   expect hidden_faces(model(day.rallies[rally], day.pack.dogs)) == []
 }
 
-// The first rally of a day is from 05:30, and the last is by 19:00.
-type Minute = Int where 330 <= it <= 1140
 type PackSize = Int where 6 <= it <= 8
 
 // How the dogs lie goes by the minute, the ring, the size of the pack and who's awake.

@@ -1,6 +1,5 @@
-import ./hunt
+import ./samples { Chase, page_field }
 import ./sight { square_at, squares_in }
-import ./study
 import ./votes { Rally }
 
 test "each lump unwinds into a trail that leaves by the gap, and joins its sneezer's others" {
@@ -30,8 +29,6 @@ test "each lump unwinds into a trail that leaves by the gap, and joins its sneez
   }
 }
 
-const page_field = Field { left: 24.0, top: 222.0, bottom: 388.0 }
-
 // How far a point is outside the box that a running dog takes up, from the end of its trail.
 fn distance_to_runner(at: Point, end: Point) -> F64 {
   (at - at.max(end - xy(35, 34)).min(end + xy(19, 7))).length()
@@ -42,13 +39,10 @@ fn distance_to_runner(at: Point, end: Point) -> F64 {
 test "trails and paw prints keep clear of every runner but their own" {
   set_time_limit(120s)
   (seed, scale) = each((5, 1.0), (6, 1.0), (10, 1.0), (3, 1.0), (6, 0.58), (3, 0.55))
-  (day, center) = (votes.invent_day(seed), xy(515, 122))
-  rally = day.rallies[day.rallies.size - 1]
-  var rng = random.stream(seed, 1)
-  pressing = clay.press_rally(rally, study.seats(day.pack.dogs.size, rally))
-  all = unwind(pressing, center, page_field, edit rng)
-  chase = hunt.model(all, day.pack.dogs, scale)
-  expect chase.runners.map(runner => runner.sneezer) == Set.of(rally.sneezers).keys().sorted()
+  sample = Chase.as_on_page(seed, xy(515, 122))
+  (all, chase) = (sample.trails, sample.hunt(scale))
+  expect chase.runners.map(runner => runner.sneezer)
+    == Set.of(sample.rally.sneezers).keys().sorted()
 
   marks = List.filled_by(all.size, i => (all[i].sneezer, chase.ribbons[i].threads))
     + chase.runners.map(runner => (runner.sneezer, runner.prints.threads))
