@@ -33,21 +33,29 @@ pub fn running(dogs: [Dog], chase: Hunt) -> List<Bearer> {
   })
 }
 
-// Lists the dogs that don't have exactly one label that's plainly theirs. It's either twice as far
-// from every other dog, or joined to its own by a line.
-pub fn unnamed(page: Page, dogs: [Bearer]) -> List<Text> {
+// For each dog, where its name is written in the label that's plainly its own, or none unless
+// there's exactly one such. It's either twice as far from every other dog, or joined to its own by
+// a line.
+pub fn own_names(page: Page, dogs: [Bearer]) -> List<Writing?> {
   found = dogs.map(dog => labels_for(dog, page))
   all_words = found.flat_map(labels => labels.flat_map(label => label))
-  var wrong = List<Text>()
-  for i, dog in dogs {
-    others = (dogs[..i] + dogs[i + 1..]).flat_map(other => other.clay)
-    count = found[i].count(label => {
-      2.0 * gap(label, dog.clay, page) <= gap(label, others, page) or page.strokes.any(line => {
-        joins(line, label, dog.clay, page.scale) and crosses_nothing(line, others, all_words)
+  List.filled_by(dogs.size, i => {
+    (own, others) = (dogs[i].clay, (dogs[..i] + dogs[i + 1..]).flat_map(other => other.clay))
+    plain = found[i].filter(label => {
+      2.0 * gap(label, own, page) <= gap(label, others, page) or page.strokes.any(line => {
+        joins(line, label, own, page.scale) and crosses_nothing(line, others, all_words)
       })
     })
 
-    if count != 1 { wrong.push("{dog.name} {dog.sneezes}") }
+    if plain.size == 1 { some(plain[0][0]) } else { none }
+  })
+}
+
+// Lists the dogs that have no label of their own.
+pub fn unnamed(page: Page, dogs: [Bearer]) -> List<Text> {
+  var wrong = List<Text>()
+  for i, name in own_names(page, dogs) {
+    if name is none { wrong.push("{dogs[i].name} {dogs[i].sneezes}") }
   }
 
   wrong

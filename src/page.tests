@@ -1,5 +1,6 @@
 import ./clay { Pressing }
 import ./engraving { Solid, eye }
+import ./hunt { Hunt }
 import ./naming { Bearer }
 import ./pack { Leaders }
 import ./pillow
@@ -34,7 +35,7 @@ test "a finished page shows the day that was invented" {
   drawing.expect_title(seed)
   drawing.expect_key()
 
-  var left = 0.0
+  var left = 0.0, lying = List<Bearer>(), middles = List<Point>(), running = List<Bearer>()
   for rally in day.rallies {
     // A study is looked for under its own caption, wherever that was found. It has to have the clay
     // that it would have had with the seed's own names.
@@ -42,15 +43,21 @@ test "a finished page shows the day that was invented" {
     model = study.model(rally, invented.pack.dogs, scale)
     drawing.expect_coil(model.pressing.ring, center, rally.is_carried)
     drawing.expect_whorls(rally, model.pressing, center)
-    drawing.expect_labels(rally, model.subjects.map(dog => center + dog.middle))
     for dog in model.figurines { drawing.expect_dog(dog.body, center) }
-    if rally.is_carried { drawing.expect_hunt(Chase.as_on_page(seed, center)) }
+    lying.append(naming.lying(rally, day.pack.dogs, model, center))
+    middles.append(model.subjects.map(dog => center + dog.middle))
+    if rally.is_carried {
+      running = naming.running(day.pack.dogs, drawing.expect_hunt(Chase.as_on_page(seed, center)))
+    }
 
     // The studies go from left to right, and don't run into each other.
     across = model.scene(center).solids.flat_map(solid => solid.mesh.spots.map(spot => spot.at.x))
     expect across.all(x => x > left)
     left = across.max() else panic("a study has clay")
   }
+
+  names = drawing.expect_labels(lying + running)
+  expect_snug(names, middles, running)
 }
 
 test "a page is 594 mm wide for three rallies, and 760 for four" (seed: Int) {
@@ -95,14 +102,18 @@ test "the eye of a tight loop has no knot in it" {
   expect crossings.filter(at => field_top < at.y < 400.0) == []
 }
 
-// Expects the words to be written once in part of the page, at least 1.5 mm tall, with nothing
-// drawn over them or touching them.
+// Expects the words to be written once in part of the page, and legibly.
 fn Drawing.expect_words(self, words: Str, is_in_part: fn(Point) -> Bool) -> Writing {
   found = find_words(@page.strokes, words).filter(writing => is_in_part(writing.middle()))
   expect (words, found.size) == (words, 1)
-  expect (words, @ink.leaves_clear(found[0].inked(@page.scale))) == (words, true)
-  expect (found[0].high.y - found[0].low.y) / millimeter(@page.scale) >= 1.5
+  @expect_legible(words, found[0])
   found[0]
+}
+
+// They're at least 1.5 mm tall, with nothing drawn over them or touching them.
+fn Drawing.expect_legible(self, words: Str, writing: Writing) {
+  expect (words, @ink.leaves_clear(writing.inked(@page.scale))) == (words, true)
+  expect (writing.high.y - writing.low.y) / millimeter(@page.scale) >= 1.5
 }
 
 fn is_just_below(at: Point, above: Writing) -> Bool {
@@ -173,22 +184,41 @@ fn Drawing.expect_whorls(self, rally: Rally, pressing: Pressing, center: Point) 
   }
 }
 
-// Each dog's name is nearer to it than to any other, above the numbers of its sneezes.
-fn Drawing.expect_labels(self, rally: Rally, middles: [Point]) {
-  for i, dog in @day.pack.dogs {
-    name = @expect_words(dog.name, at => {
-      // A dog is about twice as long as it's tall.
-      distances = middles.map(middle => xy((at.x - middle.x) / 2.0, at.y - middle.y).length())
-      distances[i] < 30.0 and distances.min() == distances[i]
-    })
+// Each of these dogs has a legible label of its own, with its numbers in red, and there are no
+// other labels. Returns where each one's name is.
+fn Drawing.expect_labels(self, dogs: [Bearer]) -> List<Point> {
+  for dog in @day.pack.dogs {
+    written = find_words(@page.strokes, dog.name).count(name => name.middle().y < key_top)
+    expect (dog.name, written) == (dog.name, dogs.count(bearer => bearer.name == dog.name))
+  }
 
-    var turns = List<Text>()
-    for turn, sneezer in rally.sneezers {
-      if sneezer == i { turns.push("{turn + 1}") }
+  var places = List<Point>()
+  for i, found in naming.own_names(@page, dogs) {
+    name = found else panic("{dogs[i].name} has a label of its own")
+    @expect_legible(dogs[i].name, name)
+    if not dogs[i].sneezes.is_empty() {
+      expect @expect_words(dogs[i].sneezes, at => is_just_below(at, name)).pen == :sanguine
     }
 
-    if not turns.is_empty() {
-      expect @expect_words(turns.join(","), at => is_just_below(at, name)).pen == :sanguine
+    places.push(name.middle())
+  }
+
+  places
+}
+
+// Of the places that would make a label its dog's own, it's given one that's close by. The lying
+// dogs' names come first, and are measured from their middles.
+fn expect_snug(names: [Point], middles: [Point], running: [Bearer]) {
+  for own, name in names[..middles.size] {
+    // A dog is about twice as long as it's tall.
+    distances = middles.map(middle => xy((name.x - middle.x) / 2.0, name.y - middle.y).length())
+    expect distances[own] < 30.0 and distances.min() == distances[own]
+  }
+
+  for own, name in names[middles.size..] {
+    expect name.y > 195.0
+    for i, dog in running {
+      expect dog.clay.any(at => (at - name).length() < 12.0) == (i == own)
     }
   }
 }
@@ -198,8 +228,8 @@ fn Drawing.expect_dog(self, body: Solid, center: Point) {
   expect @ink.share(:ochre, @hatched_points(body, center)) > 0.6
 }
 
-// Every trail is drawn, and the field has a dog for each sneezer and no others, beside its name.
-fn Drawing.expect_hunt(self, sample: Chase) {
+// Every trail is drawn, and the field has a dog for each sneezer and no others.
+fn Drawing.expect_hunt(self, sample: Chase) -> Hunt {
   (rally, paths) = (sample.rally, sample.trails)
   expect paths.map(trail => trail.sneezer).sorted() == rally.sneezers.sorted()
 
@@ -212,33 +242,13 @@ fn Drawing.expect_hunt(self, sample: Chase) {
     expect @ink.share(:sanguine, uncovered) > 0.7
   }
 
-  sneezers = Set.of(rally.sneezers).keys().sorted()
-  expect chase.runners.map(runner => runner.sneezer) == sneezers
-
-  bodies = chase.runners.map(runner => runner.figurine.body)
-  for body in bodies { @expect_dog(body, Point.zero()) }
-  @expect_names(sneezers, bodies)
+  expect chase.runners.map(runner => runner.sneezer) == Set.of(rally.sneezers).keys().sorted()
+  for runner in chase.runners { @expect_dog(runner.figurine.body, Point.zero()) }
   ends = paths.map(trail => trail.path[trail.path.size - 1])
   in_field = sight.ink_of(@page.strokes, :ochre).filter(at => at.y > field_top)
   expect in_field.all(at => ends.any(end => (at - end).length() < 50.0))
+  chase
 }
-
-// A runner's name is close to its body, and much closer than to any other. No other dog is named.
-fn Drawing.expect_names(self, sneezers: [Size], runners: [Solid]) {
-  for i, dog in @day.pack.dogs {
-    if sneezers.find(i) is some(own) {
-      name = @expect_words(dog.name, at => is_in_field(at))
-      for n, body in runners {
-        distances = body.mesh.spots.map(spot => (eye.flatten(spot.at) - name.middle()).length())
-        expect distances.any(distance => distance < 12.0) == (n == own)
-      }
-    } else {
-      expect not find_words(@page.strokes, dog.name).any(name => is_in_field(name.middle()))
-    }
-  }
-}
-
-fn is_in_field(at: Point) -> Bool { 195.0 < at.y < key_top }
 
 // Each of these places is on a lump of the last ring.
 test "on large paper, the lumps and the key's prints have no bald patches" {
