@@ -2,6 +2,7 @@
 # Draws whole days with the built program, $PROGRAM. It stops by itself if the clay has a flaw, a
 # whorl is covered or a stroke leaves the paper, so each day only has to come out complete.
 set -eu
+. "$(dirname "$0")/measure.sh"
 
 cat > story <<'END'
 <desc>05:47 Vlei, a leader, proposes. Vlei, Wick. 2 of 5 sneezes: the pack dozes on.
@@ -21,23 +22,16 @@ for seed in 3 6 0 -9223372036854775808 9223372036854775807; do
     END { for (pen = 1; pen <= 4; pen++) if (strokes[pen] < 500) exit 1 }' day.svg
   test "$(grep '^<path' day.svg | grep -cvE '^<path d="M[0-9.,]+( [0-9.,]+)+"/>$')" = 0
 
-  # The pen travels at most half as far in the air as it draws.
-  awk -F '"' '/^<path/ {
-      count = split(substr($2, 2), at, /[ ,]/)
-      for (i = 1; i < count; i += 2) {
-        step = sqrt((at[i] - x) ^ 2 + (at[i + 1] - y) ^ 2)
-        if (i > 1) drawn += step; else if (drawn) air += step
-        x = at[i]; y = at[i + 1]
-      }
-    }
-    END { exit !(air <= drawn / 2) }' day.svg
-
   grep -qxF "<title>Carried by a Sneeze, day $seed</title>" day.svg
   if [ "$seed" = 6 ]; then sed -n '/<desc>/,/<\/desc>/p' day.svg | diff story - ; fi
 
   case $(grep -c 'proposes' day.svg) in
-    3) grep -q 'width="594mm" height="420mm"' day.svg ;;
-    4) grep -q 'width="760mm" height="420mm"' day.svg ;;
+    3) width=594 ;;
+    4) width=760 ;;
     *) echo "day $seed has the wrong number of rallies"; exit 1 ;;
   esac
+  grep -q "width=\"${width}mm\" height=\"420mm\"" day.svg
+
+  # The pen travels at most half as far in the air as it draws.
+  measure "$width" 420 day.svg
 done
