@@ -6,7 +6,7 @@ import ./page
 import ./paper { Layout, Paper, Sheets }
 import ./plot
 import ./sheets
-import ./votes
+import ./votes { Day }
 
 // Invents a wild dog pack's day, and draws its sneezed votes as clay studies for a pen plotter.
 data Options {
@@ -20,12 +20,9 @@ data Options {
 
 Options is cli.Cli { seed as "-s --seed", out as "-o --out" }
 
-fn Options.layout(self, page_width: paper.Side) -> Layout {
-  size = @paper else return Layout.full_size(page_width)
-  Layout.fitted(page_width, size, @sheets else Sheets {})
-}
-
-// The limits can't say which files may be written, so these claims do.
+// The limits can't say which files may be written, so these two claims do. The first leaves the
+// whole program one call to reach a file by, and the second says which paths that call may be
+// given.
 claim never uses files except [io.save_or_print]
 
 claim before io.save_or_print(path, _) {
@@ -76,43 +73,71 @@ fn main() -> u8 {
   claim before page.draw(_, _, _) { last cli.read<Options> returned given and not given.plan }
   claim before write(path, _) { path is none or page.draw returned _ }
   claim if result == 2 { write never called }
+
+  // The last two claims only speak of `write`, so this one makes that the only way to a file. The
+  // claim on the whole program would let any other function call io.save_or_print too.
   claim never uses files except [write]
 
-  options = cli.read<Options>("sneeze") catch e { return cli.report(e) }
-  if repeats_leaders() {
-    return cli.report(
-      cli.invalid("sneeze", "--leaders can only be given once, as NAME or NAME,NAME")
-    )
-  }
+  job = read_job() catch e { return cli.report(e) }
+  if job.options.plan { write(none, job.plan()) } else { job.draw_and_save() }
+}
 
+// A command line that wasn't refused, the day that it asks for, and how that fits the paper.
+data Job { options: Options, seed: Int, day: Day, layout: Layout }
+
+// Every refusal is made here, before anything is drawn or written.
+fn read_job() -> Job {
+  options = read_options()
   seed = options.seed else Random.below(1_000_000)
   day = votes.invent_day(seed).with_leaders(options.leaders)
   layout = options.layout(page.millimeters_wide(day)) catch e {
-    problem: LogLine = "--paper is too small: day {seed} would only fit at {e.percent}%"
-    return cli.report(cli.invalid("sneeze", problem))
+    fail refusal("--paper is too small: day {seed} would only fit at {e.percent}%")
   }
 
-  if options.plan {
-    return write(none, "Day {seed}\n{day.story()}\n{layout.summary()}\n")
+  if layout.sheets.are_several() and options.out is none and not options.plan {
+    fail refusal("several sheets need --out")
   }
 
-  is_spread = layout.sheets != Sheets {}
-  if is_spread and options.out is none {
-    return cli.report(cli.invalid("sneeze", "several sheets need --out"))
+  Job { options, seed, day, layout }
+}
+
+// cli.read keeps only the last value of a repeated option, so `--leaders Bella --leaders Max` would
+// drop Bella. It can't refuse repeats of just one option, and declaring this one as a List would
+// make --help say that it can be repeated. So its uses are counted among the arguments themselves.
+//
+// That's only sound after cli.read has succeeded. It refuses operands, and a separate value that
+// looks like an option, as in `--out --leaders`, so every such argument that's left is the option.
+fn read_options() -> Options {
+  options = cli.read<Options>("sneeze")
+  if Env.args().count(argument => argument.cut('=').0 == "--leaders") > 1 {
+    fail refusal("--leaders can only be given once, as NAME or NAME,NAME")
   }
 
-  for sheet in sheets.lay_out(page.draw(day, seed, layout.scale()), layout) {
-    svg = sheet.svg("{page.title}, day {seed}", day.story())
-    path = options.out.map(out => if is_spread { sheet_path(out, sheet) } else { out.path() })
+  options
+}
+
+fn refusal(problem: LogLine) -> cli.Error { cli.invalid("sneeze", problem) }
+
+fn Options.layout(self, page_width: paper.Side) -> Layout {
+  size = @paper else return Layout.full_size(page_width)
+  Layout.fitted(page_width, size, @sheets else Sheets {})
+}
+
+fn Job.plan(self) -> Text { "Day {@seed}\n{@day.story()}\n{@layout.summary()}\n" }
+
+// Returns the exit code. It stops at the first sheet that can't be saved.
+fn Job.draw_and_save(self) -> u8 {
+  for sheet in sheets.lay_out(page.draw(@day, @seed, @layout.scale()), @layout) {
+    svg = sheet.svg("{page.title}, day {@seed}", @day.story())
+    path = @options.out.map(out => {
+      if @layout.sheets.are_several() { sheet_path(out, sheet) } else { out.path() }
+    })
+
     if write(path, svg) != 0 { return 1 }
   }
 
   0
 }
-
-// A repeated option takes its last value, which here would drop a name. Reading it as a List would
-// make --help say that it can be repeated. No option's value or operand can look like this.
-fn repeats_leaders() -> Bool { Env.args().count(word => word.cut('=').0 == "--leaders") > 1 }
 
 // Prints the text if there's no path, and returns the exit code.
 fn write(path: Path?, text: Str) -> u8 {

@@ -36,6 +36,8 @@ pub Paper is FromText {
 pub type SheetCount = Int where 1 <= it <= 4
 pub data Sheets { columns: SheetCount = 1, rows: SheetCount = 1 }
 
+pub fn Sheets.are_several(self) -> Bool { @columns > 1 or @rows > 1 }
+
 Sheets is Shown {
   fn text(self) -> Text { "{@columns}x{@rows}" }
 }

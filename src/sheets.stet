@@ -31,7 +31,7 @@ pub fn lay_out(page: Page, layout: Layout) -> List<Sheet> {
     }
   }
 
-  if sheets.size > 1 {
+  if layout.sheets.are_several() {
     for edit sheet in sheets {
       sheet.strokes.append(trim_marks(sheet.paper) + position_note(sheet))
     }
