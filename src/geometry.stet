@@ -49,7 +49,8 @@ pub fn noise(at: Point, size: F64) -> F64 { 2.0 * F64(shading.noise((at / size).
 
 // The smaller of two values, with the corner between them rounded over the given width.
 pub fn smooth_min(a: F64, b: F64, width: F64) -> F64 {
-  overlap = max(width - (a - b).abs(), 0.0)
+  overlap = width - (a - b).abs()
+  if overlap <= 0.0 { return min(a, b) }
   min(a, b) - overlap * overlap / (4.0 * width)
 }
 
